@@ -1,0 +1,48 @@
+// Lengths of rock and rope, and whether they were measured.
+
+pub type Meters = Decimal(1)
+
+// This catches a slip of the finger, and is longer than any rope or wall.
+pub const max_entered: Meters = 10_000
+
+// What a user may enter, where 0 makes sense and where it doesn't.
+pub type Allowance = Meters where 0 <= it <= max_entered
+pub type Distance = Meters where 0 < it <= max_entered
+
+// The number and its source stay together, so that it can't be shown without its label.
+pub type Length { pub readonly meters: Meters, pub readonly is_estimate: Bool }
+
+pub fn Length.measured(meters: Meters) -> Length { Length { meters, is_estimate: false } }
+
+// A sketch isn't good to a tenth of a meter, and an estimate that's too long does less harm than
+// one that's too short, so this rounds up to a whole meter.
+pub fn Length.estimated(millimeters: Int) -> Length {
+  claim result.is_estimate and result.meters.units * 100 >= millimeters
+
+  Length { meters: Meters.units(millimeters.ceil_div(1000) * 10), is_estimate: true }
+}
+
+pub fn Length.plus(self, other: Length) -> Length {
+  claim result.is_estimate == (@is_estimate or other.is_estimate)
+
+  Length { meters: @meters + other.meters, is_estimate: @is_estimate or other.is_estimate }
+}
+
+pub fn Length.label(self) -> Text {
+  claim if @is_estimate { result.starts_with("~") }
+
+  if @is_estimate { "~" + with_unit(@meters) } else { with_unit(@meters) }
+}
+
+pub fn to_millimeters(meters: Meters) -> Int { meters.units * 100 }
+
+pub fn number(meters: Meters) -> Text { meters.text().without_trailing_zeros() }
+
+pub fn with_unit(meters: Meters) -> Text { "{number(meters)} m" }
+
+// Reads "27.5" or "27.5 m".
+pub fn parse_allowance(text: Str) -> Allowance? {
+  Allowance.of(try Meters.read(text.trim().trim_suffix("m").trim()))
+}
+
+pub fn parse_distance(text: Str) -> Distance? { Distance.of(try parse_allowance(text)) }

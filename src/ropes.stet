@@ -1,0 +1,52 @@
+// The ropes that a team carries, and how far they reach.
+import ./lengths { Allowance, Distance, Meters }
+
+// What the user has entered. `cut` is how much each rope loses in the second plan.
+pub data Gear { rope: Distance, second_rope: Distance?, reserve: Allowance, cut: Allowance }
+
+pub const usual_gear = Gear { rope: 60, second_rope: none, reserve: 2, cut: 10 }
+
+// The ropes that one plan is made for. The team leads on `main`.
+pub data Ropes { main: Allowance, second: Allowance?, reserve: Allowance }
+
+pub fn Gear.full(self) -> Ropes {
+  Ropes { main: @rope, second: @second_rope, reserve: @reserve }
+}
+
+// Both ropes are cut, so that the plan holds whichever of them is damaged.
+pub fn Gear.shortened(self) -> Ropes {
+  claim result.reserve == @reserve and result.main == max(@rope - @cut, 0)
+
+  // A rope that has been cut never reaches further than it did.
+  claim result.rappel_reach() <= @full().rappel_reach()
+
+  Ropes {
+    main: after_cut(@rope, @cut),
+    second: if @second_rope is some(second) { after_cut(second, @cut) } else { none },
+    reserve: @reserve,
+  }
+}
+
+fn after_cut(rope: Distance, cut: Allowance) -> Allowance { max(rope - cut, 0) }
+
+// Whether a rappel this long leaves the reserve on both strands: of one rope that's doubled, or of
+// two that are tied together.
+pub spec fn Ropes.can_rappel(self, length: Meters) -> Bool {
+  strand = length.units + @reserve.units
+  2 * strand <= @main.units
+    or (@second is some(second) and 2 * strand <= second.units)
+    or (@second is some(second) and strand <= second.units and strand <= @main.units)
+}
+
+// The longest rappel. It's below 0 if the reserve takes the whole rope.
+pub fn Ropes.rappel_reach(self) -> Meters {
+  claim every length: Meters { (length <= result) == @can_rappel(length) }
+
+  second = @second else return half(@main) - @reserve
+  max(min(@main, second), half(max(@main, second))) - @reserve
+}
+
+fn half(rope: Meters) -> Meters { rope.div(2, :down) }
+
+// The longest pitch.
+pub fn Ropes.lead_reach(self) -> Meters { @main - @reserve }
