@@ -20,6 +20,46 @@ pub fn Cell.moved(self, right: Int, up: Int) -> Cell {
   }
 }
 
+// Returns the cells on a straight line, including both ends. Each touches the one before it.
+pub fn cells_between(from: Cell, to: Cell) -> List<Cell> {
+  right = to.column - from.column
+  up = to.row - from.row
+  steps = max(right.abs(), up.abs())
+  var cells: List<Cell> = [from]
+  for step in 1..=steps {
+    cells.push(Cell {
+      column: from.column + nearest(right * step, steps),
+      row: from.row + nearest(up * step, steps),
+    })
+  }
+
+  cells
+}
+
+fn nearest(numerator: Int, denominator: Int) -> Int {
+  (2 * numerator + denominator).floor_div(2 * denominator)
+}
+
+// The straight distance between two cells, in thousandths of a row, rounded up.
+pub fn span(from: Cell, to: Cell) -> Int {
+  across = (to.column - from.column) * 500
+  up = (to.row - from.row) * 1000
+  square = across * across + up * up
+  root = square.isqrt()
+  if root * root < square { root + 1 } else { root }
+}
+
+expect span(Cell { column: 0, row: 0 }, Cell { column: 6, row: 4 }) == 5000
+
+test "a line has no gaps" (from: Cell, to: Cell) {
+  cells = cells_between(from, to)
+  expect cells.first() == from and cells.last() == to
+  for i in 1..cells.size {
+    across = cells[i].column - cells[i - 1].column
+    expect max(across.abs(), (cells[i].row - cells[i - 1].row).abs()) == 1
+  }
+}
+
 test "a move stops at the edges" {
   expect Cell { column: 3, row: 2 }.moved(-5, -5) == Cell { column: 0, row: 0 }
   expect Cell { column: 3, row: 998 }.moved(1, 5) == Cell { column: 4, row: 999 }
