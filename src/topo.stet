@@ -7,6 +7,8 @@ pub type Rock = crack | ledge | roof | edge
 
 pub data Line { rock: Rock, from: Cell, to: Cell }
 
+pub data Measurement { from: Cell, to: Cell, meters: Distance }
+
 pub data Topo {
   // How tall a row is, where nothing has been measured.
   scale: Distance,
@@ -17,6 +19,10 @@ pub data Topo {
   anchors: Set<Cell>,
   // The route's start, each of its bends and its top. It runs straight from one to the next.
   route: List<Cell>,
+  // Lengths along the route. They don't overlap, so they can't contradict each other.
+  climbs: List<Measurement>,
+  // Lengths from an anchor to a lower one, or to the ground below it.
+  rappels: List<Measurement>,
 }
 
 // Why a change is refused.
@@ -27,16 +33,32 @@ pub table Problem      | message: Str {
   route_crosses_itself | "The route can't run over itself."
   no_route             | "There's no route yet."
   nothing_to_erase     | "There's nothing here to erase."
+  not_on_route         | "Put the cursor on the route to measure a climb."
+  not_an_anchor        | "A rappel starts at an anchor."
+  not_a_landing        | "A rappel ends at a lower anchor, or on the ground."
+  stray_measurement    | "A measurement doesn't fit the route or the anchors, or overlaps another."
 }
 
 pub fn Topo.blank() -> Topo {
-  Topo { scale: 2, gear: ropes.usual_gear, lines: [], stances: Set(), anchors: Set(), route: [] }
+  Topo {
+    scale: 2,
+    gear: ropes.usual_gear,
+    lines: [],
+    stances: Set(),
+    anchors: Set(),
+    route: [],
+    climbs: [],
+    rappels: [],
+  }
 }
 
 // The one way that the editor changes a topo. The change is made to a copy, which is then checked.
+// A measurement is dropped if the change takes away one of its ends.
 pub fn Topo.changed(self, change: fn(edit Topo) fails Problem) -> Topo {
   var draft = copy self
   change(edit draft)
+  draft.climbs = draft.fitting_climbs()
+  draft.rappels = draft.fitting_rappels()
   draft.check()
   draft
 }
@@ -51,6 +73,9 @@ pub fn Topo.check(self) {
 
   path = @path()
   if Set.of(path).size < path.size { fail Problem.route_crosses_itself }
+  if @fitting_climbs().size < @climbs.size or @fitting_rappels().size < @rappels.size {
+    fail Problem.stray_measurement
+  }
 }
 
 // Every cell that the route passes through, from the ground up.
@@ -58,6 +83,13 @@ pub fn Topo.path(self) -> List<Cell> {
   var cells = copy @route.first_items(1)
   for i in 1..@route.size { cells.extend(cells_between(@route[i - 1], @route[i])[1..]) }
   cells
+}
+
+// Where each of the route's cells is in its path.
+pub fn Topo.positions(self) -> Map<Cell, Size> {
+  var found = Map<Cell, Size>()
+  for position, cell in @path() { found[cell] = position }
+  found
 }
 
 pub fn Topo.top(self) -> Cell? {
@@ -112,4 +144,73 @@ pub fn Topo.erase(edit self, cell: Cell) {
       else fail Problem.nothing_to_erase
     _ = @lines.remove(index)
   }
+}
+
+// Returns the stops on each side of this cell of the route. For a stop, that's the stretch that
+// leads to it.
+pub fn Topo.section_at(self, cell: Cell) -> (Cell, Cell) {
+  if @top() is none { fail Problem.no_route }
+  path = @path()
+  position = max(path.find(cell) else fail Problem.not_on_route, 1)
+  (
+    path[..position].last_where(other => @is_stop(other)) else panic("the start is a stop"),
+    path[position..].first_where(other => @is_stop(other)) else panic("the top is a stop"),
+  )
+}
+
+// The measurements that share some of the route between these two of its cells.
+pub fn Topo.climbs_overlapping(self, from: Cell, to: Cell) -> List<Measurement> {
+  positions = @positions()
+  @climbs.filter(
+    climb => positions[climb.from] < positions[to] and positions[from] < positions[climb.to]
+  )
+}
+
+// Replaces whatever was measured in the section at this cell.
+pub fn Topo.measure_climb(edit self, cell: Cell, meters: Distance?) {
+  (from, to) = @section_at(cell)
+  replaced = @climbs_overlapping(from, to)
+  @climbs.retain(climb => not replaced.has(climb))
+  if meters is some(length) { @climbs.push(Measurement { from, to, meters: length }) }
+}
+
+// Returns where a rappel that's aimed at this cell lands. One to the ground lands below its anchor.
+pub fn Topo.landing(self, from: Cell, aim: Cell) -> Cell {
+  if not @anchors.has(from) { fail Problem.not_an_anchor }
+  if aim.is_ground() { return from.ground_below() }
+  if not @anchors.has(aim) or aim.row >= from.row { fail Problem.not_a_landing }
+  aim
+}
+
+pub fn Topo.measure_rappel(edit self, from: Cell, aim: Cell, meters: Distance?) {
+  to = @landing(from, aim)
+  @rappels.retain(rappel => (rappel.from, rappel.to) != (from, to))
+  if meters is some(length) { @rappels.push(Measurement { from, to, meters: length }) }
+}
+
+// The climbs that run up the route, and don't overlap an earlier one.
+fn Topo.fitting_climbs(self) -> List<Measurement> {
+  positions = @positions()
+  var fitting = List<Measurement>(), is_covered = List.filled(positions.size, false)
+  for climb in @climbs {
+    (some(from), some(to)) = (positions.get(climb.from), positions.get(climb.to)) else continue
+    if from >= to or is_covered[from..to].has(true) { continue }
+    for position in from..to { is_covered[position] = true }
+    fitting.push(climb)
+  }
+
+  fitting
+}
+
+// The rappels that run from an anchor to a landing, and don't repeat an earlier one.
+fn Topo.fitting_rappels(self) -> List<Measurement> {
+  var fitting = List<Measurement>(), seen = Set<(Cell, Cell)>()
+  for rappel in @rappels {
+    to = @landing(rappel.from, rappel.to) catch _ { continue }
+    if to != rappel.to or seen.has((rappel.from, to)) { continue }
+    seen.add((rappel.from, to))
+    fitting.push(rappel)
+  }
+
+  fitting
 }

@@ -42,3 +42,45 @@ test "erasing takes the marks, then the bend, then the rock" {
   expect sketch.lines.is_empty()
   expect sketch.erase(at(10, 10)) fails :nothing_to_erase
 }
+
+test "a climb is measured between the stops around the cursor" {
+  sketch = ladder([10, 20])
+  expect sketch.section_at(at(10, each(0, 1, 10))) == (at(10, 0), at(10, 10))
+  expect sketch.section_at(at(10, each(11, 20))) == (at(10, 10), at(10, 20))
+  expect sketch.section_at(at(11, 5)) fails :not_on_route
+}
+
+test "a measurement outlasts a new stance or bend, until one that overlaps replaces it" {
+  var sketch = ladder([10, 20])
+  sketch.measure_climb(at(10, 10), 21)
+  sketch.measure_climb(at(10, 20), 40)
+  sketch = sketch.changed((edit draft) => {
+    draft.bend_route(at(12, 15))
+    draft.toggle_stance(at(12, 15))
+  })
+
+  expect sketch.climbs.map(climb => climb.meters) == [21, 40]
+
+  sketch.measure_climb(at(12, 15), 12)
+  expect sketch.climbs.map(climb => climb.meters) == [21, 12]
+  sketch.measure_climb(at(10, 3), none)
+  expect sketch.climbs == [Measurement { from: at(10, 10), to: at(12, 15), meters: 12 }]
+}
+
+test "a rappel is measured from an anchor to a lower one, or to the ground" {
+  var sketch = ladder([10, 20])
+  sketch.measure_rappel(at(10, 20), at(3, 0), 50)
+  sketch.measure_rappel(at(10, 20), at(4, 0), 45)
+  expect sketch.rappels == [Measurement { from: at(10, 20), to: at(10, 0), meters: 45 }]
+  expect sketch.measure_rappel(at(10, 15), at(10, 10), 9) fails :not_an_anchor
+  expect sketch.measure_rappel(at(10, 10), at(10, each(5, 10, 20)), 9) fails :not_a_landing
+}
+
+test "a measurement goes when one of its ends does" {
+  var sketch = ladder([10, 20])
+  sketch.measure_climb(at(10, 20), 25)
+  sketch.measure_rappel(at(10, 20), at(10, 10), 24)
+  sketch = sketch.changed((edit draft) => draft.erase(at(10, 20)))
+  expect sketch.rappels.is_empty() and sketch.climbs.size == 1
+  expect sketch.changed((edit draft) => draft.erase(at(10, 20))).climbs.is_empty()
+}
