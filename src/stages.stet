@@ -1,0 +1,122 @@
+// Divides a way into stages that each fit a rope. It serves for both pitches and rappels.
+//
+// The places where a team can stop are numbered from 0, where it starts, to `goal`, and a stage
+// always leads to a later one. `length_of` is none for two stops that no stage can join.
+import ./lengths { Length, Meters }
+
+pub data Stage { from: Size, to: Size, length: Length }
+
+// Ways are ranked by these, in order. Of two ways that add up to the same length, the one with the
+// smaller sum of squares has the more even stages, and so more rope to spare on its longest.
+data Cost { estimates: Int, stages: Int, squares: Int }
+
+Cost is Ordered
+
+const no_cost = Cost { estimates: 0, stages: 0, squares: 0 }
+
+fn Cost.with_stage(self, length: Length) -> Cost {
+  Cost {
+    estimates: @estimates + if length.is_estimate { 1 } else { 0 },
+    stages: @stages + 1,
+    squares: @squares + length.meters.units * length.meters.units,
+  }
+}
+
+// The best way to a stop, by its last stage.
+data Arrival { stage: Stage, cost: Cost }
+
+// Returns the best way to the goal, or none if there's no way within this reach.
+pub fn find(goal: Size, reach: Meters, length_of: pure fn(Size, Size) -> Length?) -> List<Stage>? {
+  claim if result is some(way) {
+    leads_to(way, 0, goal) and every stage in way { fits(stage, goal, reach, length_of) }
+  }
+
+  var arrivals = Map<Size, Arrival>()
+  for to in 1..goal + 1 {
+    invariant every stop, arrival in arrivals {
+      arrival.stage.to == stop and fits(arrival.stage, goal, reach, length_of)
+    }
+
+    if best_arrival(arrivals, to, reach, length_of) is some(arrival) { arrivals[to] = arrival }
+  }
+
+  var way = List<Stage>(), at = goal
+  while at > 0 {
+    invariant leads_to(way, at, goal)
+    invariant every stage in way { fits(stage, goal, reach, length_of) }
+
+    stage = try arrivals.get(at)?.stage
+    way.insert(0, stage)
+    at = stage.from
+  }
+
+  way
+}
+
+// `arrivals` has the best way to each earlier stop that can be reached.
+fn best_arrival(
+  arrivals: Map<Size, Arrival>,
+  to: Size,
+  reach: Meters,
+  length_of: pure fn(Size, Size) -> Length?,
+) -> Arrival? {
+  claim if result is some(best) {
+    best.stage.to == to and fits(best.stage, to, reach, length_of)
+  }
+
+  var best: Arrival? = none
+  for from in 0..to {
+    invariant if best is some(known) {
+      known.stage.to == to and fits(known.stage, to, reach, length_of)
+    }
+
+    before = if from == 0 { no_cost } else { arrivals.get(from)?.cost else continue }
+    length = length_of(from, to) else continue
+    if length.meters > reach { continue }
+    cost = before.with_stage(length)
+    if best is some(known) and known.cost <= cost { continue }
+    best = Arrival { stage: Stage { from, to, length }, cost }
+  }
+
+  best
+}
+
+// Whether a stage leads toward the goal, has its true length and is within reach.
+pub spec fn fits(
+  stage: Stage,
+  goal: Int,
+  reach: Meters,
+  length_of: pure fn(Size, Size) -> Length?,
+) -> Bool {
+  stage.from < stage.to <= goal
+    and length_of(stage.from, stage.to) == stage.length
+    and stage.length.meters <= reach
+}
+
+// Whether each stage starts where the one before it ended, from `start` to `goal`.
+pub spec fn leads_to(way: [Stage], start: Int, goal: Int) -> Bool {
+  if way.is_empty() { return start == goal }
+  way[0].from == start
+    and way[way.size - 1].to == goal
+    and every i in 1..way.size { way[i].from == way[i - 1].to }
+}
+
+// Returns the stage that decides how much rope is needed: the longest one, on the way whose longest
+// is shortest. It's none if no rope would do.
+pub fn crux(goal: Size, length_of: pure fn(Size, Size) -> Length?) -> Stage? {
+  var cruxes = Map<Size, Stage>()
+  for to in 1..=goal {
+    for from in 0..to {
+      var longest = Stage { from, to, length: length_of(from, to) else continue }
+      if from > 0 {
+        earlier = cruxes.get(from) else continue
+        if earlier.length.meters > longest.length.meters { longest = earlier }
+      }
+
+      if cruxes.get(to) is some(best) and best.length.meters <= longest.length.meters { continue }
+      cruxes[to] = longest
+    }
+  }
+
+  cruxes.get(goal)
+}

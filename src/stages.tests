@@ -1,0 +1,76 @@
+fn whole(meters: Int) -> Meters { Meters.units(meters * 10) }
+
+// The stops of the best way, where they lie along a line at these distances.
+fn stops_along(distances: [Int], reach: Meters) -> List<Size>? {
+  way = try find(
+    distances.size - 1,
+    reach,
+    (from, to) => Length.measured(whole(distances[to] - distances[from])),
+  )
+  way.map(stage => stage.to)
+}
+
+test "it takes the fewest stages, and evens them out" {
+  expect stops_along([0, 10, 30, 50, 60], 50) == [2, 4]
+  expect stops_along([0, 10, 30, 50, 60], 60) == [4]
+}
+
+test "a stage may be just as long as the reach" {
+  expect stops_along([0, 28], 28) == [1]
+  expect stops_along([0, 28], 27.9) is none
+}
+
+test "two measured stages are better than one estimate" {
+  way = find(2, 30, (from, to) => if to - from == 1 {
+    Length.measured(10)
+  } else {
+    Length.estimated(20_000)
+  })
+
+  expect way?.size == 2
+}
+
+type Short = Int where 1 <= it <= 9
+type Goal = Size where 1 <= it <= 5
+type Link = missing | measured(Short) | estimated(Short)
+
+fn link_length(links: [Link], from: Size, to: Size) -> Length? {
+  match links[to * (to - 1) / 2 + from] {
+    :missing => none
+    :measured(meters) => Length.measured(whole(meters))
+    :estimated(meters) => Length.estimated(meters * 1000)
+  }
+}
+
+// Every way from a stop to the goal, whatever the rope.
+fn all_ways(links: [Link], from: Size, goal: Size) -> List<List<Stage>> {
+  if from == goal { return [[]] }
+  var ways = List<List<Stage>>()
+  for to in from + 1..=goal {
+    length = link_length(links, from, to) else continue
+    for rest in all_ways(links, to, goal) { ways.push([Stage { from, to, length }] + rest) }
+  }
+
+  ways
+}
+
+fn rank(way: [Stage]) -> (Int, Int, Int) {
+  squares = way.sum(stage => stage.length.meters.units.pow(2))
+  (way.count(stage => stage.length.is_estimate), way.size, squares)
+}
+
+fn longest_stage(way: [Stage]) -> Meters {
+  way.map(stage => stage.length.meters).max() else panic("a way has a stage")
+}
+
+test "it agrees with trying every way" (links: [Link; 15], goal: Goal, reach: Short) {
+  ways = all_ways(links, 0, goal)
+  fitting = ways.filter(way => longest_stage(way) <= whole(reach))
+  found = find(goal, whole(reach), (from, to) => link_length(links, from, to))
+  expect found.map(way => rank(way)) == fitting.map(way => rank(way)).min()
+  if found is some(way) { expect fitting.has(way) }
+
+  hardest = crux(goal, (from, to) => link_length(links, from, to))
+  expect hardest?.length.meters == ways.map(way => longest_stage(way)).min()
+  if hardest is some(stage) { expect ways.any(way => way.has(stage)) }
+}
