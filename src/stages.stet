@@ -27,17 +27,32 @@ data Arrival { stage: Stage, cost: Cost }
 
 // Returns the best way to the goal, or none if there's no way within this reach.
 pub fn find(goal: Size, reach: Meters, length_of: pure fn(Size, Size) -> Length?) -> List<Stage>? {
-  claim if result is some(way) {
-    leads_to(way, 0, goal) and every stage in way { fits(stage, goal, reach, length_of) }
+  claim if result is some(way) { is_way(way, goal, reach, length_of) }
+  claim if result is none {
+    every way: List<Stage> { not is_way(way, goal, reach, length_of) }
   }
 
   var arrivals = Map<Size, Arrival>()
-  for to in 1..goal + 1 {
+  for done in 0..goal {
     invariant every stop, arrival in arrivals {
-      arrival.stage.to == stop and fits(arrival.stage, goal, reach, length_of)
+      arrival.stage.to == stop
+        and stop <= done
+        and fits(arrival.stage, goal, reach, length_of)
+        and is_reached(arrivals, arrival.stage.from)
     }
 
+    invariant has_every_arrival(arrivals, done, reach, length_of)
+
+    to = done + 1
     if best_arrival(arrivals, to, reach, length_of) is some(arrival) { arrivals[to] = arrival }
+  }
+
+  if goal > 0 and not arrivals.has(goal) {
+    prove every way: List<Stage> { not is_way(way, goal, reach, length_of) } by {
+      every_way_is_reached(way, goal, arrivals, reach, length_of)
+    }
+
+    return none
   }
 
   var way = List<Stage>(), at = goal
@@ -45,7 +60,7 @@ pub fn find(goal: Size, reach: Meters, length_of: pure fn(Size, Size) -> Length?
     invariant leads_to(way, at, goal)
     invariant every stage in way { fits(stage, goal, reach, length_of) }
 
-    stage = try arrivals.get(at)?.stage
+    stage = arrivals[at].stage
     way.insert(0, stage)
     at = stage.from
   }
@@ -60,14 +75,18 @@ fn best_arrival(
   reach: Meters,
   length_of: pure fn(Size, Size) -> Length?,
 ) -> Arrival? {
-  claim if result is some(best) {
-    best.stage.to == to and fits(best.stage, to, reach, length_of)
-  }
-
   var best: Arrival? = none
   for from in 0..to {
     invariant if best is some(known) {
-      known.stage.to == to and fits(known.stage, to, reach, length_of)
+      known.stage.to == to
+        and fits(known.stage, to, reach, length_of)
+        and is_reached(arrivals, known.stage.from)
+    }
+
+    invariant if best is none {
+      every stop in 0..from {
+        not (is_reached(arrivals, stop) and can_join(stop, to, reach, length_of))
+      }
     }
 
     before = if from == 0 { no_cost } else { arrivals.get(from)?.cost else continue }
@@ -79,6 +98,15 @@ fn best_arrival(
   }
 
   best
+}
+
+pub spec fn is_way(
+  way: [Stage],
+  goal: Int,
+  reach: Meters,
+  length_of: pure fn(Size, Size) -> Length?,
+) -> Bool {
+  leads_to(way, 0, goal) and every stage in way { fits(stage, goal, reach, length_of) }
 }
 
 // Whether a stage leads toward the goal, has its true length and is within reach.
@@ -119,4 +147,65 @@ pub fn crux(goal: Size, length_of: pure fn(Size, Size) -> Length?) -> Stage? {
   }
 
   cruxes.get(goal)
+}
+
+spec fn is_reached(arrivals: Map<Size, Arrival>, stop: Size) -> Bool {
+  stop == 0 or arrivals.has(stop)
+}
+
+spec fn can_join(
+  from: Size,
+  to: Size,
+  reach: Meters,
+  length_of: pure fn(Size, Size) -> Length?,
+) -> Bool {
+  length_of(from, to) is some(length) and length.meters <= reach
+}
+
+// Whether the search has missed no stop up to `last`.
+spec fn has_every_arrival(
+  arrivals: Map<Size, Arrival>,
+  last: Size,
+  reach: Meters,
+  length_of: pure fn(Size, Size) -> Length?,
+) -> Bool {
+  every to in 1..=last {
+    every from in 0..to {
+      if is_reached(arrivals, from) and can_join(from, to, reach, length_of) { arrivals.has(to) }
+    }
+  }
+}
+
+proof fn every_way_is_reached(
+  way: [Stage],
+  goal: Size,
+  arrivals: Map<Size, Arrival>,
+  reach: Meters,
+  length_of: pure fn(Size, Size) -> Length?,
+) {
+  require has_every_arrival(arrivals, goal, reach, length_of)
+  claim if is_way(way, goal, reach, length_of) { is_reached(arrivals, goal) }
+
+  if is_way(way, goal, reach, length_of) and way.size > 0 {
+    stage_is_reached(way, way.size - 1, goal, arrivals, reach, length_of)
+  }
+}
+
+proof fn stage_is_reached(
+  way: [Stage],
+  i: Size,
+  goal: Size,
+  arrivals: Map<Size, Arrival>,
+  reach: Meters,
+  length_of: pure fn(Size, Size) -> Length?,
+) {
+  require has_every_arrival(arrivals, goal, reach, length_of)
+  require i < way.size, is_way(way, goal, reach, length_of)
+  claim arrivals.has(way[i].to)
+
+  if i > 0 {
+    stage_is_reached(way, i - 1, goal, arrivals, reach, length_of)
+  }
+
+  prove is_reached(arrivals, way[i].from) and can_join(way[i].from, way[i].to, reach, length_of)
 }
