@@ -1,0 +1,115 @@
+// The way up and the way down, for one set of ropes.
+import ./grid { Cell }
+import ./lengths { Length }
+import ./ropes { Ropes }
+import ./stages
+import ./survey { Survey }
+import ./topo { Topo }
+
+// A pitch or a rappel.
+pub data Leg { from: Cell, to: Cell, length: Length }
+
+// `too_long` holds the leg that decides how much rope it would take.
+pub type Way = found(List<Leg>) | too_long(Leg) | no_route | no_top_anchor
+
+pub data Plan { ropes: Ropes, pitches: Way, descent: Way }
+
+pub fn Plan.new(sketch: Topo, survey: Survey, ropes: Ropes) -> Plan {
+  Plan { ropes, pitches: pitches(sketch, survey, ropes), descent: descent(sketch, survey, ropes) }
+}
+
+// Only a way that was found has legs.
+pub fn Way.legs(self) -> List<Leg> {
+  if self is :found(legs) { legs } else { [] }
+}
+
+// Whether there's a leg, and each starts where the one before it ended.
+pub spec fn is_unbroken(legs: [Leg]) -> Bool {
+  legs.size > 0 and every i in 1..legs.size { legs[i].from == legs[i - 1].to }
+}
+
+pub fn pitches(sketch: Topo, survey: Survey, ropes: Ropes) -> Way {
+  claim if result is :found(legs) {
+    is_unbroken(legs)
+      and legs[0].from == sketch.route[0]
+      and legs[legs.size - 1].to == sketch.route[sketch.route.size - 1]
+  }
+
+  claim if result is :found(legs) {
+    every leg in legs {
+      (sketch.stances.has(leg.to) or leg.to == sketch.route[sketch.route.size - 1])
+        and survey.climb(leg.from, leg.to) == leg.length
+        and leg.length.meters + ropes.reserve <= ropes.main
+    }
+  }
+
+  top = sketch.top() else return :no_route
+  start = sketch.route[0]
+  stances = sketch.path().filter(cell => sketch.stances.has(cell) and cell != top)
+  stops: List<Cell> = [start] + stances + [top]
+  goal = stops.size - 1
+  if stages.find(goal, ropes.lead_reach(), (from, to) => survey.climb(stops[from], stops[to]))
+      is some(way) {
+    return :found(way.map(stage => pitch(stops, stage)))
+  }
+
+  crux = stages.crux(goal, (from, to) => survey.climb(stops[from], stops[to]))
+  :too_long(pitch(stops, crux else panic("a long enough rope leads the whole route")))
+}
+
+fn pitch(stops: [Cell], stage: stages.Stage) -> Leg {
+  Leg { from: stops[stage.from], to: stops[stage.to], length: stage.length }
+}
+
+pub fn descent(sketch: Topo, survey: Survey, ropes: Ropes) -> Way {
+  // Nobody is left hanging.
+  claim if result is :found(legs) {
+    is_unbroken(legs)
+      and legs[0].from == sketch.route[sketch.route.size - 1]
+      and legs[legs.size - 1].to.row == 0
+      and every leg in legs { sketch.anchors.has(leg.from) and leg.to.row < leg.from.row }
+  }
+
+  claim if result is :found(legs) {
+    every leg in legs {
+      survey.rappel(leg.from, leg.to) == leg.length and ropes.can_rappel(leg.length.meters)
+    }
+  }
+
+  // Nobody slides off the end of a single rope.
+  claim if result is :found(legs) and ropes.second is none {
+    every leg in legs {
+      2 * leg.length.meters.units <= ropes.main.units - 2 * ropes.reserve.units
+    }
+  }
+
+  top = sketch.top() else return :no_route
+  if not sketch.anchors.has(top) { return :no_top_anchor }
+
+  lower = sketch.anchors.keys().filter(anchor => anchor.row < top.row)
+  anchors: List<Cell> = [top] + lower.sorted_by(anchor => (-anchor.row, anchor.column))
+  ground = anchors.size
+  if stages.find(
+    ground,
+    ropes.rappel_reach(),
+    (from, to) => survey.rappel(anchors[from], landing(anchors, from, to)),
+  ) is some(way) {
+    return :found(way.map(stage => rappel(anchors, stage)))
+  }
+
+  crux = stages.crux(ground, (from, to) => survey.rappel(anchors[from], landing(anchors, from, to)))
+  :too_long(rappel(anchors, crux else panic("a long enough rope reaches the ground from the top")))
+}
+
+// The stop after the last anchor is the ground.
+fn landing(anchors: [Cell], from: Size, to: Size) -> Cell {
+  if to < anchors.size { anchors[to] } else { anchors[from].ground_below() }
+}
+
+fn rappel(anchors: [Cell], stage: stages.Stage) -> Leg {
+  Leg {
+    from: anchors[stage.from],
+    to: landing(anchors, stage.from, stage.to),
+    length: stage.length,
+  }
+}
