@@ -7,6 +7,7 @@ import screen_io { ScreenIo }
 import terminal
 import extra/term_ui as ui
 import ./app { App }
+import ./topo { Topo }
 import ./view
 
 // Sketches a rock face, and plans the ways up and down it.
@@ -30,7 +31,7 @@ fn run_on_screen(edit app: App) -> ui.Ending {
 
 fn main() -> u8 {
   _ = cli.read<Options>("topo") catch e { return cli.report(e) }
-  var app = App {}
+  var app = App(Topo.blank())
   ending = run_on_screen(edit app) catch e {
     return io.report(1, "topo: can't use the terminal: {e}")
   }

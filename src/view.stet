@@ -1,20 +1,48 @@
 // What the screen shows, and what each key does.
 import extra/term_ui as ui
-import extra/tui { Frame, Key, Style }
-import ./app { App }
+import extra/tui { Key, Style }
+import ./app { App, Tool }
+import ./face
+import ./grid { Cell }
+import ./topo { Rock }
 
 // How many cells Shift and an arrow move the cursor.
 const stride = 5
 
 const arrows: List<(Key, Int, Int)> = [(:left, -1, 0), (:right, 1, 0), (:up, 0, 1), (:down, 0, -1)]
+const pens: List<(Char, Rock)> = [('c', :crack), ('l', :ledge), ('o', :roof), ('e', :edge)]
+
+const tools: List<(Char, Tool)> = [
+  ('r', :route),
+  ('b', :bend),
+  ('s', :stance),
+  ('a', :anchor),
+  ('x', :eraser),
+]
 
 // This runs again after every key or timer, so change the state only inside a handler, such as
 // `if ui.is_pressed(…)`.
 pub fn show(edit app: App) {
-  ui.panel("Topo", height: :fill, () => ui.canvas((edit frame) => draw_face(edit frame, app)))
-  cursor_keys(edit app)
-  if ui.is_pressed(:char('q'), help: "quit") { ui.quit() }
-  ui.key_help()
+  ui.intercept_keys(_ => {
+    app.notice.clear()
+    false
+  })
+
+  editor(app)
+  match app.mode {
+    :roaming => roaming_keys(edit app)
+    :drawing(rock, from) => drawing_keys(edit app, rock, from)
+  }
+}
+
+fn editor(app: App) {
+  ui.panel("Topo", height: :fill, () => ui.canvas((edit frame) => face.paint(edit frame, app)))
+  ui.label(app.notice, style: Style { color: :yellow, bold: true })
+}
+
+fn hints(first: Str, second: Str) {
+  ui.label(first, style: Style { dim: true })
+  ui.label(second, style: Style { dim: true })
 }
 
 fn cursor_keys(edit app: App) {
@@ -25,15 +53,37 @@ fn cursor_keys(edit app: App) {
 
   if ui.is_pressed(:page_up) { app.move_cursor(0, stride) }
   if ui.is_pressed(:page_down) { app.move_cursor(0, -stride) }
+  if ui.is_pressed(:char(']')) { app.jump(true) }
+  if ui.is_pressed(:char('[')) { app.jump(false) }
 }
 
-// Returns the first of `size` rows or columns to show, so that the cursor stays in the first three
-// quarters of them.
-fn first_shown(cursor: Int, size: Int) -> Int { max(cursor - size * 3 / 4, 0) }
+fn roaming_keys(edit app: App) {
+  hints(
+    "c crack  l ledge  o roof  e edge  r route  b bend  s stance  a anchor  x erase",
+    "u undo  q quit",
+  )
 
-fn draw_face(edit frame: Frame, app: App) {
-  left = first_shown(app.cursor.column, frame.columns)
-  top = first_shown(app.cursor.row, frame.rows) + frame.rows - 1
-  frame.put(0, top, "▒".repeat(frame.columns), Style { color: :green })
-  frame.cursor = (app.cursor.column - left, top - app.cursor.row)
+  cursor_keys(edit app)
+  for (key, rock) in pens {
+    if ui.is_pressed(:char(key)) { app.mode = :drawing(rock, app.cursor) }
+  }
+
+  for (key, tool) in tools {
+    if ui.is_pressed(:char(key)) { app.use_tool(tool) }
+  }
+
+  if ui.is_pressed(:char('u')) { app.undo() }
+  if ui.is_pressed(:char('U')) { app.redo() }
+  if ui.is_pressed(:char('q')) { ui.quit() }
+}
+
+fn drawing_keys(edit app: App, rock: Rock, from: Cell) {
+  hints(
+    "Drawing: {rock.name}. Move the cursor to stretch the line.",
+    "Enter pin it and go on  Enter again or Esc stop",
+  )
+
+  cursor_keys(edit app)
+  if ui.is_pressed(:enter) { app.pin_line(rock, from) }
+  if ui.is_pressed(:escape) { app.cancel() }
 }

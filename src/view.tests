@@ -1,22 +1,67 @@
 // A Session runs the view with no terminal.
-import ./grid { Cell }
+import extra/tui { Frame }
+import ./samples { at, ladder }
+import ./topo { Line, Topo }
 
 const up = "\x1b[A"
 const right = "\x1b[C"
 const shift_up = "\x1b[1;2A"
+const escape = "\x1b"
 
-fn press(edit app: App, keys: Str) -> Frame {
-  var session = ui.Session.new((80, 24))
-  session.send_keys(keys)
+fn render(edit session: ui.Session, edit app: App) -> Frame {
   session.render((edit provider) => with ui.View = edit provider { show(edit app) })
 }
 
-test "the arrows move the cursor, and the face scrolls to follow it" {
-  var app = App {}
-  expect press(edit app, up + right).text().contains("▒▒▒")
-  expect app.cursor == Cell { column: 21, row: 1 }
+// Returns the text on the screen after these keys are typed.
+fn press(edit app: App, keys: Str) -> Text {
+  var session = ui.Session.new((80, 24))
+  session.send_keys(keys, uses_alt: false)
+  render(edit session, edit app).text()
+}
 
-  frame = press(edit app, shift_up.repeat(10))
+test "the arrows move the cursor, and the face scrolls to follow it" {
+  var app = App(Topo.blank()), session = ui.Session.new((80, 24))
+  expect press(edit app, up + right).contains("▒▒▒")
+  expect app.cursor == at(21, 1)
+
+  session.send_keys(shift_up.repeat(10))
+  frame = render(edit session, edit app)
   expect app.cursor.row == 51 and not frame.text().contains("▒")
-  expect frame.cursor is some((_, row)) and 0 < row < 23
+  expect frame.cursor is some((_, row)) and 0 < row < 20
+}
+
+test "a line of rock is shown as it's stretched, and kept only if it's pinned" {
+  var app = App(Topo.blank())
+  expect press(edit app, up + "l" + right.repeat(3)).contains(" ════ ")
+  expect not press(edit app, escape).contains("═")
+
+  _ = press(edit app, "c" + up + "\r" + up + right + "\r\r")
+  expect app.mode is :roaming
+  expect app.study.sketch.lines == [
+    Line { rock: :crack, from: at(23, 1), to: at(23, 2) },
+    Line { rock: :crack, from: at(23, 2), to: at(24, 3) },
+  ]
+}
+
+test "a route is drawn and marked, and each change can be undone and redone" {
+  var app = App(Topo.blank())
+  expect press(edit app, shift_up + "rsa").contains("◉A1")
+  expect press(edit app, "u").contains("○S1")
+  expect press(edit app, "uuu").contains("nothing to undo") and app.study.sketch == Topo.blank()
+  expect press(edit app, "UUU").contains("◉A1")
+  expect press(edit app, "uxU").contains("nothing to redo")
+}
+
+test "a refused change says why, until the next key" {
+  var app = App(Topo.blank())
+  expect press(edit app, "a").contains("go above the ground") and app.past.is_empty()
+  expect not press(edit app, up).contains("go above the ground")
+}
+
+test "the brackets jump between the marks and the ground" {
+  var app = App(ladder([7, 14]))
+  _ = press(edit app, "]]]")
+  expect app.cursor == at(10, 14)
+  _ = press(edit app, "[[")
+  expect app.cursor == at(10, 0)
 }
