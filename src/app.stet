@@ -16,6 +16,7 @@ pub data App {
   study: Frozen<Study>,
   cursor: Cell,
   mode: Mode = :roaming,
+  shows_shortened: Bool = false,
   // It's shown until the next key.
   notice: Text = "",
   undone: List<Frozen<Topo>> = [],

@@ -4,10 +4,15 @@ import extra/tui { Key, Style }
 import ./app { App, Tool }
 import ./face
 import ./grid { Cell }
+import ./report { Tone }
 import ./topo { Rock }
 
 // How many cells Shift and an arrow move the cursor.
 const stride = 5
+
+const plans_width = 37
+
+const first_steps = "Move up the face with the arrows, and press r at each turn of the route. Mark its stances with s, and its anchors with a."
 
 const arrows: List<(Key, Int, Int)> = [(:left, -1, 0), (:right, 1, 0), (:up, 0, 1), (:down, 0, -1)]
 const pens: List<(Char, Rock)> = [('c', :crack), ('l', :ledge), ('o', :roof), ('e', :edge)]
@@ -36,8 +41,35 @@ pub fn show(edit app: App) {
 }
 
 fn editor(app: App) {
-  ui.panel("Topo", height: :fill, () => ui.canvas((edit frame) => face.paint(edit frame, app)))
+  ui.row(height: :fill, () => {
+    ui.panel("Topo", width: :fill, () => ui.canvas((edit frame) => face.paint(edit frame, app)))
+    ui.panel("Plans", width: :fixed(plans_width), () => plans(app))
+  })
+
   ui.label(app.notice, style: Style { color: :yellow, bold: true })
+}
+
+table tone_style(tone: Tone) -> Style {
+  :heading  => Style { bold: true }
+  :plain    => Style {}
+  :estimate => Style { color: :yellow }
+  :warning  => Style { color: :red }
+}
+
+fn plans(app: App) {
+  study = app.study
+  if study.sketch.top() is none { return ui.text(first_steps) }
+
+  ui.text(report.summary(study.full), style: Style { reverse: not app.shows_shortened })
+  ui.text(report.summary(study.shortened), style: Style { reverse: app.shows_shortened })
+  ui.label(report.estimate_note, style: tone_style(:estimate))
+  ui.separator()
+  plan = if app.shows_shortened { study.shortened } else { study.full }
+  ui.scroll("legs", takes_focus: false, () => {
+    for remark in report.describe(plan, study.drawing) {
+      ui.text(remark.text, style: tone_style(remark.tone))
+    }
+  })
 }
 
 fn hints(first: Str, second: Str) {
@@ -51,8 +83,6 @@ fn cursor_keys(edit app: App) {
     if ui.is_pressed(key, mods: :shift) { app.move_cursor(right * stride, up * stride) }
   }
 
-  if ui.is_pressed(:page_up) { app.move_cursor(0, stride) }
-  if ui.is_pressed(:page_down) { app.move_cursor(0, -stride) }
   if ui.is_pressed(:char(']')) { app.jump(true) }
   if ui.is_pressed(:char('[')) { app.jump(false) }
 }
@@ -60,7 +90,7 @@ fn cursor_keys(edit app: App) {
 fn roaming_keys(edit app: App) {
   hints(
     "c crack  l ledge  o roof  e edge  r route  b bend  s stance  a anchor  x erase",
-    "u undo  q quit",
+    "Tab other plan  u undo  q quit",
   )
 
   cursor_keys(edit app)
@@ -72,6 +102,7 @@ fn roaming_keys(edit app: App) {
     if ui.is_pressed(:char(key)) { app.use_tool(tool) }
   }
 
+  if ui.is_pressed(:tab) { app.shows_shortened = not app.shows_shortened }
   if ui.is_pressed(:char('u')) { app.undo() }
   if ui.is_pressed(:char('U')) { app.redo() }
   if ui.is_pressed(:char('q')) { ui.quit() }

@@ -6,6 +6,7 @@ import ./topo { Line, Topo }
 const up = "\x1b[A"
 const right = "\x1b[C"
 const shift_up = "\x1b[1;2A"
+const page_down = "\x1b[6~"
 const escape = "\x1b"
 
 fn render(edit session: ui.Session, edit app: App) -> Frame {
@@ -64,4 +65,19 @@ test "the brackets jump between the marks and the ground" {
   expect app.cursor == at(10, 14)
   _ = press(edit app, "[[")
   expect app.cursor == at(10, 0)
+}
+
+test "the plans follow each change, and Tab shows the other one" {
+  var app = App(ladder([7, 14]))
+  screen = press(edit app, "")
+  expect screen.contains("60 m rope: 1 up, 1 down") and screen.contains("50 m rope: 1 up, 2 down")
+  expect screen.contains("R1  A2 to ground      ~28 m") and screen.contains(report.estimate_note)
+  expect press(edit app, "\t").contains("R1  A2 to A1          ~14 m")
+  expect press(edit app, "]a").contains("50 m rope: 1 up, no way down")
+}
+
+test "a long plan scrolls" {
+  var app = App(ladder(List.filled_by(20, i => (i + 1) * 14)))
+  expect not press(edit app, "").contains("R20")
+  expect press(edit app, page_down.repeat(4)).contains("R20")
 }

@@ -1,0 +1,84 @@
+// The plans in words, for both the screen and the printed sheet.
+import ./drawing { Drawing }
+import ./lengths { Length, Meters, with_unit }
+import ./plans { Leg, Plan, Way }
+import ./ropes { Ropes }
+
+pub const estimate_note = "~ marks an estimate from the sketch"
+
+pub type Tone = heading | plain | estimate | warning
+
+pub data Remark { text: Text, tone: Tone }
+
+// The words that differ between the way up and the way down.
+pub table Direction | letter: Str | title: Str | noun: Str | plural: Str {
+  up                | "P"         | "Up"       | "pitch"   | "pitches"
+  down              | "R"         | "Down"     | "rappel"  | "rappels"
+}
+
+pub fn rope_title(ropes: Ropes) -> Text {
+  second = ropes.second else return "{with_unit(ropes.main)} rope"
+  "{lengths.number(ropes.main)} + {with_unit(second)} ropes"
+}
+
+pub fn summary(plan: Plan) -> Text {
+  "{rope_title(plan.ropes)}: {count(plan.pitches)} up, {count(plan.descent)} down"
+}
+
+fn count(way: Way) -> Text {
+  if way is :found(legs) { "{legs.size}" } else { "no way" }
+}
+
+pub fn describe(plan: Plan, drawing: Drawing) -> List<Remark> {
+  var remarks = describe_way(plan.pitches, :up, plan.ropes.lead_reach(), drawing)
+  remarks.push(Remark { text: "", tone: :plain })
+  remarks += describe_way(plan.descent, :down, plan.ropes.rappel_reach(), drawing)
+  if rigging(plan) is some(advice) { remarks.push(Remark { text: advice, tone: :heading }) }
+  remarks
+}
+
+// A team with two ropes mustn't double one that's too short.
+fn rigging(plan: Plan) -> Text? {
+  second = try plan.ropes.second
+  longest = try plan.descent.legs().map(leg => leg.length.meters).max()
+  longer = Ropes { ..plan.ropes, main: max(plan.ropes.main, second), second: none }
+  if longest > longer.rappel_reach() { return "Tie both ropes together." }
+  "Double the {with_unit(longer.main)} rope."
+}
+
+fn describe_way(way: Way, direction: Direction, reach: Meters, drawing: Drawing) -> List<Remark> {
+  limit = if reach > 0 { "at most {with_unit(reach)}" } else { "no rope to spare" }
+  heading = Remark { text: "{direction.title}: {direction.plural}, {limit}", tone: :heading }
+  trouble = match way {
+    :found(legs) => return [heading] + list_legs(legs, direction, drawing)
+    :no_route => "There's no route yet."
+    :no_top_anchor => "None. There's no anchor at the top of the route."
+    :too_long(leg) =>
+      "None. It would take a {direction.noun} of {leg.length.label()}, from {ends(leg, drawing)}."
+  }
+
+  [heading, Remark { text: trouble, tone: :warning }]
+}
+
+fn list_legs(legs: [Leg], direction: Direction, drawing: Drawing) -> List<Remark> {
+  var remarks = List<Remark>(), total = Length.measured(0)
+  for i, leg in legs {
+    tag = "{direction.letter}{i + 1}"
+    remarks.push(length_row("{tag.pad_end(3)} {ends(leg, drawing)}", leg.length))
+    total = total.plus(leg.length)
+  }
+
+  if legs.size > 1 { remarks.push(length_row("    in all", total)) }
+  remarks
+}
+
+fn length_row(what: Str, length: Length) -> Remark {
+  Remark {
+    text: "{what.pad_end(18)} {length.label().pad_start(8)}",
+    tone: if length.is_estimate { :estimate } else { :plain },
+  }
+}
+
+pub fn ends(leg: Leg, drawing: Drawing) -> Text {
+  "{drawing.name_of(leg.from)} to {drawing.name_of(leg.to)}"
+}

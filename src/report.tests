@@ -1,0 +1,44 @@
+import ./samples { at, ladder }
+import ./study { Study }
+import ./topo { Topo }
+
+fn full_report(sketch: Topo) -> List<Text> {
+  study = Study(sketch)
+  describe(study.full, study.drawing).map(remark => remark.text)
+}
+
+test "each leg has its ends and its length, and so do the totals" {
+  var sketch = ladder([12, 24, 36])
+  sketch.measure_climb(at(10, 12), 27.5)
+  expect full_report(sketch) == [
+    "Up: pitches, at most 58 m",
+    "P1  ground to A1     27.5 m",
+    "P2  A1 to A3          ~48 m",
+    "    in all          ~75.5 m",
+    "",
+    "Down: rappels, at most 28 m",
+    "R1  A3 to A2          ~24 m",
+    "R2  A2 to A1          ~24 m",
+    "R3  A1 to ground     27.5 m",
+    "    in all          ~75.5 m",
+  ]
+  expect summary(Study(sketch).shortened) == "50 m rope: 2 up, no way down"
+}
+
+test "where there's no way, it says what's in the way, and lists no legs" {
+  expect full_report(ladder([5, 40])) == [
+    "Up: pitches, at most 58 m",
+    "None. It would take a pitch of ~70 m, from A1 to A2.",
+    "",
+    "Down: rappels, at most 28 m",
+    "None. It would take a rappel of ~70 m, from A2 to A1.",
+  ]
+}
+
+test "with two ropes, it says how to rig them" {
+  var sketch = ladder([20])
+  sketch.gear.second_rope = 50
+  expect full_report(sketch).last() == "Tie both ropes together."
+  sketch.gear.second_rope = 90
+  expect full_report(sketch).last() == "Double the 90 m rope."
+}
