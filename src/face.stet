@@ -2,6 +2,7 @@
 import extra/tui { Frame, Style }
 import ./app { App }
 import ./drawing { Glyph, Ink }
+import ./grid
 import ./topo { Line }
 
 pub table style_of(ink: Ink) -> Style {
@@ -31,6 +32,13 @@ pub fn paint(edit frame: Frame, app: App) {
   if app.mode is :drawing(rock, from) {
     for (cell, glyph) in drawing.stroke(Line { rock, from, to: app.cursor }) {
       put(edit frame, cell.column - left, top - cell.row, glyph)
+    }
+  }
+
+  if app.mode is :aiming(from) {
+    for cell in grid.cells_between(from, app.cursor)[1..] {
+      if app.study.sketch.anchors.has(cell) { continue }
+      put(edit frame, cell.column - left, top - cell.row, Glyph { symbol: '*', ink: :rappel })
     }
   }
 

@@ -1,8 +1,10 @@
 // The plans in words, for both the screen and the printed sheet.
 import ./drawing { Drawing }
+import ./grid { Cell }
 import ./lengths { Length, Meters, with_unit }
 import ./plans { Leg, Plan, Way }
 import ./ropes { Ropes }
+import ./study { Study }
 
 pub const estimate_note = "~ marks an estimate from the sketch"
 
@@ -53,8 +55,7 @@ fn describe_way(way: Way, direction: Direction, reach: Meters, drawing: Drawing)
     :found(legs) => return [heading] + list_legs(legs, direction, drawing)
     :no_route => "There's no route yet."
     :no_top_anchor => "None. There's no anchor at the top of the route."
-    :too_long(leg) =>
-      "None. It would take a {direction.noun} of {leg.length.label()}, from {ends(leg, drawing)}."
+    :too_long(leg) => "None. It would take a {direction.noun} of {leg.length.label()}, from {ends(leg.from, leg.to, drawing)}."
   }
 
   [heading, Remark { text: trouble, tone: :warning }]
@@ -64,7 +65,7 @@ fn list_legs(legs: [Leg], direction: Direction, drawing: Drawing) -> List<Remark
   var remarks = List<Remark>(), total = Length.measured(0)
   for i, leg in legs {
     tag = "{direction.letter}{i + 1}"
-    remarks.push(length_row("{tag.pad_end(3)} {ends(leg, drawing)}", leg.length))
+    remarks.push(length_row("{tag.pad_end(3)} {ends(leg.from, leg.to, drawing)}", leg.length))
     total = total.plus(leg.length)
   }
 
@@ -79,6 +80,19 @@ fn length_row(what: Str, length: Length) -> Remark {
   }
 }
 
-pub fn ends(leg: Leg, drawing: Drawing) -> Text {
-  "{drawing.name_of(leg.from)} to {drawing.name_of(leg.to)}"
+pub fn ends(from: Cell, to: Cell, drawing: Drawing) -> Text {
+  "{drawing.name_of(from)} to {drawing.name_of(to)}"
+}
+
+// How high a cell is, and the section of the route that it's in.
+pub fn describe_cell(study: Study, cell: Cell) -> Text {
+  height = if cell.is_ground() {
+    "On the ground."
+  } else {
+    "{study.survey.height_of(cell).label()} up."
+  }
+
+  (from, to) = study.sketch.section_at(cell) catch _ { return height }
+  length = study.survey.climb(from, to) else panic("a section is on the route")
+  "{height} The climb from {ends(from, to, study.drawing)} is {length.label()}."
 }

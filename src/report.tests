@@ -1,5 +1,4 @@
 import ./samples { at, ladder }
-import ./study { Study }
 import ./topo { Topo }
 
 fn full_report(sketch: Topo) -> List<Text> {

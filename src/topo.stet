@@ -146,6 +146,8 @@ pub fn Topo.erase(edit self, cell: Cell) {
   }
 }
 
+pub fn Topo.measurement_count(self) -> Int { @climbs.size + @rappels.size }
+
 // Returns the stops on each side of this cell of the route. For a stop, that's the stretch that
 // leads to it.
 pub fn Topo.section_at(self, cell: Cell) -> (Cell, Cell) {

@@ -1,9 +1,10 @@
 // What the screen shows, and what each key does.
 import extra/term_ui as ui
 import extra/tui { Key, Style }
-import ./app { App, Tool }
+import ./app { App, Subject, Tool }
 import ./face
 import ./grid { Cell }
+import ./lengths { with_unit }
 import ./report { Tone }
 import ./topo { Rock }
 
@@ -37,6 +38,8 @@ pub fn show(edit app: App) {
   match app.mode {
     :roaming => roaming_keys(edit app)
     :drawing(rock, from) => drawing_keys(edit app, rock, from)
+    :aiming(from) => aiming_keys(edit app, from)
+    :measuring(subject, from, to) => length_dialog(edit app, subject, from, to)
   }
 }
 
@@ -46,7 +49,11 @@ fn editor(app: App) {
     ui.panel("Plans", width: :fixed(plans_width), () => plans(app))
   })
 
-  ui.label(app.notice, style: Style { color: :yellow, bold: true })
+  if app.notice.is_empty() {
+    ui.label(report.describe_cell(app.study, app.cursor))
+  } else {
+    ui.label(app.notice, style: Style { color: :yellow, bold: true })
+  }
 }
 
 table tone_style(tone: Tone) -> Style {
@@ -90,7 +97,7 @@ fn cursor_keys(edit app: App) {
 fn roaming_keys(edit app: App) {
   hints(
     "c crack  l ledge  o roof  e edge  r route  b bend  s stance  a anchor  x erase",
-    "Tab other plan  u undo  q quit",
+    "m measure climb  d measure rappel  Tab other plan  u undo  q quit",
   )
 
   cursor_keys(edit app)
@@ -102,6 +109,8 @@ fn roaming_keys(edit app: App) {
     if ui.is_pressed(:char(key)) { app.use_tool(tool) }
   }
 
+  if ui.is_pressed(:char('m')) { app.measure_climb() }
+  if ui.is_pressed(:char('d')) { app.aim_rappel() }
   if ui.is_pressed(:tab) { app.shows_shortened = not app.shows_shortened }
   if ui.is_pressed(:char('u')) { app.undo() }
   if ui.is_pressed(:char('U')) { app.redo() }
@@ -117,4 +126,38 @@ fn drawing_keys(edit app: App, rock: Rock, from: Cell) {
   cursor_keys(edit app)
   if ui.is_pressed(:enter) { app.pin_line(rock, from) }
   if ui.is_pressed(:escape) { app.cancel() }
+}
+
+fn aiming_keys(edit app: App, from: Cell) {
+  hints(
+    "Move to where the rappel from {app.study.drawing.name_of(from)} lands: a lower anchor, or the ground.",
+    "[ next mark down  Enter choose  Esc cancel",
+  )
+
+  cursor_keys(edit app)
+  if ui.is_pressed(:enter) { app.measure_rappel(from) }
+  if ui.is_pressed(:escape) { app.cancel() }
+}
+
+fn length_dialog(edit app: App, subject: Subject, from: Cell, to: Cell) {
+  hints("", "")
+  title = "The {subject.name} from {report.ends(from, to, app.study.drawing)}"
+  ui.dialog("length", title, () => {
+    if ui.text_input("meters", edit app.typed_length, placeholder: "measured length in meters") {
+      app.enter_length(subject, from, to)
+    }
+
+    replaced = app.replaced_by(subject, from, to)
+    for earlier in replaced {
+      stretch = report.ends(earlier.from, earlier.to, app.study.drawing)
+      ui.text("This replaces {with_unit(earlier.meters)}, from {stretch}.")
+    }
+
+    if not replaced.is_empty() and ui.is_pressed(:char('d'), mods: :ctrl, help: "forget that") {
+      app.record_length(subject, from, to, none)
+    }
+
+    if ui.is_pressed(:escape, help: "cancel") { app.cancel() }
+    ui.key_help()
+  })
 }

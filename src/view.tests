@@ -81,3 +81,34 @@ test "a long plan scrolls" {
   expect not press(edit app, "").contains("R20")
   expect press(edit app, page_down.repeat(4)).contains("R20")
 }
+
+test "a measured climb loses its label, and gets it back when it's forgotten" {
+  var app = App(ladder([7, 14]))
+  expect press(edit app, "]").contains("~14 m up. The climb from ground to A1 is ~14 m.")
+  expect press(edit app, "m").contains("The climb from ground to A1")
+  expect press(edit app, "12.5\r").contains("The climb from ground to A1 is 12.5 m.")
+  expect press(edit app, "m").contains("This replaces 12.5 m, from ground to A1.")
+  expect press(edit app, "\x04").contains("The climb from ground to A1 is ~14 m.")
+}
+
+test "a length that can't be read changes nothing, and stays to be corrected" {
+  var app = App(ladder([7]))
+  expect press(edit app, "m" + each("", "0", "q", "1,5") + "\r").contains("Enter meters from")
+  expect app.mode is :measuring(_, _, _) and app.past.is_empty()
+  _ = press(edit app, escape)
+  expect app.mode is :roaming and app.past.is_empty()
+}
+
+test "a rappel is measured from an anchor to where it lands" {
+  var app = App(ladder([7, 14]))
+  expect press(edit app, "d").contains("A rappel starts at an anchor.")
+  expect press(edit app, "]]d" + up + "\r").contains("A rappel ends at a lower anchor")
+  expect press(edit app, "[[[\r").contains("The rappel from A2 to ground")
+  expect press(edit app, "26\r").contains("R1  A2 to ground       26 m")
+}
+
+test "the user is told when a change takes a measurement with it" {
+  var app = App(ladder([7]))
+  expect press(edit app, "]d[\r15\r]a").contains("That also removed 1 measurement.")
+  expect press(edit app, "u").contains("R1  A1 to ground       15 m")
+}
