@@ -1,4 +1,5 @@
 // The state of the editor, and what the user can do to it. It knows nothing about the screen.
+import ./form { Form }
 import ./grid { Cell }
 import ./lengths { Distance }
 import ./study { Study }
@@ -13,6 +14,7 @@ pub type Mode =
   | aiming(Cell)
   // The user is typing a length.
   | measuring(Subject, Cell, Cell)
+  | choosing_gear
 
 pub type Subject = climb | rappel
 
@@ -26,6 +28,7 @@ pub data App {
   cursor: Cell,
   mode: Mode = :roaming,
   typed_length: Text = "",
+  form: Form,
   shows_shortened: Bool = false,
   // It's shown until the next key.
   notice: Text = "",
@@ -37,6 +40,7 @@ pub fn App.new(sketch: Topo) -> App {
   App {
     study: Frozen.of(Study(sketch)),
     cursor: sketch.route.first() else Cell { column: 20, row: 0 },
+    form: Form.of_topo(sketch),
   }
 }
 
@@ -123,6 +127,17 @@ pub fn App.record_length(edit self, subject: Subject, from: Cell, to: Cell, mete
     :climb => draft.measure_climb(to, meters)
     :rappel => draft.measure_rappel(from, to, meters)
   })
+}
+
+pub fn App.open_form(edit self) {
+  @form = Form.of_topo(@study.sketch)
+  @mode = :choosing_gear
+}
+
+pub fn App.submit_form(edit self) {
+  (gear, scale) = @form.read() catch mistake { return @notice.add(mistake.message) }
+  @mode = :roaming
+  @change((edit draft) => (draft.gear, draft.scale) = (gear, scale))
 }
 
 pub fn App.cancel(edit self) { @mode = :roaming }

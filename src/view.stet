@@ -40,6 +40,7 @@ pub fn show(edit app: App) {
     :drawing(rock, from) => drawing_keys(edit app, rock, from)
     :aiming(from) => aiming_keys(edit app, from)
     :measuring(subject, from, to) => length_dialog(edit app, subject, from, to)
+    :choosing_gear => gear_dialog(edit app)
   }
 }
 
@@ -97,7 +98,7 @@ fn cursor_keys(edit app: App) {
 fn roaming_keys(edit app: App) {
   hints(
     "c crack  l ledge  o roof  e edge  r route  b bend  s stance  a anchor  x erase",
-    "m measure climb  d measure rappel  Tab other plan  u undo  q quit",
+    "m measure climb  d measure rappel  g ropes  Tab other plan  u undo  q quit",
   )
 
   cursor_keys(edit app)
@@ -111,6 +112,7 @@ fn roaming_keys(edit app: App) {
 
   if ui.is_pressed(:char('m')) { app.measure_climb() }
   if ui.is_pressed(:char('d')) { app.aim_rappel() }
+  if ui.is_pressed(:char('g')) { app.open_form() }
   if ui.is_pressed(:tab) { app.shows_shortened = not app.shows_shortened }
   if ui.is_pressed(:char('u')) { app.undo() }
   if ui.is_pressed(:char('U')) { app.redo() }
@@ -160,4 +162,31 @@ fn length_dialog(edit app: App, subject: Subject, from: Cell, to: Cell) {
     if ui.is_pressed(:escape, help: "cancel") { app.cancel() }
     ui.key_help()
   })
+}
+
+fn gear_dialog(edit app: App) {
+  hints("", "")
+  ui.dialog("gear", "Ropes and scale, in meters", () => {
+    entered = [
+      form_field("Rope", edit app.form.rope),
+      form_field("Second rope, if any", edit app.form.second_rope),
+      form_field("Reserve", edit app.form.reserve),
+      form_field("Lost from a shortened rope", edit app.form.cut),
+      form_field("Height of one row", edit app.form.scale),
+    ]
+    if entered.has(true) { app.submit_form() }
+    if ui.is_pressed(:escape) { app.cancel() }
+    ui.label("Tab next field  Enter apply  Esc cancel", style: Style { dim: true })
+  })
+}
+
+// Returns true at Enter.
+fn form_field(title: Str, edit value: Text) -> Bool {
+  var is_entered = false
+  ui.row(() => {
+    ui.label(title, width: :fixed(29))
+    is_entered = ui.text_input(title, edit value)
+  })
+
+  is_entered
 }

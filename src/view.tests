@@ -7,6 +7,7 @@ const up = "\x1b[A"
 const right = "\x1b[C"
 const shift_up = "\x1b[1;2A"
 const page_down = "\x1b[6~"
+const clear_field = "\x15"
 const escape = "\x1b"
 
 fn render(edit session: ui.Session, edit app: App) -> Frame {
@@ -111,4 +112,18 @@ test "the user is told when a change takes a measurement with it" {
   var app = App(ladder([7]))
   expect press(edit app, "]d[\r15\r]a").contains("That also removed 1 measurement.")
   expect press(edit app, "u").contains("R1  A1 to ground       15 m")
+}
+
+test "the plans are made for the ropes in the form" {
+  var app = App(ladder([20]))
+  expect press(edit app, "").contains("60 m rope: 1 up, no way down")
+  screen = press(edit app, "g" + clear_field + "70\t50\t\t" + clear_field + "15\r")
+  expect screen.contains("70 + 50 m ropes: 1 up, 1 down") and screen.contains("55 + 35 m ropes")
+}
+
+test "a form with a mistake stays open, and Esc discards it" {
+  var app = App(ladder([20]))
+  expect press(edit app, "g5\tx\r").contains("The second rope has to be")
+  expect press(edit app, escape).contains("60 m rope") and app.past.is_empty()
+  expect not press(edit app, "g").contains("605")
 }
