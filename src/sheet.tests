@@ -1,0 +1,88 @@
+import ./grid
+import ./samples { at, buttress, ladder }
+import ./topo { Topo }
+
+test "the whole sheet" {
+  expect lines(Study(buttress())) == [
+    "                         60 m rope               50 m rope",
+    "       ░    A6",
+    "       ░═══×══════════   ┌P2 ~58 m   ┌R1 26 m    ┌P2 ~38 m  ┌R1 ~21 m",
+    "      ░   ¦ •  │         │           │           │          │",
+    "      ░   ¦ •  \\         │           │           │          │",
+    "      ░  ¦   •  │        │           │           │          │",
+    "     ░   ¦   •  \\        │           │           │          │",
+    "     ░  ×A5   •  \\       │           │           │          ├R2 ~14 m",
+    "     ░ ¦      •          │           │           │          │",
+    "    ░ ¦        ◉A4       │           ├R2 ~27 m   │          │",
+    "    ░×A3      :•         │           │           │          ├R3 ~22 m",
+    "    ░ ▀▀▀▀▀  : ○S2       │           │           ├P1 ~43 m  │",
+    "    ░  ¦    :••          │           │           │          │",
+    "   ░   ¦   :•            │           │           │          │",
+    "   ░   A1 ••             │           │           │          │",
+    "   ░  ═══◉═════          ├P1 22.5 m  ├R3 22.5 m  │          ├R4 22.5 m",
+    "  ░      │               │           │           │          │",
+    "  ░      •               │           │           │          │",
+    "  ░      │               │           │           │          │",
+    " ░       •               │           │           │          │",
+    " ░       │               │           │           │          │",
+    "▒▒▒▒▒▒▒▒▒•▒▒▒▒▒▒▒▒▒▒▒▒▒  └           └           └          └",
+    "",
+    "│ crack   ═ ledge   ▀ roof   ░ edge of the face   • route   ○ stance",
+    "× anchor   ◉ stance with an anchor   : rappel",
+    "¦ rappel only on the shortened rope",
+    "",
+    "60 m rope                               50 m rope",
+    "──────────────────────────────────────  ──────────────────────────────────────",
+    "Up: pitches, at most 58 m               Up: pitches, at most 48 m",
+    "P1  ground to A1     22.5 m             P1  ground to S2      ~43 m",
+    "P2  A1 to A6          ~58 m             P2  S2 to A6          ~38 m",
+    "    in all          ~80.5 m                 in all            ~81 m",
+    "",
+    "Down: rappels, at most 28 m             Down: rappels, at most 23 m",
+    "R1  A6 to A4           26 m             R1  A6 to A5          ~21 m",
+    "R2  A4 to A1          ~27 m             R2  A5 to A3          ~14 m",
+    "R3  A1 to ground     22.5 m             R3  A3 to A1          ~22 m",
+    "    in all          ~75.5 m             R4  A1 to ground     22.5 m",
+    "                                            in all          ~79.5 m",
+    "",
+    "Measured",
+    "  climb from ground to A1: 22.5 m",
+    "  rappel from A6 to A4: 26 m",
+    "",
+    "~ marks an estimate from the sketch, with a row as 4 m or more.",
+    "Each pitch, and each strand of a rappel, keeps 2 m of rope in reserve.",
+    "Check it against the rock. It knows only what was drawn and measured.",
+  ]
+}
+
+test "a plan with no way down says so, and has no rappels" {
+  page = lines(Study(ladder([14]))).join("\n")
+  expect page.contains("no way down") and page.contains("None. It would take a rappel of ~28 m,")
+  expect page.count("R1") == 2  // The full rope's, in the margin and in the list.
+}
+
+test "a traverse shares its row with the pitch before it" {
+  var sketch = ladder([20])
+  sketch.extend_route(at(50, 20))
+  expect lines(Study(sketch)).any(line => line.contains("┌P1 ~40 m, P2 ~40 m"))
+}
+
+expect lines(Study(Topo.blank()))[0] == "Nothing has been drawn."
+
+type Row = Int where 1 <= it <= 14
+
+test "with nothing measured, every leg and total is labeled as an estimate" (rises: [Row; 4]) {
+  rows = List.filled_by(4, i => grid.Coordinate(rises[..=i].sum()))
+  var legs = 0
+  for line in lines(Study(ladder(rows))) {
+    words = line.words().list()
+    for i in 1..words.size {
+      is_rope = words.get(i + 1) is some("rope" | "of" | "or") or words.get(i - 2) == "most"
+      if words[i].trim_chars(ascii_set(",.")) != "m" or is_rope { continue }
+      expect words[i - 1].starts_with("~")
+      legs += 1
+    }
+  }
+
+  expect legs >= 5
+}
