@@ -4,28 +4,28 @@ import ./topo { Topo }
 
 test "the whole sheet" {
   expect lines(Study(buttress())) == [
-    "                         60 m rope               50 m rope",
+    "                         60 m rope              50 m rope",
     "       ░    A6",
-    "       ░═══×══════════   ┌P2 ~58 m   ┌R1 26 m    ┌P2 ~38 m  ┌R1 ~21 m",
-    "      ░   ¦ •  │         │           │           │          │",
-    "      ░   ¦ •  \\         │           │           │          │",
-    "      ░  ¦   •  │        │           │           │          │",
-    "     ░   ¦   •  \\        │           │           │          │",
-    "     ░  ×A5   •  \\       │           │           │          ├R2 ~14 m",
-    "     ░ ¦      •          │           │           │          │",
-    "    ░ ¦        ◉A4       │           ├R2 ~27 m   │          │",
-    "    ░×A3      :•         │           │           │          ├R3 ~22 m",
-    "    ░ ▀▀▀▀▀  : ○S2       │           │           ├P1 ~43 m  │",
-    "    ░  ¦    :••          │           │           │          │",
-    "   ░   ¦   :•            │           │           │          │",
-    "   ░   A1 ••             │           │           │          │",
-    "   ░  ═══◉═════          ├P1 22.5 m  ├R3 22.5 m  │          ├R4 22.5 m",
-    "  ░      │               │           │           │          │",
-    "  ░      •               │           │           │          │",
-    "  ░      │               │           │           │          │",
-    " ░       •               │           │           │          │",
-    " ░       │               │           │           │          │",
-    "▒▒▒▒▒▒▒▒▒•▒▒▒▒▒▒▒▒▒▒▒▒▒  └           └           └          └",
+    "       ░═══×══════════   ┌P2 ~38 m  ┌R1 26 m    ┌P2 ~38 m  ┌R1 ~21 m",
+    "      ░   ¦ •  │         │          │           │          │",
+    "      ░   ¦ •  \\         │          │           │          │",
+    "      ░  ¦   •  │        │          │           │          │",
+    "     ░   ¦   •  \\        │          │           │          │",
+    "     ░  ×A5   •  \\       │          │           │          ├R2 ~14 m",
+    "     ░ ¦      •          │          │           │          │",
+    "    ░ ¦        ◉A4       │          ├R2 ~27 m   │          │",
+    "    ░×A3      :•         │          │           │          ├R3 ~22 m",
+    "    ░ ▀▀▀▀▀  : ○S2       ├P1 ~43 m  │           ├P1 ~43 m  │",
+    "    ░  ¦    :••          │          │           │          │",
+    "   ░   ¦   :•            │          │           │          │",
+    "   ░   A1 ••             │          │           │          │",
+    "   ░  ═══◉═════          │          ├R3 22.5 m  │          ├R4 22.5 m",
+    "  ░      │               │          │           │          │",
+    "  ░      •               │          │           │          │",
+    "  ░      │               │          │           │          │",
+    " ░       •               │          │           │          │",
+    " ░       │               │          │           │          │",
+    "▒▒▒▒▒▒▒▒▒•▒▒▒▒▒▒▒▒▒▒▒▒▒  └          └           └          └",
     "",
     "│ crack   ═ ledge   ▀ roof   ░ edge of the face   • route   ○ stance",
     "× anchor   ◉ stance with an anchor   : rappel",
@@ -34,9 +34,9 @@ test "the whole sheet" {
     "60 m rope                               50 m rope",
     "──────────────────────────────────────  ──────────────────────────────────────",
     "Up: pitches, at most 58 m               Up: pitches, at most 48 m",
-    "P1  ground to A1     22.5 m             P1  ground to S2      ~43 m",
-    "P2  A1 to A6          ~58 m             P2  S2 to A6          ~38 m",
-    "    in all          ~80.5 m                 in all            ~81 m",
+    "P1  ground to S2      ~43 m             P1  ground to S2      ~43 m",
+    "P2  S2 to A6          ~38 m             P2  S2 to A6          ~38 m",
+    "    in all            ~81 m                 in all            ~81 m",
     "",
     "Down: rappels, at most 28 m             Down: rappels, at most 23 m",
     "R1  A6 to A4           26 m             R1  A6 to A5          ~21 m",

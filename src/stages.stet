@@ -6,19 +6,20 @@ import ./lengths { Length, Meters }
 
 pub data Stage { from: Size, to: Size, length: Length }
 
-// Ways are ranked by these, in order. Of two ways that add up to the same length, the one with the
-// smaller sum of squares has the more even stages, and so more rope to spare on its longest.
-data Cost { estimates: Int, stages: Int, squares: Int }
+// Ways are ranked by these, in order. `strain` adds up the squares of the lengths, so it's least
+// where the stages are even and have the most rope to spare.
+data Cost { stages: Int, strain: Int }
 
 Cost is Ordered
 
-const no_cost = Cost { estimates: 0, stages: 0, squares: 0 }
+const no_cost = Cost { stages: 0, strain: 0 }
 
+// An estimate counts double, since it needs the spare rope more.
 fn Cost.with_stage(self, length: Length) -> Cost {
+  square = length.meters.units * length.meters.units
   Cost {
-    estimates: @estimates + if length.is_estimate { 1 } else { 0 },
     stages: @stages + 1,
-    squares: @squares + length.meters.units * length.meters.units,
+    strain: @strain + if length.is_estimate { 2 * square } else { square },
   }
 }
 

@@ -20,14 +20,21 @@ test "a stage may be just as long as the reach" {
   expect stops_along([0, 28], 27.9) is none
 }
 
-test "two measured stages are better than one estimate" {
-  way = find(2, 30, (from, to) => if to - from == 1 {
-    Length.measured(10)
-  } else {
-    Length.estimated(20_000)
+// There are two ways of two stages: by stop 1, which is partly measured, or by stop 2.
+fn middle_stop(measured: Meters, rest: Int) -> Size? {
+  way = try find(3, 58, (from, to) => match (from, to) {
+    (0, 1) => Length.measured(measured)
+    (1, 3) => Length.estimated(rest * 1000)
+    (0, 2) | (2, 3) => Length.estimated(40_000)
+    else => none
   })
 
-  expect way?.size == 2
+  way[0].to
+}
+
+test "a measured stage is preferred, but not if it leaves an estimate with no rope to spare" {
+  expect middle_stop(35, 45) == 1
+  expect middle_stop(22, 58) == 2
 }
 
 type Short = Int where 1 <= it <= 9
@@ -54,9 +61,9 @@ fn all_ways(links: [Link], from: Size, goal: Size) -> List<List<Stage>> {
   ways
 }
 
-fn rank(way: [Stage]) -> (Int, Int, Int) {
-  squares = way.sum(stage => stage.length.meters.units.pow(2))
-  (way.count(stage => stage.length.is_estimate), way.size, squares)
+fn rank(way: [Stage]) -> (Int, Int) {
+  estimates = way.filter(stage => stage.length.is_estimate)
+  (way.size, (estimates + way).sum(stage => stage.length.meters.units.pow(2)))
 }
 
 fn longest_stage(way: [Stage]) -> Meters {
