@@ -32,6 +32,8 @@ pub data App {
   shows_shortened: Bool = false,
   // It's shown until the next key.
   notice: Text = "",
+  // It's shown until a save works.
+  save_failure: Text? = none,
   undone: List<Frozen<Topo>> = [],
   past: List<Frozen<Topo>> = [],
 }
@@ -142,7 +144,7 @@ pub fn App.submit_form(edit self) {
 
 pub fn App.cancel(edit self) { @mode = :roaming }
 
-fn App.refuse(edit self, problem: Problem) { @notice.add(problem.message) }
+fn App.refuse(edit self, problem: Problem) { @notice.add("{problem.message}") }
 
 // Makes a change that can be undone, or says why it's refused.
 fn App.change(edit self, apply: fn(edit Topo) fails Problem) {

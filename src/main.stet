@@ -1,26 +1,47 @@
-// topo
+// topo FILE
 //
-// An editor for climbing topos, which plans the pitches and the rappels.
+// An editor for climbing topos, which plans the pitches and the rappels. FILE is saved as it
+// changes.
 import cli
 import io
 import screen_io { ScreenIo }
 import terminal
 import extra/term_ui as ui
 import ./app { App }
-import ./topo { Topo }
+import ./storage { TopoFile, Unreadable }
 import ./view
 
 // Sketches a rock face, and plans the ways up and down it.
-data Options is cli.Cli {}
+data Options {
+  file: cli.File,  // the topo, which is created if it's missing
+}
+
+Options is cli.Cli { file as "FILE" }
 
 // How long the program has to finish after a signal such as SIGTERM.
 const time_to_stop = 5s
+const save_interval = 250ms
+
+type Failure { message: LogLine }
+
+type State { app: App, file: TopoFile }
+
+// Editing goes on after a failure, with a warning, and the save is tried again.
+fn autosave(edit state: State) {
+  if state.file.needs_saving(state.app.study.sketch) and ui.every("save", save_interval) {
+    state.app.save_failure = none
+    state.file.save(state.app.study.sketch) catch e { state.app.save_failure = "{e}" }
+  }
+}
 
 // Takes over the terminal, runs the view until it ends, and then puts the terminal back.
-fn run_on_screen(edit app: App) -> ui.Ending {
+fn run_on_screen(edit state: State) -> ui.Ending {
+  // Keys are single, so Esc and a quick letter aren't Alt and that letter.
+  options = ui.Options { uses_mouse: false, uses_alt: false }
   (ending, received) = terminal.full_screen(time_to_stop, screen => with ScreenIo = screen.io() {
-    ui.run(edit app, (edit draft, edit provider) => with ui.View = edit provider {
-      view.show(edit draft)
+    ui.run(edit state, options, (edit draft, edit provider) => with ui.View = edit provider {
+      view.show(edit draft.app)
+      autosave(edit draft)
     })
   })
 
@@ -29,16 +50,31 @@ fn run_on_screen(edit app: App) -> ui.Ending {
   ending
 }
 
-fn main() -> u8 {
-  _ = cli.read<Options>("topo") catch e { return cli.report(e) }
-  var app = App(Topo.blank())
-  ending = run_on_screen(edit app) catch e {
-    return io.report(1, "topo: can't use the terminal: {e}")
+fn edit_topo(path: Path) -> u8 {
+  (file, sketch) = storage.open(path)
+  var state = State { app: App(sketch), file }
+  ending = run_on_screen(edit state) catch e {
+    fail Failure { message: "can't use the terminal: {e}" }
   }
 
-  // Save the user's work however it ended, but act on what they chose only after a quit.
+  state.file.save(state.app.study.sketch) catch e {
+    Console.print(storage.to_json(state.app.study.sketch).trim_end())
+    fail Failure { message: "can't save the topo, so it's printed above to be kept by hand: {e}" }
+  }
+
   match ending {
     :quit => 0
     :interrupted => 130  // as a shell reports Ctrl-C
+  }
+}
+
+fn main() -> u8 {
+  options = cli.read<Options>("topo") catch e { return cli.report(e) }
+  edit_topo(options.file.path()) catch e {
+    match e {
+      Failure(failure) => io.report(1, "topo: {failure.message}")
+      Unreadable(file) => io.report(1, "topo: that file doesn't hold a valid topo: {file.reason}")
+      io.Error(error) => io.report(1, "topo: {error}")
+    }
   }
 }

@@ -1,4 +1,5 @@
 // What the user has drawn and entered, and the ways to change it.
+import json { Json }
 import ./grid { Cell, cells_between, span }
 import ./lengths { Distance }
 import ./ropes { Gear }
@@ -25,8 +26,10 @@ pub data Topo {
   rappels: List<Measurement>,
 }
 
-// Why a change is refused.
-pub table Problem      | message: Str {
+pub Topo is Json { is_saved = true }
+
+// Why a change or a file is refused.
+pub table Problem      | message: LogLine {
   mark_on_ground       | "Stances and anchors go above the ground."
   start_above_ground   | "The route has to start on the ground."
   bend_on_ground       | "Only the route's start can be on the ground."

@@ -45,6 +45,10 @@ pub fn show(edit app: App) {
 }
 
 fn editor(app: App) {
+  if app.save_failure is some(reason) {
+    ui.text("Not saved: {reason}", style: Style { color: :red, reverse: true })
+  }
+
   ui.row(height: :fill, () => {
     ui.panel("Topo", width: :fill, () => ui.canvas((edit frame) => face.paint(edit frame, app)))
     ui.panel("Plans", width: :fixed(plans_width), () => plans(app))

@@ -1,0 +1,48 @@
+// The topo's file.
+import file_changes
+import io
+import json
+import ./topo { Problem, Topo }
+
+pub type Unreadable { pub reason: LogLine }
+
+pub type TopoFile {
+  path: Path,
+  // What the file held when it was last seen, or none if it was missing.
+  known: List<u8>?,
+  // A save that fails may still have reached the file, so that isn't someone else's change.
+  attempted: List<u8>?,
+  // The topo that doesn't need saving. It's none after a save has failed.
+  settled: Topo?,
+}
+
+pub fn to_json(sketch: Topo) -> Text { json.encode(sketch) + "\n" }
+
+pub fn from_json(bytes: [u8]) -> Topo {
+  sketch = json.decode_saved<Topo>(bytes) catch e { fail Unreadable { reason: "{e}" } }
+  sketch.check() catch Problem(problem) { fail Unreadable { reason: problem.message } }
+  sketch
+}
+
+// A missing file gives a blank topo, and isn't created until there's something to save.
+pub fn open(path: Path) -> (TopoFile, Topo) {
+  known = file_changes.snapshot(path).bytes
+  sketch = if known is some(bytes) { from_json(bytes) } else { Topo.blank() }
+  (TopoFile { path, known, attempted: none, settled: sketch }, sketch)
+}
+
+pub fn TopoFile.needs_saving(self, sketch: Topo) -> Bool { @settled != sketch }
+
+// Fails with `changed` rather than write over what someone else has saved.
+pub fn TopoFile.save(edit self, sketch: Topo) {
+  if not @needs_saving(sketch) { return }
+
+  current = file_changes.snapshot(@path)
+  is_ours = current.bytes == @known or (@attempted is not none and current.bytes == @attempted)
+  if not is_ours { fail io.error(@path, :changed) }
+
+  bytes = to_json(sketch).into_bytes()
+  (@known, @attempted, @settled) = (current.bytes, bytes, none)
+  current.replace_if_unchanged(@path, bytes)
+  (@known, @attempted, @settled) = (bytes, none, sketch)
+}

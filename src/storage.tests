@@ -1,0 +1,48 @@
+import system { FakeDisk }
+import ./samples { at, buttress, ladder }
+
+with Fs, Disk, FileInfo, FileControl = FakeDisk.new()
+
+const first_version = `{"scale":2.0,"gear":{"rope":60.0,"reserve":2.0,"cut":10.0},"lines":[{"rock":"ledge","from":{"column":8,"row":7},"to":{"column":12,"row":7}}],"stances":[{"column":10,"row":7}],"anchors":[{"column":10,"row":7}],"route":[{"column":10,"row":0},{"column":10,"row":7}],"climbs":[{"from":{"column":10,"row":0},"to":{"column":10,"row":7},"meters":12.5}],"rappels":[]}`
+
+test "a topo reads back as it was saved" {
+  expect from_json(to_json(buttress())) == buttress()
+  expect from_json(first_version).climbs[0].meters == 12.5
+}
+
+test "a file that was edited into nonsense is refused" {
+  (good, bad) = each(
+    (`"reserve":2.0`, `"reserve":-2.0`),
+    (`"reserve":2.0,`, ""),
+    (`"meters":12.5`, `"meters":0`),
+    (`"row":7`, `"row":1000`),
+    (`"route":[{"column":10,"row":0}`, `"route":[{"column":10,"row":1}`),
+    (`"row":7},"meters"`, `"row":8},"meters"`),
+    (
+      `"rappels":[]`,
+      `"rappels":[{"from":{"column":1,"row":7},"to":{"column":1,"row":0},"meters":9}]`,
+    ),
+    (`"rappels":[]`, `"rappels":[],"from_a_later_version":1`),
+  )
+  expect from_json(first_version.replace(good, bad)) fails Unreadable { .. }
+}
+
+test "of two editors, the second doesn't write over the first" {
+  var first = open("wall.topo").0, second = open("wall.topo").0
+  first.save(ladder([5]))
+  expect second.save(ladder([9])) fails io.Error { reason: :changed, .. }
+  first.save(ladder([5, 6]))
+  expect open("wall.topo").1 == ladder([5, 6]) and second.needs_saving(ladder([9]))
+}
+
+test "after saves that fail at any point, the next one works" {
+  var file = open("wall.topo").0
+  simulate(() => {
+    file.save(ladder([5])) catch _ {}
+    file.save(ladder([6])) catch _ {}
+  })
+
+  last = each(Topo.blank(), ladder([5]), ladder([7]))
+  file.save(last)
+  expect open("wall.topo").1 == last
+}
