@@ -2,6 +2,7 @@
 import ./form { Form }
 import ./grid { Cell }
 import ./lengths { Distance }
+import ./sheet
 import ./study { Study }
 import ./topo { Line, Measurement, Problem, Rock, Topo }
 
@@ -15,6 +16,8 @@ pub type Mode =
   // The user is typing a length.
   | measuring(Subject, Cell, Cell)
   | choosing_gear
+  // The lines of the sheet fill the screen.
+  | previewing(Frozen<List<Text>>)
 
 pub type Subject = climb | rappel
 
@@ -30,6 +33,9 @@ pub data App {
   typed_length: Text = "",
   form: Form,
   shows_shortened: Bool = false,
+  // How far the preview is scrolled sideways.
+  preview_column: Size = 0,
+  prints_on_exit: Bool = false,
   // It's shown until the next key.
   notice: Text = "",
   // It's shown until a save works.
@@ -140,6 +146,11 @@ pub fn App.submit_form(edit self) {
   (gear, scale) = @form.read() catch mistake { return @notice.add(mistake.message) }
   @mode = :roaming
   @change((edit draft) => (draft.gear, draft.scale) = (gear, scale))
+}
+
+pub fn App.preview(edit self) {
+  @preview_column = 0
+  @mode = :previewing(Frozen.of(sheet.lines(@study)))
 }
 
 pub fn App.cancel(edit self) { @mode = :roaming }

@@ -1,4 +1,4 @@
-// topo FILE
+// topo FILE [--print]
 //
 // An editor for climbing topos, which plans the pitches and the rappels. FILE is saved as it
 // changes.
@@ -8,12 +8,15 @@ import screen_io { ScreenIo }
 import terminal
 import extra/term_ui as ui
 import ./app { App }
+import ./sheet
 import ./storage { TopoFile, Unreadable }
+import ./study { Study }
 import ./view
 
 // Sketches a rock face, and plans the ways up and down it.
 data Options {
   file: cli.File,  // the topo, which is created if it's missing
+  print: Bool,     // print the drawing and both plans, without opening the editor
 }
 
 Options is cli.Cli { file as "FILE" }
@@ -50,6 +53,10 @@ fn run_on_screen(edit state: State) -> ui.Ending {
   ending
 }
 
+fn print_sheet(study: Study) {
+  for line in sheet.lines(study) { Console.print(line) }
+}
+
 fn edit_topo(path: Path) -> u8 {
   (file, sketch) = storage.open(path)
   var state = State { app: App(sketch), file }
@@ -57,6 +64,7 @@ fn edit_topo(path: Path) -> u8 {
     fail Failure { message: "can't use the terminal: {e}" }
   }
 
+  if state.app.prints_on_exit { print_sheet(state.app.study) }
   state.file.save(state.app.study.sketch) catch e {
     Console.print(storage.to_json(state.app.study.sketch).trim_end())
     fail Failure { message: "can't save the topo, so it's printed above to be kept by hand: {e}" }
@@ -68,9 +76,15 @@ fn edit_topo(path: Path) -> u8 {
   }
 }
 
+fn run(options: Options) -> u8 {
+  if not options.print { return edit_topo(options.file.path()) }
+  print_sheet(Study(storage.from_json(io.read(options.file.path()))))
+  0
+}
+
 fn main() -> u8 {
   options = cli.read<Options>("topo") catch e { return cli.report(e) }
-  edit_topo(options.file.path()) catch e {
+  run(options) catch e {
     match e {
       Failure(failure) => io.report(1, "topo: {failure.message}")
       Unreadable(file) => io.report(1, "topo: that file doesn't hold a valid topo: {file.reason}")

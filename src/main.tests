@@ -7,7 +7,7 @@ import extra/tui
 import server/scenarios {
   HostProcess, becomes_true, main_host, read_file, run_command, start_command, write_file,
 }
-import ./samples { at }
+import ./samples { at, buttress }
 import ./topo { Topo }
 
 const up = "\x1b[A"
@@ -130,4 +130,26 @@ test "the terminal is put back after q, and after SIGTERM"
   code = main()
   expect Terminal.mode is :normal and Stdout.out.contains("Topo")
   expect if is_signaled { Signals.exit_signal == :term } else { code == 0 }
+}
+
+test "--print prints the sheet, and needs no terminal" with scenarios {
+  on_machine(() => {
+    missing = run_command("wall.topo --print")
+    expect missing.exit_code == 1 and missing.stderr.contains("no such file")
+
+    write_file("wall.topo", storage.to_json(buttress()))
+    result = run_command("wall.topo --print")
+    expect result.exit_code == 0
+    expect result.stdout.lines() == sheet.lines(Study(buttress())).map(line => line[..])
+  })
+}
+
+test "p and Enter leave the sheet on the terminal" with scenarios {
+  on_machine(() => {
+    editor = start_editor()
+    press(editor, up + "rap", "Enter print and quit")
+    editor.type_text("\r")
+    expect editor.wait_for_exit(5s) == 0
+    expect screen(editor).contains("R1  A1 to ground") and not screen(editor).contains("Esc back")
+  })
 }

@@ -34,13 +34,14 @@ pub fn show(edit app: App) {
     false
   })
 
-  editor(app)
+  if app.mode is not :previewing(_) { editor(app) }
   match app.mode {
     :roaming => roaming_keys(edit app)
     :drawing(rock, from) => drawing_keys(edit app, rock, from)
     :aiming(from) => aiming_keys(edit app, from)
     :measuring(subject, from, to) => length_dialog(edit app, subject, from, to)
     :choosing_gear => gear_dialog(edit app)
+    :previewing(lines) => preview(edit app, lines)
   }
 }
 
@@ -102,7 +103,7 @@ fn cursor_keys(edit app: App) {
 fn roaming_keys(edit app: App) {
   hints(
     "c crack  l ledge  o roof  e edge  r route  b bend  s stance  a anchor  x erase",
-    "m measure climb  d measure rappel  g ropes  Tab other plan  u undo  q quit",
+    "m measure climb  d measure rappel  g ropes  Tab plan  p print  u undo  q quit",
   )
 
   cursor_keys(edit app)
@@ -117,6 +118,7 @@ fn roaming_keys(edit app: App) {
   if ui.is_pressed(:char('m')) { app.measure_climb() }
   if ui.is_pressed(:char('d')) { app.aim_rappel() }
   if ui.is_pressed(:char('g')) { app.open_form() }
+  if ui.is_pressed(:char('p')) { app.preview() }
   if ui.is_pressed(:tab) { app.shows_shortened = not app.shows_shortened }
   if ui.is_pressed(:char('u')) { app.undo() }
   if ui.is_pressed(:char('U')) { app.redo() }
@@ -193,4 +195,16 @@ fn form_field(title: Str, edit value: Text) -> Bool {
   })
 
   is_entered
+}
+
+fn preview(edit app: App, lines: [Text]) {
+  ui.scroll_list("sheet", lines.size, i => ui.label(lines[i], first_column: app.preview_column))
+  ui.label("Arrows scroll  Enter print and quit  Esc back", style: Style { reverse: true })
+  if ui.is_pressed(:left) { app.preview_column = max(app.preview_column - stride, 0) }
+  if ui.is_pressed(:right) { app.preview_column += stride }
+  if ui.is_pressed(:escape) or ui.is_pressed(:char('q')) { app.cancel() }
+  if ui.is_pressed(:enter) {
+    app.prints_on_exit = true
+    ui.quit()
+  }
 }

@@ -127,3 +127,11 @@ test "a form with a mistake stays open, and Esc discards it" {
   expect press(edit app, escape).contains("60 m rope") and app.past.is_empty()
   expect not press(edit app, "g").contains("605")
 }
+
+test "the preview scrolls, and Esc leaves it without printing" {
+  var app = App(ladder([14, 28]))
+  expect press(edit app, "p").contains("┌R1 ~28 m")
+  expect press(edit app, page_down.repeat(3)).contains("Check it against the rock")
+  expect not press(edit app, right.repeat(2)).contains("◉")
+  expect press(edit app, escape).contains("Plans") and not app.prints_on_exit
+}
