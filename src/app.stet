@@ -16,6 +16,7 @@ pub type Mode =
   // The user is typing a length.
   | measuring(Subject, Cell, Cell)
   | choosing_gear
+  | reading_help
   // The lines of the sheet fill the screen.
   | previewing(Frozen<List<Text>>)
 

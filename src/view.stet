@@ -4,6 +4,7 @@ import extra/tui { Key, Style }
 import ./app { App, Subject, Tool }
 import ./face
 import ./grid { Cell }
+import ./help
 import ./lengths { with_unit }
 import ./report { Tone }
 import ./topo { Rock }
@@ -15,7 +16,14 @@ const plans_width = 37
 
 const first_steps = "Move up the face with the arrows, and press r at each turn of the route. Mark its stances with s, and its anchors with a."
 
-const arrows: List<(Key, Int, Int)> = [(:left, -1, 0), (:right, 1, 0), (:up, 0, 1), (:down, 0, -1)]
+// Each has a letter too, since some terminals don't send Shift with an arrow.
+const arrows: List<(Key, Char, Int, Int)> = [
+  (:left, 'H', -1, 0),
+  (:right, 'L', 1, 0),
+  (:up, 'K', 0, 1),
+  (:down, 'J', 0, -1),
+]
+
 const pens: List<(Char, Rock)> = [('c', :crack), ('l', :ledge), ('o', :roof), ('e', :edge)]
 
 const tools: List<(Char, Tool)> = [
@@ -34,13 +42,15 @@ pub fn show(edit app: App) {
     false
   })
 
-  if app.mode is not :previewing(_) { editor(app) }
-  match app.mode {
+  if app.mode is not (:previewing(_) | :reading_help) { editor(app) }
+  mode = copy app.mode
+  match mode {
     :roaming => roaming_keys(edit app)
     :drawing(rock, from) => drawing_keys(edit app, rock, from)
     :aiming(from) => aiming_keys(edit app, from)
     :measuring(subject, from, to) => length_dialog(edit app, subject, from, to)
     :choosing_gear => gear_dialog(edit app)
+    :reading_help => help_page(edit app)
     :previewing(lines) => preview(edit app, lines)
   }
 }
@@ -52,7 +62,7 @@ fn editor(app: App) {
 
   ui.row(height: :fill, () => {
     ui.panel("Topo", width: :fill, () => ui.canvas((edit frame) => face.paint(edit frame, app)))
-    ui.panel("Plans", width: :fixed(plans_width), () => plans(app))
+    ui.panel("Plans (Tab to switch)", width: :fixed(plans_width), () => plans(app))
   })
 
   if app.notice.is_empty() {
@@ -91,9 +101,11 @@ fn hints(first: Str, second: Str) {
 }
 
 fn cursor_keys(edit app: App) {
-  for (key, right, up) in arrows {
+  for (key, letter, right, up) in arrows {
     if ui.is_pressed(key) { app.move_cursor(right, up) }
-    if ui.is_pressed(key, mods: :shift) { app.move_cursor(right * stride, up * stride) }
+    if ui.is_pressed(key, mods: :shift) or ui.is_pressed(:char(letter)) {
+      app.move_cursor(right * stride, up * stride)
+    }
   }
 
   if ui.is_pressed(:char(']')) { app.jump(true) }
@@ -103,7 +115,7 @@ fn cursor_keys(edit app: App) {
 fn roaming_keys(edit app: App) {
   hints(
     "c crack  l ledge  o roof  e edge  r route  b bend  s stance  a anchor  x erase",
-    "m measure climb  d measure rappel  g ropes  Tab plan  p print  u undo  q quit",
+    "m measure climb  d measure rappel  g ropes  p print  u undo  ? help  q quit",
   )
 
   cursor_keys(edit app)
@@ -119,6 +131,7 @@ fn roaming_keys(edit app: App) {
   if ui.is_pressed(:char('d')) { app.aim_rappel() }
   if ui.is_pressed(:char('g')) { app.open_form() }
   if ui.is_pressed(:char('p')) { app.preview() }
+  if ui.is_pressed(:char('?')) { app.mode = :reading_help }
   if ui.is_pressed(:tab) { app.shows_shortened = not app.shows_shortened }
   if ui.is_pressed(:char('u')) { app.undo() }
   if ui.is_pressed(:char('U')) { app.redo() }
@@ -206,5 +219,13 @@ fn preview(edit app: App, lines: [Text]) {
   if ui.is_pressed(:enter) {
     app.prints_on_exit = true
     ui.quit()
+  }
+}
+
+fn help_page(edit app: App) {
+  ui.scroll("help", () => ui.text(help.page))
+  ui.label("Arrows scroll  Esc back", style: Style { reverse: true })
+  if ui.is_pressed(:escape) or ui.is_pressed(:char('q')) or ui.is_pressed(:char('?')) {
+    app.cancel()
   }
 }

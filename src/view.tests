@@ -135,3 +135,10 @@ test "the preview scrolls, and Esc leaves it without printing" {
   expect not press(edit app, right.repeat(2)).contains("◉")
   expect press(edit app, escape).contains("Plans") and not app.prints_on_exit
 }
+
+test "? explains the keys" {
+  var app = App(Topo.blank())
+  expect press(edit app, "?").contains("so do H, J, K and L")
+  expect press(edit app, page_down).contains("Changes are saved")
+  expect press(edit app, escape + "KKLJ").contains("Topo") and app.cursor == at(25, 5)
+}
