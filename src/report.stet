@@ -51,14 +51,17 @@ fn rigging(plan: Plan) -> Text? {
 fn describe_way(way: Way, direction: Direction, reach: Meters, drawing: Drawing) -> List<Remark> {
   limit = if reach > 0 { "at most {with_unit(reach)}" } else { "no rope to spare" }
   heading = Remark { text: "{direction.title}: {direction.plural}, {limit}", tone: :heading }
-  trouble = match way {
+  troubles: List<Text> = match way {
     :found(legs) => return [heading] + list_legs(legs, direction, drawing)
-    :no_route => "There's no route yet."
-    :no_top_anchor => "None. There's no anchor at the top of the route."
-    :too_long(leg) => "None. It would take a {direction.noun} of {leg.length.label()}, from {ends(leg.from, leg.to, drawing)}."
+    :no_route => ["There's no route yet."]
+    :no_top_anchor => ["None. The top has no anchor."]
+    :too_long(leg) => [
+      "None. This {direction.noun} is too long:",
+      "{ends(leg.from, leg.to, drawing)}, {leg.length.label()}",
+    ]
   }
 
-  [heading, Remark { text: trouble, tone: :warning }]
+  [heading] + troubles.map(text => Remark { text, tone: :warning })
 }
 
 fn list_legs(legs: [Leg], direction: Direction, drawing: Drawing) -> List<Remark> {
@@ -92,7 +95,14 @@ pub fn describe_cell(study: Study, cell: Cell) -> Text {
     "{study.survey.height_of(cell).label()} up."
   }
 
-  (from, to) = study.sketch.section_at(cell) catch _ { return height }
+  (from, to) = study.sketch.section_at(cell) catch _ {
+    return if study.sketch.stances.has(cell) {
+      "{height} This stance is off the route, so no pitch ends here."
+    } else {
+      height
+    }
+  }
+
   length = study.survey.climb(from, to) else panic("a section is on the route")
   "{height} The climb from {ends(from, to, study.drawing)} is {length.label()}."
 }

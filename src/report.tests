@@ -27,10 +27,12 @@ test "each leg has its ends and its length, and so do the totals" {
 test "where there's no way, it says what's in the way, and lists no legs" {
   expect full_report(ladder([5, 40])) == [
     "Up: pitches, at most 58 m",
-    "None. It would take a pitch of ~70 m, from A1 to A2.",
+    "None. This pitch is too long:",
+    "A1 to A2, ~70 m",
     "",
     "Down: rappels, at most 28 m",
-    "None. It would take a rappel of ~70 m, from A2 to A1.",
+    "None. This rappel is too long:",
+    "A2 to A1, ~70 m",
   ]
 }
 
@@ -40,4 +42,11 @@ test "with two ropes, it says how to rig them" {
   expect full_report(sketch).last() == "Tie both ropes together."
   sketch.gear.second_rope = 90
   expect full_report(sketch).last() == "Double the 90 m rope."
+}
+
+test "a stance that's off the route is pointed out" {
+  var sketch = ladder([20])
+  sketch.toggle_stance(at(11, 5))
+  expect describe_cell(Study(sketch), at(11, 5)).contains("off the route")
+  expect describe_cell(Study(sketch), at(12, 5)) == "~10 m up."
 }

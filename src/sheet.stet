@@ -85,16 +85,8 @@ fn legend(drawing: Drawing) -> List<Text> {
 }
 
 fn plan_column(plan: Plan, study: Study) -> List<Text> {
-  var column: List<Text> = [report.rope_title(plan.ropes), "─".repeat(list_width)]
-  for remark in report.describe(plan, study.drawing) {
-    if remark.tone is :warning {
-      column += wrap(remark.text.words().map(word => Text(word)), " ", list_width)
-    } else {
-      column.push(remark.text)
-    }
-  }
-
-  column
+  heading: List<Text> = [report.rope_title(plan.ropes), "─".repeat(list_width)]
+  heading + report.describe(plan, study.drawing).map(remark => remark.text)
 }
 
 fn measurements(study: Study) -> List<Text> {
@@ -121,6 +113,20 @@ fn wrap(pieces: [Text], separator: Str, width: Int) -> List<Text> {
   }
 
   filled
+}
+
+// What's left of a line from this column on. A number that the edge cuts is blanked, since the rest
+// of it would read as a shorter length, or as one that was measured.
+pub fn from_column(line: Str, first: Size) -> Text {
+  var shown = "", is_cut = false
+  for column, symbol in line.char_list() {
+    is_cut = symbol is ('~' | '.' | '0'..='9') and (column < first or is_cut)
+    if column >= first {
+      shown.push_char(if is_cut { ' ' } else { symbol })
+    }
+  }
+
+  shown
 }
 
 // Every character on the sheet is one column wide.

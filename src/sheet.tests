@@ -57,7 +57,7 @@ test "the whole sheet" {
 
 test "a plan with no way down says so, and has no rappels" {
   page = lines(Study(ladder([14]))).join("\n")
-  expect page.contains("no way down") and page.contains("None. It would take a rappel of ~28 m,")
+  expect page.contains("no way down") and page.contains("A1 to ground, ~28 m")
   expect page.count("R1") == 2  // The full rope's, in the margin and in the list.
 }
 
@@ -85,4 +85,9 @@ test "with nothing measured, every leg and total is labeled as an estimate" (ris
   }
 
   expect legs >= 5
+}
+
+test "scrolling sideways never parts an estimate from its label" {
+  expect from_column("R1 ~28.5 m", 3) == "~28.5 m"
+  expect from_column("R1 ~28.5 m  R2 9 m", each(4..9)).trim() == "m  R2 9 m"
 }

@@ -7,6 +7,7 @@ import ./grid { Cell }
 import ./help
 import ./lengths { with_unit }
 import ./report { Tone }
+import ./sheet
 import ./topo { Rock }
 
 // How many cells Shift and an arrow move the cursor.
@@ -211,7 +212,11 @@ fn form_field(title: Str, edit value: Text) -> Bool {
 }
 
 fn preview(edit app: App, lines: [Text]) {
-  ui.scroll_list("sheet", lines.size, i => ui.label(lines[i], first_column: app.preview_column))
+  ui.scroll_list(
+    "sheet",
+    lines.size,
+    i => ui.label(sheet.from_column(lines[i], app.preview_column)),
+  )
   ui.label("Arrows scroll  Enter print and quit  Esc back", style: Style { reverse: true })
   if ui.is_pressed(:left) { app.preview_column = max(app.preview_column - stride, 0) }
   if ui.is_pressed(:right) { app.preview_column += stride }
