@@ -2,6 +2,7 @@
 //
 // Keep this to starting, a key or two and quitting. Test whole screens with a ui.Session.
 import exec
+import io
 import net
 import settings
 import tasks
@@ -29,9 +30,14 @@ fn main() {
   terminal = Exec.stream(child, :input) else panic("it has no terminal")
   var screen = tui.Pane.new(80, 24, 0)
   wait_for(terminal, edit screen, "Topo")
+  terminal.add("KKrsa".bytes)
+  wait_for(terminal, edit screen, "60 m rope: 1 up, 1 down")
+  terminal.add("m24.5\r".bytes)
+  wait_for(terminal, edit screen, "50 m rope: 1 up, no way down")
   terminal.add("q".bytes)
 
   // Read to the end, since it can't end while the terminal's buffer is full.
   while tasks.limit_waits(10s, () => terminal.next()) is not none {}
   if not exec.wait_for_end(child) is :exited(0) { panic("it didn't end cleanly") }
+  if not io.read_text("wall.topo").contains("24.5") { panic("it didn't save the measurement") }
 }

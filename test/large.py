@@ -1,0 +1,36 @@
+#!/usr/bin/env python3
+# Prints a face of the greatest height and width, with a measured stance and three anchors on each
+# of its rows, and checks the plans.
+import json, os, re, subprocess
+
+
+def cell(column, row):
+    return {"column": column, "row": row}
+
+
+rows = range(1, 1000)
+topo = {
+    "scale": 2,
+    "gear": {"rope": 60, "reserve": 2, "cut": 10},
+    "lines": [{"rock": "ledge", "from": cell(0, row), "to": cell(999, row)} for row in rows],
+    "stances": [cell(500, row) for row in rows],
+    "anchors": [cell(column, row) for row in rows for column in (0, 500, 999)],
+    "route": [cell(500, 0), cell(500, 999)],
+    "climbs": [{"from": cell(500, row - 1), "to": cell(500, row), "meters": 7} for row in rows],
+    "rappels": [],
+}
+with open("large.topo", "w") as file:
+    json.dump(topo, file)
+
+sheet = subprocess.run(
+    [os.environ["PROGRAM"], "large.topo", "--print"],
+    check=True, capture_output=True, encoding="utf-8", timeout=60,
+).stdout
+
+# Each row is 7 m, so the full rope rappels four rows at a time, and the shortened one three.
+rappels = [int(meters) for meters in re.findall(r"R\d+ +A\d+ to \w+ +(\d+) m", sheet)]
+assert len(rappels) == 250 + 333, len(rappels)
+assert sum(rappels) == 2 * 999 * 7 and max(rappels) == 28
+
+# They lead eight rows at a time, and six.
+assert len(re.findall(r"P\d+ +\w+ to A\d+ +\d+ m", sheet)) == 125 + 167
