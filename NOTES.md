@@ -13,3 +13,29 @@
 5. If there's a way up or down for my ropes, I'm shown one.
 6. A sketch that's drawn too short never hides a length that I measured.
 7. My topo isn't lost or written over without my being told.
+
+## Other rules
+**Ropes**
+- A new topo has one 60 m rope, 2 m of reserve, 10 m lost from a shortened rope, and 2 m to a row. A column is half a row.
+- A pitch is led on the first rope, and may use all of it but the reserve.
+- With two ropes, the plan says whether to tie them together or to double the longer one.
+
+**Lengths**
+- They're in meters, to a tenth, and what's entered is at most 10,000. Estimates are rounded up to a whole meter.
+- A climb is measured from one stance to the next. It counts as measured only if all of it was, so a part of a measured stretch is an estimate.
+- A new measurement replaces the climbs that it overlaps, and the dialog lists them first. A measurement is removed, with a notice, when one of its ends is.
+- A rappel has the length that was measured for it. Failing that, it has the length of the climb between its ends, if all of that was measured. That becomes an estimate if a measured rappel shows those rows to be taller. Any other rappel is estimated along a straight line.
+- Where a measurement shows that rows are drawn too short, every estimate across those rows is stretched to match. Rows that are drawn too long aren't shrunk.
+
+**Plans**
+- The best way has the fewest legs, and then the most even ones, with some preference for those that were measured.
+- The route's start and top count as stances. Any other stance counts only if it's on the route. An anchor isn't a stance unless it's marked as one, and may be off the route.
+- A descent needs an anchor at the route's top. It has no walking or downclimbing, even along a ledge. Cracks, ledges, roofs and edges are only drawn, and don't change a plan.
+- A rappel goes down, and at most a column sideways for each row, unless it was measured as a rappel. One to the ground lands straight below its anchor, and the ground is level.
+- Where there's no way, the plan names the leg that decides how much rope it would take, and offers no part of a way.
+
+**The drawing and its file**
+- The grid is 1,000 cells each way. There's one route, which starts on the ground and can't cross itself.
+- Marks are numbered from the bottom up, so adding one renumbers those above it.
+- The file is JSON. It's created at the first change, and saved within a quarter of a second of each. Undo goes back to when it was opened.
+- A file that isn't a valid topo, or that someone else has changed since, is never written over. While saving fails, the screen says so. If it still fails at the end, the topo is printed as JSON and the exit code is 1.
