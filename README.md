@@ -59,7 +59,7 @@ Those hold for the lengths that the program has worked out.
 
 ## What's only tested
 - Working out those lengths, and which of them count as measured. That includes that a sketch drawn too short never hides a measurement.
-- That the search is given every stance and anchor, and that it picks the best way. Both are compared with trying every way on small faces.
+- That a plan is offered whenever the face has one, since that needs the search to be given every stance and anchor. Also that the best way is picked. The search and the descent are compared with trying every way on small inputs.
 - That the screen and the sheet show the right plans, with every estimate labeled.
 - Editing, undo and saving, including a full disk and two editors on one file.
 

@@ -60,13 +60,21 @@ pub fn Topo.blank() -> Topo {
 pub fn Topo.changed(self, change: fn(edit Topo) fails Problem) -> Topo {
   var draft = copy self
   change(edit draft)
+  draft.check_drawing()
   draft.climbs = draft.fitting_climbs()
   draft.rappels = draft.fitting_rappels()
-  draft.check()
   draft
 }
 
 pub fn Topo.check(self) {
+  @check_drawing()
+  if @fitting_climbs().size < @climbs.size or @fitting_rappels().size < @rappels.size {
+    fail Problem.stray_measurement
+  }
+}
+
+// This comes first, since a measurement has no one place on a route that runs over itself.
+fn Topo.check_drawing(self) {
   if @marks().any(cell => cell.is_ground()) { fail Problem.mark_on_ground }
   for i, bend in @route {
     if i == 0 and not bend.is_ground() { fail Problem.start_above_ground }
@@ -76,9 +84,6 @@ pub fn Topo.check(self) {
 
   path = @path()
   if Set.of(path).size < path.size { fail Problem.route_crosses_itself }
-  if @fitting_climbs().size < @climbs.size or @fitting_rappels().size < @rappels.size {
-    fail Problem.stray_measurement
-  }
 }
 
 // Every cell that the route passes through, from the ground up.

@@ -84,3 +84,9 @@ test "a measurement goes when one of its ends does" {
   expect sketch.rappels.is_empty() and sketch.climbs.size == 1
   expect sketch.changed((edit draft) => draft.erase(at(10, 20))).climbs.is_empty()
 }
+
+test "a measured route that would run over itself is refused" {
+  var sketch = Topo { ..Topo.blank(), route: [at(19, 0), at(19, 1), at(14, 1), at(9, 1)] }
+  sketch.measure_climb(at(9, 1), 0.1)
+  expect sketch.changed((edit draft) => draft.extend_route(at(9, 0))) fails :route_crosses_itself
+}
