@@ -1,6 +1,6 @@
 // The way up and the way down, for one set of ropes.
 import ./grid { Cell }
-import ./lengths { Length }
+import ./lengths { Allowance, Length }
 import ./ropes { Ropes }
 import ./stages
 import ./survey { Survey }
@@ -12,10 +12,46 @@ pub data Leg { from: Cell, to: Cell, length: Length }
 // `too_long` holds the leg that decides how much rope it would take.
 pub type Way = found(List<Leg>) | too_long(Leg) | no_route | no_top_anchor
 
-pub data Plan { ropes: Ropes, pitches: Way, descent: Way }
+pub type Plan { pub readonly ropes: Ropes, pub readonly pitches: Way, pub readonly descent: Way }
+  // Every leg fits the ropes that the plan is shown under.
+  claim every leg in @pitches.legs() { leg.length.meters + @ropes.reserve <= @ropes.main }
+  claim every leg in @descent.legs() { @ropes.can_rappel(leg.length.meters) }
 
 pub fn Plan.new(sketch: Topo, survey: Survey, ropes: Ropes) -> Plan {
   Plan { ropes, pitches: pitches(sketch, survey, ropes), descent: descent(sketch, survey, ropes) }
+}
+
+// How to hang two ropes for a descent. `doubled` holds the length of the one to use.
+pub type Rigging = doubled(Allowance) | tied
+
+// It's none if there's just one rope, or no descent.
+pub fn Plan.rigging(self) -> Rigging? {
+  claim (result is not none) == (@ropes.second is not none and @descent.legs().size > 0)
+
+  // A team that does as it's told has the reserve left on both strands, on every rappel.
+  claim if result is some(:doubled(rope)) {
+    (rope == @ropes.main or @ropes.second == rope) and every leg in @descent.legs() {
+      2 * (leg.length.meters.units + @ropes.reserve.units) <= rope.units
+    }
+  }
+
+  claim if result is some(:tied) and @ropes.second is some(second) {
+    every leg in @descent.legs() {
+      leg.length.meters + @ropes.reserve <= min(@ropes.main, second)
+    }
+  }
+
+  // The ropes are tied only if neither would do by itself.
+  claim if result is some(:tied) and @ropes.second is some(second) {
+    any leg in @descent.legs() {
+      2 * (leg.length.meters.units + @ropes.reserve.units) > max(@ropes.main, second).units
+    }
+  }
+
+  second = try @ropes.second
+  longest = try @descent.legs().map(leg => leg.length.meters).max()
+  longer = Ropes { ..@ropes, main: max(@ropes.main, second), second: none }
+  if longest > longer.rappel_reach() { :tied } else { :doubled(longer.main) }
 }
 
 // Only a way that was found has legs.

@@ -2,7 +2,7 @@
 import ./drawing { Drawing }
 import ./grid { Cell }
 import ./lengths { Length, Meters, with_unit }
-import ./plans { Leg, Plan, Way }
+import ./plans { Leg, Plan, Rigging, Way }
 import ./ropes { Ropes }
 import ./study { Study }
 
@@ -32,20 +32,23 @@ fn count(way: Way) -> Text {
 }
 
 pub fn describe(plan: Plan, drawing: Drawing) -> List<Remark> {
+  claim if plan.rigging() is some(rigging) { result.last()?.text == advice(rigging) }
+
   var remarks = describe_way(plan.pitches, :up, plan.ropes.lead_reach(), drawing)
   remarks.push(Remark { text: "", tone: :plain })
   remarks += describe_way(plan.descent, :down, plan.ropes.rappel_reach(), drawing)
-  if rigging(plan) is some(advice) { remarks.push(Remark { text: advice, tone: :heading }) }
+  if plan.rigging() is some(rigging) {
+    remarks.push(Remark { text: advice(rigging), tone: :heading })
+  }
+
   remarks
 }
 
-// A team with two ropes mustn't double one that's too short.
-fn rigging(plan: Plan) -> Text? {
-  second = try plan.ropes.second
-  longest = try plan.descent.legs().map(leg => leg.length.meters).max()
-  longer = Ropes { ..plan.ropes, main: max(plan.ropes.main, second), second: none }
-  if longest > longer.rappel_reach() { return "Tie both ropes together." }
-  "Double the {with_unit(longer.main)} rope."
+fn advice(rigging: Rigging) -> Text {
+  match rigging {
+    :doubled(rope) => "Double the {with_unit(rope)} rope."
+    :tied => "Tie both ropes together."
+  }
 }
 
 fn describe_way(way: Way, direction: Direction, reach: Meters, drawing: Drawing) -> List<Remark> {

@@ -44,6 +44,28 @@ test "with two ropes, it says how to rig them" {
   expect full_report(sketch).last() == "Double the 90 m rope."
 }
 
+test "the longest rappel decides the rigging, wherever it comes in the descent" {
+  var sketch = ladder([10, 20])
+  (long, short) = each((10, 20), (20, 10))
+  sketch.measure_climb(at(10, long), 45)
+  sketch.measure_climb(at(10, short), 20)
+  sketch.gear.second_rope = 50
+  expect full_report(sketch).last() == "Tie both ropes together."
+}
+
+test "a rope is doubled only if that leaves the reserve" {
+  var sketch = ladder([10])
+  (sketch.gear.rope, sketch.gear.second_rope) = each((60, 50), (50, 60))
+  sketch.measure_climb(at(10, 10), 28)
+  expect full_report(sketch).last() == "Double the 60 m rope."
+
+  study = Study(sketch)
+  expect describe(study.shortened, study.drawing).last()?.text == "Tie both ropes together."
+
+  sketch.measure_climb(at(10, 10), 28.1)
+  expect full_report(sketch).last() == "Tie both ropes together."
+}
+
 test "a stance that's off the route is pointed out" {
   var sketch = ladder([20])
   sketch.toggle_stance(at(11, 5))
