@@ -18,6 +18,10 @@ pub type Plan { pub readonly ropes: Ropes, pub readonly pitches: Way, pub readon
   claim every leg in @descent.legs() { @ropes.can_rappel(leg.length.meters) }
 
 pub fn Plan.new(sketch: Topo, survey: Survey, ropes: Ropes) -> Plan {
+  claim result.ropes == ropes
+  claim result.pitches == pitches(sketch, survey, ropes)
+  claim result.descent == descent(sketch, survey, ropes)
+
   Plan { ropes, pitches: pitches(sketch, survey, ropes), descent: descent(sketch, survey, ropes) }
 }
 

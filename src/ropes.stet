@@ -16,6 +16,11 @@ pub fn Gear.full(self) -> Ropes {
 // Both ropes are cut, so that the plan holds whichever of them is damaged.
 pub fn Gear.shortened(self) -> Ropes {
   claim result.reserve == @reserve and result.main == max(@rope - @cut, 0)
+  claim if @second_rope is some(second) {
+    result.second is some(left) and left == max(second - @cut, 0)
+  } else {
+    result.second is none
+  }
 
   // A rope that has been cut never reaches further than it did.
   claim result.rappel_reach() <= @full().rappel_reach()

@@ -11,8 +11,26 @@ pub type Study {
   pub readonly shortened: Plan,
   pub readonly drawing: Drawing,
 }
+  // The plans are for this topo: one with the ropes as they were entered, and one with them cut.
+  claim identical(@survey, Survey(@sketch))
+  claim @full == Plan(@sketch, @survey, @full.ropes)
+  claim @shortened == Plan(@sketch, @survey, @shortened.ropes)
+  claim @full.ropes.main == @sketch.gear.rope
+    and @full.ropes.second == @sketch.gear.second_rope
+    and @full.ropes.reserve == @sketch.gear.reserve
+  claim @shortened.ropes == @sketch.gear.shortened()
+
+  // Nobody who has lost some of a single rope slides off what's left of it.
+  claim if @sketch.gear.second_rope is none {
+    every leg in @shortened.descent.legs() {
+      2 * (leg.length.meters.units + @sketch.gear.reserve.units)
+        <= max(@sketch.gear.rope.units - @sketch.gear.cut.units, 0)
+    }
+  }
 
 pub fn Study.new(sketch: Topo) -> Study {
+  claim identical(result.sketch, sketch)
+
   survey = Survey(sketch)
   full = Plan(sketch, survey, sketch.gear.full())
   shortened = Plan(sketch, survey, sketch.gear.shortened())
