@@ -1,4 +1,5 @@
-import ./samples { at, ladder }
+import ./lengths { Meters }
+import ./samples { at, ladder, random_face }
 
 fn full_plan(sketch: Topo) -> Plan { Plan(sketch, Survey(sketch), sketch.gear.full()) }
 
@@ -80,4 +81,87 @@ test "the descent agrees with a search of every anchor" (spots: [(Column, Row); 
   for (column, row) in spots { sketch.anchors.add(at(column, row)) }
   fewest = fewest_rappels(sketch.anchors.keys(), at(10, 30))
   expect full_plan(sketch).descent.legs().size == (fewest else 0)
+}
+
+// Every way from the first of these cells of the route to the last, whatever the rope.
+fn all_ascents(sketch: Topo, survey: Survey, path: [Cell]) -> List<List<Leg>> {
+  if path.size == 1 { return [[]] }
+  var ways = List<List<Leg>>()
+  for i in 1..path.size {
+    if i < path.size - 1 and not sketch.stances.has(path[i]) { continue }
+    length = survey.climb(path[0], path[i]) else panic("both are on the route")
+    for rest in all_ascents(sketch, survey, path[i..]) {
+      ways.push([Leg { from: path[0], to: path[i], length }] + rest)
+    }
+  }
+
+  ways
+}
+
+// Every way from this anchor to the ground, whatever the rope.
+fn all_descents(sketch: Topo, survey: Survey, from: Cell) -> List<List<Leg>> {
+  if from.row == 0 { return [[]] }
+  var ways = List<List<Leg>>()
+  for to in sketch.anchors.keys() + [at(from.column, 0)] {
+    length = survey.rappel(from, to) else continue
+    for rest in all_descents(sketch, survey, to) { ways.push([Leg { from, to, length }] + rest) }
+  }
+
+  ways
+}
+
+fn longest(legs: [Leg]) -> Meters {
+  legs.map(leg => leg.length.meters).max() else panic("a way has a leg")
+}
+
+// The fewest legs, and then the most even ones, where an estimate counts double.
+fn rank(legs: [Leg]) -> (Int, Int) {
+  estimates = legs.filter(leg => leg.length.is_estimate)
+  (legs.size, (estimates + legs).sum(leg => leg.length.meters.units.pow(2)))
+}
+
+// Whether it's the best of the ways within reach, or with none, names the leg that decides.
+fn is_best(way: Way, ways: [List<Leg>], reach: Meters) -> Bool {
+  fitting = ways.filter(legs => longest(legs) <= reach)
+  match way {
+    :found(legs) => fitting.has(legs) and fitting.all(other => rank(legs) <= rank(other))
+    :too_long(leg) => fitting.is_empty()
+      and ways.all(legs => longest(legs) >= leg.length.meters)
+      and ways.any(legs => legs.has(leg) and longest(legs) == leg.length.meters)
+    :no_route | :no_top_anchor => false
+  }
+}
+
+test "on any face, both plans agree with trying every way up and down" (seed: Int) {
+  sketch = random_face(seed)
+  top = sketch.top() else return
+  survey = Survey(sketch)
+  ascents = all_ascents(sketch, survey, sketch.path())
+  descents = all_descents(sketch, survey, top)
+  for plan in [full_plan(sketch), short_plan(sketch)] {
+    expect is_best(plan.pitches, ascents, plan.ropes.main - plan.ropes.reserve)
+    expect if sketch.anchors.has(top) {
+      is_best(plan.descent, descents, plan.ropes.rappel_reach())
+    } else {
+      plan.descent == :no_top_anchor
+    }
+  }
+}
+
+test "the random faces have both long plans and none" {
+  plans = List.filled_by(200, seed => short_plan(random_face(seed)))
+  for ways in [plans.map(plan => plan.pitches), plans.map(plan => plan.descent)] {
+    expect ways.count(way => way.legs().size >= 3) >= 10
+    expect ways.count(way => way is :too_long(_)) >= 10
+  }
+}
+
+test "the pitches follow the route where it climbs down" {
+  var sketch = ladder([25])
+  for stop in [at(40, 10), at(40, 35)] {
+    sketch.extend_route(stop)
+    sketch.toggle_stance(stop)
+  }
+
+  expect end_rows(full_plan(sketch).pitches) == [25, 10, 35]
 }

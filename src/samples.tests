@@ -1,5 +1,8 @@
 // Topos for the tests of several modules.
+import random { Rng }
 import ./grid { Cell, Coordinate }
+import ./lengths { Distance, Meters }
+import ./ropes { Gear }
 import ./topo { Line, Topo }
 
 pub fn at(column: Coordinate, row: Coordinate) -> Cell { Cell { column, row } }
@@ -37,3 +40,74 @@ pub fn buttress() -> Topo {
   sketch.measure_rappel(at(12, 19), at(16, 12), 26)
   sketch
 }
+
+// A small face whose route bends, traverses and sometimes climbs down. It has marks on and off the
+// route, and measurements that needn't agree with the sketch or with each other.
+pub fn random_face(seed: Int) -> Topo {
+  var rng = random.new(seed)
+  var sketch = Topo {
+    ..Topo.blank(),
+    scale: random_meters(edit rng, 4),
+    gear: random_gear(edit rng),
+  }
+
+  var top = at(40, 0)
+  sketch.extend_route(top)
+  for _ in 0..7 {
+    rise = rng.choice([-3, 0, 0, 1, 1, 2, 3, 4, 6, 9]) else panic("there are rises")
+    bend = top.moved(rng.below(11) - 5, rise)
+    if bend.is_ground() { continue }
+    sketch = sketch.changed((edit draft) => draft.extend_route(bend)) catch _ { continue }
+    top = bend
+  }
+
+  if top.is_ground() { return sketch }
+  if rng.below(10) > 0 { sketch.anchors.add(top) }
+  add_marks(edit sketch, edit rng)
+  add_measurements(edit sketch, edit rng)
+
+  // One may be inside a measured climb, or leave a measured climb with an unmarked end.
+  sketch.toggle_stance(random_cell(edit rng, sketch.path().filter(cell => not cell.is_ground())))
+  sketch.check()
+  sketch
+}
+
+fn random_gear(edit rng: Rng) -> Gear {
+  Gear {
+    rope: 20 + random_meters(edit rng, 60),
+    second_rope: if rng.below(2) == 0 { none } else { random_meters(edit rng, 80) },
+    reserve: random_meters(edit rng, 3),
+    cut: random_meters(edit rng, 20),
+  }
+}
+
+fn add_marks(edit sketch: Topo, edit rng: Rng) {
+  for cell in sketch.path().filter(other => not other.is_ground()) {
+    odds = if sketch.route.has(cell) { 2 } else { 15 }
+    if rng.below(odds) == 0 { sketch.stances.add(cell) }
+    if rng.below(odds) == 0 { sketch.anchors.add(cell) }
+  }
+
+  for _ in 0..4 {
+    beside = random_cell(edit rng, sketch.path()).moved(rng.below(9) - 4, 1)
+    if rng.below(4) == 0 { sketch.stances.add(beside) } else { sketch.anchors.add(beside) }
+  }
+}
+
+fn add_measurements(edit sketch: Topo, edit rng: Rng) {
+  for _ in 0..rng.below(6) {
+    sketch.measure_climb(random_cell(edit rng, sketch.path()), random_meters(edit rng, 40))
+  }
+
+  spots = sketch.anchors.keys() + [at(0, 0)]
+  for _ in 0..rng.below(8) {
+    (from, aim) = (random_cell(edit rng, spots), random_cell(edit rng, spots))
+    sketch.measure_rappel(from, aim, random_meters(edit rng, 40)) catch _ { continue }
+  }
+}
+
+fn random_cell(edit rng: Rng, cells: [Cell]) -> Cell {
+  rng.choice(cells) else panic("there's a cell to choose")
+}
+
+fn random_meters(edit rng: Rng, most: Int) -> Distance { Meters.units(1 + rng.below(most * 10)) }
