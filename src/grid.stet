@@ -22,6 +22,8 @@ pub fn Cell.moved(self, right: Int, up: Int) -> Cell {
 
 // Returns the cells on a straight line, including both ends. Each touches the one before it.
 pub fn cells_between(from: Cell, to: Cell) -> List<Cell> {
+  claim result.first() == from and result.last() == to
+
   right = to.column - from.column
   up = to.row - from.row
   steps = max(right.abs(), up.abs())

@@ -1,4 +1,6 @@
 // The way up and the way down, for one set of ropes.
+part proofs/plans
+
 import ./grid { Cell }
 import ./lengths { Allowance, Length }
 import ./ropes { Ropes }
@@ -68,6 +70,30 @@ pub spec fn is_unbroken(legs: [Leg]) -> Bool {
   legs.size > 0 and every i in 1..legs.size { legs[i].from == legs[i - 1].to }
 }
 
+// Whether a team with these ropes could lead the route, whose cells are `path`, in these pitches.
+pub spec fn is_ascent(
+  legs: [Leg],
+  path: [Cell],
+  sketch: Topo,
+  survey: Survey,
+  ropes: Ropes,
+) -> Bool {
+  is_unbroken(legs)
+    and sketch.route.size >= 2
+    and legs[0].from == sketch.route[0]
+    and legs[legs.size - 1].to == sketch.route[sketch.route.size - 1]
+    and every leg in legs {
+      (sketch.stances.has(leg.to) or leg.to == sketch.route[sketch.route.size - 1])
+        and goes_forward(leg.from, leg.to, path)
+        and survey.climb(leg.from, leg.to) == leg.length
+        and leg.length.meters + ropes.reserve <= ropes.main
+    }
+}
+
+pub spec fn goes_forward(from: Cell, to: Cell, path: [Cell]) -> Bool {
+  any j in 0..path.size { path[j] == to and path[..j].has(from) }
+}
+
 pub fn pitches(sketch: Topo, survey: Survey, ropes: Ropes) -> Way {
   claim if result is :found(legs) {
     is_unbroken(legs)
@@ -83,14 +109,40 @@ pub fn pitches(sketch: Topo, survey: Survey, ropes: Ropes) -> Way {
     }
   }
 
+  // If there's a way up, by any of the stances, one is found.
+  claim if sketch.is_one_line() and result is :found(legs) {
+    is_ascent(legs, sketch.path(), sketch, survey, ropes)
+  }
+
+  claim if sketch.is_one_line() and result is not :found(_) {
+    every legs: List<Leg> { not is_ascent(legs, sketch.path(), sketch, survey, ropes) }
+  }
+
   top = sketch.top() else return :no_route
   start = sketch.route[0]
   stances = sketch.path().filter(cell => sketch.stances.has(cell) and cell != top)
   stops: List<Cell> = [start] + stances + [top]
+  spec path = sketch.path()
+  prove if sketch.is_one_line() { lists_every_stance(stops, path, sketch) }
+
   goal = stops.size - 1
   if stages.find(goal, ropes.lead_reach(), (from, to) => survey.climb(stops[from], stops[to]))
       is some(way) {
+    prove every stage in way {
+      if sketch.is_one_line() { goes_forward(stops[stage.from], stops[stage.to], path) }
+    } by {
+      stops_go_forward(stage.from, stage.to, stops, path, sketch)
+    }
+
     return :found(way.map(stage => pitch(stops, stage)))
+  }
+
+  prove every legs: List<Leg> {
+    if sketch.is_one_line() { not is_ascent(legs, path, sketch, survey, ropes) }
+  } by {
+    if is_ascent(legs, path, sketch, survey, ropes) {
+      ascent_is_a_way(legs, stops, path, sketch, survey, ropes)
+    }
   }
 
   crux = stages.crux(goal, (from, to) => survey.climb(stops[from], stops[to]))
@@ -99,6 +151,21 @@ pub fn pitches(sketch: Topo, survey: Survey, ropes: Ropes) -> Way {
 
 fn pitch(stops: [Cell], stage: stages.Stage) -> Leg {
   Leg { from: stops[stage.from], to: stops[stage.to], length: stage.length }
+}
+
+// Whether a team with these ropes could get from the top to the ground by these rappels.
+pub spec fn is_descent(legs: [Leg], sketch: Topo, survey: Survey, ropes: Ropes) -> Bool {
+  is_unbroken(legs)
+    and sketch.route.size >= 2
+    and legs[0].from == sketch.route[sketch.route.size - 1]
+    and legs[legs.size - 1].to.row == 0
+    and legs[legs.size - 1].to.column == legs[legs.size - 1].from.column
+    and every leg in legs {
+      sketch.anchors.has(leg.from)
+        and leg.to.row < leg.from.row
+        and survey.rappel(leg.from, leg.to) == leg.length
+        and ropes.can_rappel(leg.length.meters)
+    }
 }
 
 pub fn descent(sketch: Topo, survey: Survey, ropes: Ropes) -> Way {
@@ -123,11 +190,19 @@ pub fn descent(sketch: Topo, survey: Survey, ropes: Ropes) -> Way {
     }
   }
 
+  // If there's a way down, by any of the anchors, one is found.
+  claim if result is :found(legs) { is_descent(legs, sketch, survey, ropes) }
+  claim if result is not :found(_) {
+    every legs: List<Leg> { not is_descent(legs, sketch, survey, ropes) }
+  }
+
   top = sketch.top() else return :no_route
   if not sketch.anchors.has(top) { return :no_top_anchor }
 
   lower = sketch.anchors.keys().filter(anchor => anchor.row < top.row)
   anchors: List<Cell> = [top] + lower.sorted_by(anchor => (-anchor.row, anchor.column))
+  prove lists_every_anchor(anchors, sketch)
+
   ground = anchors.size
   if stages.find(
     ground,
@@ -135,6 +210,12 @@ pub fn descent(sketch: Topo, survey: Survey, ropes: Ropes) -> Way {
     (from, to) => survey.rappel(anchors[from], landing(anchors, from, to)),
   ) is some(way) {
     return :found(way.map(stage => rappel(anchors, stage)))
+  }
+
+  prove every legs: List<Leg> { not is_descent(legs, sketch, survey, ropes) } by {
+    if is_descent(legs, sketch, survey, ropes) {
+      descent_is_a_way(legs, anchors, sketch, survey, ropes)
+    }
   }
 
   crux = stages.crux(ground, (from, to) => survey.rappel(anchors[from], landing(anchors, from, to)))

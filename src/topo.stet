@@ -58,6 +58,8 @@ pub fn Topo.blank() -> Topo {
 // The one way that the editor changes a topo. The change is made to a copy, which is then checked.
 // A measurement is dropped if the change takes away one of its ends.
 pub fn Topo.changed(self, change: fn(edit Topo) fails Problem) -> Topo {
+  claim if succeeds { result.is_one_line() }
+
   var draft = copy self
   change(edit draft)
   draft.check_drawing()
@@ -67,6 +69,8 @@ pub fn Topo.changed(self, change: fn(edit Topo) fails Problem) -> Topo {
 }
 
 pub fn Topo.check(self) {
+  claim if succeeds { @is_one_line() }
+
   @check_drawing()
   if @fitting_climbs().size < @climbs.size or @fitting_rappels().size < @rappels.size {
     fail Problem.stray_measurement
@@ -75,6 +79,8 @@ pub fn Topo.check(self) {
 
 // This comes first, since a measurement has no one place on a route that runs over itself.
 fn Topo.check_drawing(self) {
+  claim if succeeds { @is_one_line() }
+
   if @marks().any(cell => cell.is_ground()) { fail Problem.mark_on_ground }
   for i, bend in @route {
     if i == 0 and not bend.is_ground() { fail Problem.start_above_ground }
@@ -88,9 +94,30 @@ fn Topo.check_drawing(self) {
 
 // Every cell that the route passes through, from the ground up.
 pub fn Topo.path(self) -> List<Cell> {
+  claim result.first() == @route.first() and result.last() == @route.last()
+
   var cells = copy @route.first_items(1)
-  for i in 1..@route.size { cells.extend(cells_between(@route[i - 1], @route[i])[1..]) }
+  for i in 1..@route.size {
+    invariant cells.first() == @route.first() and cells.last() == @route.get(i - 1)
+
+    cells.extend(cells_between(@route[i - 1], @route[i])[1..])
+  }
+
   cells
+}
+
+// Whether the route starts on the ground, has no stance or other bend there, and passes through no
+// cell twice.
+pub spec fn Topo.is_one_line(self) -> Bool {
+  (every i, bend in @route { (bend.row == 0) == (i == 0) })
+    and (every stance in @stances { stance.row > 0 })
+    and has_no_repeats(@path())
+}
+
+pub spec fn has_no_repeats(cells: [Cell]) -> Bool {
+  every j in 0..cells.size {
+    every i in 0..j { cells[i] != cells[j] }
+  }
 }
 
 // Where each of the route's cells is in its path.

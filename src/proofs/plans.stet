@@ -1,0 +1,292 @@
+// Any way up or down the face is a way among the stops that the search is given.
+part of plans
+
+// The ground is the stop after the last anchor.
+spec fn anchor_number(anchors: [Cell], cell: Cell) -> Int {
+  if cell.row == 0 { anchors.size } else { anchors.find(cell) else anchors.size }
+}
+
+// Whether these are the top and every anchor below it, from the highest to the lowest.
+spec fn lists_every_anchor(anchors: [Cell], sketch: Topo) -> Bool {
+  anchors.size > 0
+    and sketch.route.size > 0
+    and anchors[0] == sketch.route[sketch.route.size - 1]
+    and (every anchor in sketch.anchors {
+      if anchor.row < anchors[0].row { anchors.has(anchor) }
+    })
+    and every j in 0..anchors.size {
+      every i in 0..j { anchors[i].row >= anchors[j].row }
+    }
+}
+
+proof fn stays_below_top(legs: [Leg], i: Int) {
+  require is_unbroken(legs), 0 <= i < legs.size
+  require every leg in legs { leg.to.row < leg.from.row }
+  claim legs[i].to.row < legs[0].from.row
+
+  if i > 0 { stays_below_top(legs, i - 1) }
+}
+
+// Each rappel of a descent leads from a listed anchor to a later stop.
+proof fn rappel_is_a_stage(
+  legs: [Leg],
+  i: Int,
+  anchors: [Cell],
+  sketch: Topo,
+  survey: Survey,
+  ropes: Ropes,
+) {
+  require lists_every_anchor(anchors, sketch), is_descent(legs, sketch, survey, ropes)
+  require 0 <= i < legs.size
+
+  spec from = anchor_number(anchors, legs[i].from)
+  spec to = anchor_number(anchors, legs[i].to)
+  claim 0 <= from < to <= anchors.size and anchors[from] == legs[i].from
+  claim if to < anchors.size {
+    anchors[to] == legs[i].to
+  } else {
+    legs[i].to.row == 0 and legs[i].to.column == legs[i].from.column
+  }
+
+  stays_below_top(legs, i)
+  if i > 0 { stays_below_top(legs, i - 1) }
+  prove anchors.has(legs[i].from)
+  if i + 1 < legs.size {
+    prove legs[i + 1].from == legs[i].to
+    prove anchors.has(legs[i].to)
+  }
+}
+
+spec fn rappel_stage(leg: Leg, anchors: List<Cell>) -> stages.Stage {
+  stages.Stage {
+    from: anchor_number(anchors, leg.from),
+    to: anchor_number(anchors, leg.to),
+    length: leg.length,
+  }
+}
+
+proof fn descent_is_a_way(
+  legs: List<Leg>,
+  anchors: List<Cell>,
+  sketch: Topo,
+  survey: Survey,
+  ropes: Ropes,
+) {
+  require lists_every_anchor(anchors, sketch), is_descent(legs, sketch, survey, ropes)
+  claim any way: List<stages.Stage> {
+    stages.is_way(
+      way,
+      anchors.size,
+      ropes.rappel_reach(),
+      (from, to) => survey.rappel(anchors[from], landing(anchors, from, to)),
+    )
+  }
+
+  way = legs.map(leg => rappel_stage(leg, anchors))
+  prove stages.leads_to(way, 0, anchors.size)
+  prove every i in 0..legs.size {
+    stages.fits(
+      way[i],
+      anchors.size,
+      ropes.rappel_reach(),
+      (from, to) => survey.rappel(anchors[from], landing(anchors, from, to)),
+    )
+  } by {
+    rappel_is_a_stage(legs, i, anchors, sketch, survey, ropes)
+  }
+
+  prove stages.is_way(
+    way,
+    anchors.size,
+    ropes.rappel_reach(),
+    (from, to) => survey.rappel(anchors[from], landing(anchors, from, to)),
+  )
+}
+
+spec fn stances_among(cells: [Cell], sketch: Topo, top: Cell) -> [Cell] {
+  cells.filter(cell => sketch.stances.has(cell) and cell != top)
+}
+
+// Whether these are the start, every stance on the route in order, and the top.
+spec fn lists_every_stance(stops: [Cell], path: [Cell], sketch: Topo) -> Bool {
+  path.size > 0
+    and path.first() == sketch.route.first()
+    and path.last() == sketch.route.last()
+    and topo.has_no_repeats(path)
+    and stops
+      == [path[0]] + stances_among(path, sketch, path[path.size - 1]) + [path[path.size - 1]]
+}
+
+// The number of the stop at this position in the path.
+spec fn stop_at(position: Int, path: [Cell], sketch: Topo) -> Int {
+  if position <= 0 or position >= path.size { return 0 }
+  1 + stances_among(path[..position], sketch, path[path.size - 1]).size
+}
+
+proof fn stop_is_listed(position: Int, stops: [Cell], path: [Cell], sketch: Topo) {
+  require lists_every_stance(stops, path, sketch), 0 <= position < path.size
+  require position == 0 or position == path.size - 1 or sketch.stances.has(path[position])
+  claim stop_at(position, path, sketch) < stops.size
+    and stops[stop_at(position, path, sketch)] == path[position]
+  claim if 0 < position == path.size - 1 { stop_at(position, path, sketch) == stops.size - 1 }
+
+  top = path[path.size - 1]
+  prove path == path[..position] + [path[position]] + path[position + 1..]
+  filter_join(
+    path[..position] + [path[position]],
+    path[position + 1..],
+    cell => sketch.stances.has(cell) and cell != top,
+  )
+  filter_join(path[..position], [path[position]], cell => sketch.stances.has(cell) and cell != top)
+}
+
+proof fn stops_are_in_order(i: Int, j: Int, path: [Cell], sketch: Topo) {
+  require topo.has_no_repeats(path), 0 <= i < j < path.size
+  require i == 0 or sketch.stances.has(path[i])
+  claim stop_at(i, path, sketch) < stop_at(j, path, sketch)
+
+  top = path[path.size - 1]
+  prove path[..j] == path[..i] + [path[i]] + path[i + 1..j]
+  filter_join(
+    path[..i] + [path[i]],
+    path[i + 1..j],
+    cell => sketch.stances.has(cell) and cell != top,
+  )
+  filter_join(path[..i], [path[i]], cell => sketch.stances.has(cell) and cell != top)
+}
+
+spec fn stop_number(cell: Cell, path: [Cell], sketch: Topo) -> Int {
+  opaque
+
+  claim 0 <= result
+
+  stop_at(path.find(cell) else 0, path, sketch)
+}
+
+// Each pitch of an ascent leads from a listed stop to a later one.
+proof fn pitch_is_a_stage(
+  legs: [Leg],
+  i: Int,
+  stops: [Cell],
+  path: [Cell],
+  sketch: Topo,
+  survey: Survey,
+  ropes: Ropes,
+) {
+  require lists_every_stance(stops, path, sketch), is_ascent(legs, path, sketch, survey, ropes)
+  require 0 <= i < legs.size
+
+  spec from = stop_number(legs[i].from, path, sketch)
+  spec to = stop_number(legs[i].to, path, sketch)
+  claim 0 <= from < to < stops.size and stops[from] == legs[i].from and stops[to] == legs[i].to
+  claim if i == 0 { from == 0 }
+  claim if i == legs.size - 1 { to == stops.size - 1 }
+
+  prove goes_forward(legs[i].from, legs[i].to, path)
+  first = path.find(legs[i].from) else 0
+  last = path.find(legs[i].to) else 0
+  prove first < last and path[first] == legs[i].from and path[last] == legs[i].to
+  prove i == 0 or legs[i].from == legs[i - 1].to
+  stop_is_listed(first, stops, path, sketch)
+  stop_is_listed(last, stops, path, sketch)
+  stops_are_in_order(first, last, path, sketch)
+}
+
+// The same for all of an ascent's pitches.
+spec fn are_stages(legs: [Leg], stops: [Cell], path: [Cell], sketch: Topo) -> Bool {
+  legs.size > 0
+    and stop_number(legs[0].from, path, sketch) == 0
+    and stop_number(legs[legs.size - 1].to, path, sketch) == stops.size - 1
+    and every i in 0..legs.size { is_stage(legs[i], stops, path, sketch) }
+}
+
+spec fn is_stage(leg: Leg, stops: [Cell], path: [Cell], sketch: Topo) -> Bool {
+  (from, to) = (stop_number(leg.from, path, sketch), stop_number(leg.to, path, sketch))
+  0 <= from < to < stops.size and stops[from] == leg.from and stops[to] == leg.to
+}
+
+spec fn pitch_stage(leg: Leg, path: List<Cell>, sketch: Topo) -> stages.Stage {
+  stages.Stage {
+    from: min(stop_number(leg.from, path, sketch), 1 << 56),
+    to: min(stop_number(leg.to, path, sketch), 1 << 56),
+    length: leg.length,
+  }
+}
+
+proof fn ascent_is_a_way(
+  legs: List<Leg>,
+  stops: List<Cell>,
+  path: List<Cell>,
+  sketch: Topo,
+  survey: Survey,
+  ropes: Ropes,
+) {
+  require lists_every_stance(stops, path, sketch), is_ascent(legs, path, sketch, survey, ropes)
+  claim any way: List<stages.Stage> { is_way_up(way, stops, survey, ropes) }
+
+  pitch_is_a_stage(legs, 0, stops, path, sketch, survey, ropes)
+  pitch_is_a_stage(legs, legs.size - 1, stops, path, sketch, survey, ropes)
+  prove every i in 0..legs.size { is_stage(legs[i], stops, path, sketch) } by {
+    pitch_is_a_stage(legs, i, stops, path, sketch, survey, ropes)
+  }
+
+  stages_are_a_way(legs, stops, path, sketch, survey, ropes)
+}
+
+spec fn is_way_up(way: [stages.Stage], stops: [Cell], survey: Survey, ropes: Ropes) -> Bool {
+  stages.is_way(
+    way,
+    stops.size - 1,
+    ropes.lead_reach(),
+    (from, to) => survey.climb(stops[from], stops[to]),
+  )
+}
+
+proof fn stages_are_a_way(
+  legs: List<Leg>,
+  stops: List<Cell>,
+  path: List<Cell>,
+  sketch: Topo,
+  survey: Survey,
+  ropes: Ropes,
+) {
+  require is_unbroken(legs), are_stages(legs, stops, path, sketch), stops.size <= 1 << 56
+  require every leg in legs {
+    survey.climb(leg.from, leg.to) == leg.length and leg.length.meters + ropes.reserve <= ropes.main
+  }
+
+  claim any way: List<stages.Stage> { is_way_up(way, stops, survey, ropes) }
+
+  way = legs.map(leg => pitch_stage(leg, path, sketch))
+  prove every i in 0..legs.size {
+    way[i].from == stop_number(legs[i].from, path, sketch)
+      and way[i].to == stop_number(legs[i].to, path, sketch)
+      and way[i].length == legs[i].length
+  }
+
+  prove stages.leads_to(way, 0, stops.size - 1)
+  prove is_way_up(way, stops, survey, ropes)
+}
+
+// The stops are listed in the order that the route passes them.
+proof fn stops_go_forward(i: Int, j: Int, stops: [Cell], path: [Cell], sketch: Topo) {
+  require lists_every_stance(stops, path, sketch), 0 <= i < j < stops.size
+  require path[0] != path[path.size - 1], not sketch.stances.has(path[0])
+  claim goes_forward(stops[i], stops[j], path)
+
+  top = path[path.size - 1]
+  stances = stances_among(path, sketch, top)
+  prove path.has(stops[i]) and path.has(stops[j])
+  if i > 0 and j < stops.size - 1 { stances_go_forward(i - 1, j - 1, path, sketch, top) }
+}
+
+proof fn stances_go_forward(i: Int, j: Int, path: [Cell], sketch: Topo, top: Cell) {
+  spec stances = stances_among(path, sketch, top)
+
+  require 0 <= i < j < stances.size
+
+  claim goes_forward(stances[i], stances[j], path)
+
+  rest = path[..path.size - 1]
+  if j < stances_among(rest, sketch, top).size { stances_go_forward(i, j, rest, sketch, top) }
+}
