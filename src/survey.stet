@@ -3,6 +3,8 @@
 // Topos are seldom to scale. Where a measurement shows that some rows are drawn too short, they're
 // taken to be taller in every estimate that crosses them. Otherwise, the sketch could offer one
 // short rappel past two long pitches that were measured. Rows are never taken to be shorter.
+// A measurement that goes sideways adds its width too, to the estimates that take it in.
+import ./extent { Extent, Trace }
 import ./grid { Cell, Coordinate, cells_between, max_coordinate, span }
 import ./lengths { Length, Meters, to_millimeters }
 import ./topo { Topo }
@@ -13,6 +15,9 @@ pub type Survey {
   heights: List<Int>,
   // For each row, whether a measured rappel makes it taller than the measured climbs do.
   is_disputed: List<Bool>,
+  // The straight distances: by the sketch and every measurement, and by the measured rappels alone.
+  extent: Extent,
+  rappelled: Extent,
   start: Cell?,
   waypoints: Map<Cell, Waypoint>,
   rappels: Map<(Cell, Cell), Meters>,
@@ -49,9 +54,16 @@ pub fn Survey.new(sketch: Topo) -> Survey {
   for row, height in rows { heights.push(heights[row] + height) }
 
   along = waypoints_along(steps, stretches, rows)
+  rappel_traces = sketch.rappels.map(rappel => Trace {
+    corners: [rappel.from, rappel.to],
+    millimeters: to_millimeters(rappel.meters),
+  })
+
   Survey {
     heights,
     is_disputed: List.filled_by(rows.size, row => by_rappels[row] > by_climbs[row]),
+    extent: Extent(to_millimeters(sketch.scale), climb_traces(sketch, stretches) + rappel_traces),
+    rappelled: Extent(0, rappel_traces),
     start: sketch.route.first(),
     waypoints: Map.of_pairs(positions.map((cell, position) => (cell, along[position]))),
     rappels: Map.of(sketch.rappels, rappel => ((rappel.from, rappel.to), rappel.meters)),
@@ -71,6 +83,17 @@ fn steps_along(route: [Cell]) -> List<Step> {
   }
 
   steps
+}
+
+fn climb_traces(sketch: Topo, stretches: [Stretch]) -> List<Trace> {
+  (path, bends) = (sketch.path(), Set.of(sketch.route))
+  stretches.map(stretch => {
+    passed = path[stretch.first + 1..stretch.end].filter(cell => bends.has(cell))
+    Trace {
+      corners: [path[stretch.first]] + passed + [path[stretch.end]],
+      millimeters: stretch.millimeters,
+    }
+  })
 }
 
 // How tall each row has to be for the measured climbs to fit. It's 0 where there are none.
@@ -131,7 +154,7 @@ pub fn Survey.climb(self, from: Cell, to: Cell) -> Length? {
   if is_measured {
     Length.measured(Meters.units(distance / 100))
   } else {
-    Length.estimated(distance)
+    Length.estimated(max(distance, @rappelled.between(from, to)))
   }
 }
 
@@ -142,13 +165,16 @@ pub fn Survey.rappel(self, from: Cell, to: Cell) -> Length? {
   if @rappels.get((from, to)) is some(meters) { return Length.measured(meters) }
   if (from.column - to.column).abs() > drop { return none }
 
-  sketched = (span(from, to) * (@heights[from.row] - @heights[to.row])).ceil_div(drop * 1000)
+  by_rows = (span(from, to) * (@heights[from.row] - @heights[to.row])).ceil_div(drop * 1000)
+  sketched = max(by_rows, @extent.between(from, to))
   climbed = @measured_climb_to(from, to) else return Length.estimated(sketched)
 
   // The way down is no longer than the way up, unless a rappel that was measured says otherwise, as
   // where the ground falls away from the route's start.
-  if not @is_disputed[to.row..from.row].has(true) { return climbed }
-  Length.estimated(max(sketched, to_millimeters(climbed.meters)))
+  millimeters = to_millimeters(climbed.meters)
+  is_disputed =
+    @is_disputed[to.row..from.row].has(true) or @rappelled.between(from, to) > millimeters
+  if is_disputed { Length.estimated(max(sketched, millimeters)) } else { climbed }
 }
 
 // The climb from a rappel's landing to its anchor, if all of it was measured.

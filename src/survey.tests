@@ -1,5 +1,5 @@
 import ./lengths { Distance }
-import ./samples { at, ladder }
+import ./samples { at, ladder, random_face }
 
 fn climb(sketch: Topo, from: Cell, to: Cell) -> Text? { Survey(sketch).climb(from, to)?.label() }
 
@@ -92,4 +92,117 @@ test "the sketch never hides a measurement" (drawn: List<Section>, scale: Distan
       expect if up.is_estimate { up.meters > measured } else { up.meters == measured }
     }
   }
+}
+
+// Whether one pair of cells reaches at least as high, as low, and as far to each side as another.
+fn takes_in(outer: (Cell, Cell), inner: (Cell, Cell)) -> Bool {
+  (a, b) = outer
+  [inner.0, inner.1].all(
+    cell => min(a.row, b.row) <= cell.row <= max(a.row, b.row)
+      and min(a.column, b.column) <= cell.column <= max(a.column, b.column)
+  )
+}
+
+// The measured climbs that are drawn with no bend, so that they're straight lines on the rock.
+fn straight_climbs(sketch: Topo) -> List<topo.Measurement> {
+  positions = sketch.positions()
+  sketch.climbs.filter(
+    climb => not sketch.route.any(
+      bend => positions[climb.from] < positions[bend] < positions[climb.to]
+    )
+  )
+}
+
+test "on any face, no rappel hides a measurement that it takes in" (seed: Int) {
+  sketch = random_face(seed)
+  survey = Survey(sketch)
+  straight = straight_climbs(sketch)
+  spots = sketch.anchors.keys() + sketch.route
+  for from in spots {
+    for to in spots + [from.ground_below()] {
+      if sketch.rappels.any(known => (known.from, known.to) == (from, to)) { continue }
+      length = survey.rappel(from, to) else continue
+
+      // The climb between a rappel's own ends counts for more than other climbs do.
+      for known in if length.is_estimate { sketch.rappels + straight } else { sketch.rappels } {
+        if takes_in((from, to), (known.from, known.to)) { expect length.meters >= known.meters }
+      }
+    }
+  }
+}
+
+test "on any face, no climb hides a measurement that it takes in" (seed: Int) {
+  sketch = random_face(seed)
+  survey = Survey(sketch)
+  positions = sketch.positions()
+  stops = sketch.path().filter(cell => sketch.is_stop(cell) or sketch.route.has(cell))
+  for j, to in stops {
+    for from in stops[..j] {
+      length = survey.climb(from, to) else panic("both are on the route")
+      passed = sketch.climbs.filter(
+        known => positions[from] <= positions[known.from] and positions[known.to] <= positions[to]
+      )
+      steps = passed.sum(known => positions[known.to] - positions[known.from])
+      expect length.is_estimate == (steps < positions[to] - positions[from])
+
+      measured = passed.sum(known => Meters(known.meters))
+      expect if length.is_estimate { length.meters >= measured } else { length.meters == measured }
+      for known in sketch.rappels {
+        if length.is_estimate and takes_in((from, to), (known.from, known.to)) {
+          expect length.meters >= known.meters
+        }
+      }
+    }
+  }
+}
+
+// No random measurement is over 40 m, and at this scale a column is wider than that.
+test "on any face, measurements that the sketch has room for stretch no rappel" (seed: Int) {
+  sketch = Topo { ..random_face(seed), scale: 100 }
+  (measured, bare) = (Survey(sketch), Survey(Topo { ..sketch, climbs: [], rappels: [] }))
+  for from in sketch.anchors {
+    for to in sketch.anchors.keys() + [from.ground_below()] {
+      if measured.rappel(from, to) is some(length) and length.is_estimate {
+        expect length == bare.rappel(from, to)
+      }
+    }
+  }
+}
+
+test "a traverse that's drawn too short lengthens the rappel back across it" {
+  var sketch = ladder([5, 10])
+  sketch.extend_route(at(14, 10))
+  sketch.measure_climb(at(14, 10), 40)
+  expect rappel(sketch, at(14, 10), at(10, 5)) == "~42 m"
+
+  // The ones that stay below it, or to one side, don't cross it.
+  expect rappel(sketch, at(14, 9), at(10, 5)) == "~9 m"
+  expect rappel(sketch, at(14, 10), at(18, 5)) == "~11 m"
+  expect rappel(sketch, at(14, 10), at(14, 0)) == "~20 m"
+}
+
+test "a slanting rappel that's too long isn't offered from just above its anchor" {
+  var sketch = ladder([10])
+  sketch.toggle_anchor(at(11, 11))
+  sketch.measure_rappel(at(11, 11), at(10, 10), 28.1)
+  expect rappel(sketch, at(11, 12), at(10, 10)) == "~30 m"
+}
+
+test "a climb is no shorter than the rappel that was measured between its ends" {
+  var sketch = ladder([10, 11])
+  sketch.extend_route(at(20, 11))
+  sketch.toggle_anchor(at(20, 11))
+  sketch.measure_rappel(at(20, 11), at(10, 10), 40)
+  expect climb(sketch, at(10, 10), at(20, 11)) == "~40 m"
+}
+
+test "ground that falls away counts even where the route later climbs down beside it" {
+  var sketch = ladder([1, 10])
+  sketch.extend_route(at(20, 1))
+  sketch.measure_climb(at(10, 1), 7)
+  sketch.measure_climb(at(10, 10), 10)
+  sketch.measure_climb(at(20, 1), 80)
+  sketch.toggle_anchor(at(5, 5))
+  sketch.measure_rappel(at(5, 5), at(5, 0), 35)
+  expect Survey(sketch).rappel(at(10, 10), at(10, 0)) is some(length) and length.meters >= 35
 }

@@ -1,0 +1,72 @@
+// How far apart two cells are at least, going by the measurements that lie between them.
+//
+// Taller rows aren't enough for that. A traverse crosses no row, and only a part of a slanting
+// length is height, so this also keeps the width that the sketch leaves out.
+import ./grid { Cell, max_coordinate }
+
+// A length that was measured along straight lines, from each of these cells to the next.
+pub data Trace { corners: List<Cell>, millimeters: Int }
+
+// Everything is in millimeters, and each list is a running total.
+pub type Extent {
+  column_width: F64,
+  heights: List<F64>,
+  // The width that's missing from the sketch, by the columns that it's in, and by how high it is,
+  // in half rows. What's between two cells is in both, so it's no more than the smaller of them.
+  missing_by_column: List<F64>,
+  missing_by_level: List<F64>,
+}
+
+// `scale` is how tall a row is where nothing shows it to be taller.
+pub fn Extent.new(scale: Int, traces: [Trace]) -> Extent {
+  column_width = F64(scale) / 2
+  var rows = List.filled(max_coordinate, F64(scale))
+  var columns = List.filled(max_coordinate, 0.0), levels = List.filled(2 * max_coordinate + 1, 0.0)
+  for trace in traces {
+    legs = List.filled_by(trace.corners.size - 1, i => (trace.corners[i], trace.corners[i + 1]))
+    height = F64(trace.millimeters) / legs.sum(((from, to)) => rows_between(from, to))
+    missing = max(height / 2 - column_width, 0.0)
+    for (from, to) in legs {
+      raise(edit rows, from.row, to.row, height)
+      raise(edit columns, from.column, to.column, missing)
+      levels[from.row + to.row] += missing * F64((to.column - from.column).abs())
+    }
+  }
+
+  Extent {
+    column_width,
+    heights: running_totals(rows),
+    missing_by_column: running_totals(columns),
+    missing_by_level: running_totals(levels),
+  }
+}
+
+// The straight distance as it's drawn. Rounding it up, as `span` does, would shorten the rows.
+fn rows_between(from: Cell, to: Cell) -> F64 {
+  F64(to.row - from.row).hypot(F64(to.column - from.column) / 2)
+}
+
+fn raise(edit sizes: [F64], from: Int, to: Int, least: F64) {
+  for i in min(from, to)..max(from, to) { sizes[i] = max(sizes[i], least) }
+}
+
+fn running_totals(sizes: [F64]) -> List<F64> {
+  var totals: List<F64> = [0.0]
+  for i, size in sizes { totals.push(totals[i] + size) }
+  totals
+}
+
+// The straight distance between two cells, in millimeters.
+pub fn Extent.between(self, from: Cell, to: Cell) -> Int {
+  (low, high) = (min(from.row, to.row), max(from.row, to.row))
+  (left, right) = (min(from.column, to.column), max(from.column, to.column))
+  missing = min(
+    @missing_by_column[right] - @missing_by_column[left],
+    @missing_by_level[2 * high + 1] - @missing_by_level[2 * low],
+  )
+
+  up = @heights[high] - @heights[low]
+  across = F64(right - left) * @column_width + missing
+  (up * up + across * across).sqrt().round().to_int()
+    else panic("the grid and its lengths are bounded")
+}
