@@ -19,7 +19,9 @@ pub type TopoFile {
 pub fn to_json(sketch: Topo) -> Text { json.encode(sketch) + "\n" }
 
 pub fn from_json(bytes: [u8]) -> Topo {
-  claim if succeeds { result.is_one_line() }
+  claim if succeeds {
+    result.is_one_line() and topo.are_apart(result.climbs, result.positions())
+  }
 
   sketch = json.decode_saved<Topo>(bytes) catch e { fail Unreadable { reason: "{e}" } }
   sketch.check() catch Problem(problem) { fail Unreadable { reason: problem.message } }

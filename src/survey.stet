@@ -4,10 +4,12 @@
 // taken to be taller in every estimate that crosses them. Otherwise, the sketch could offer one
 // short rappel past two long pitches that were measured. Rows are never taken to be shorter.
 // A measurement that goes sideways adds its width too, to the estimates that take it in.
+part proofs/survey
+
 import ./extent { Extent, Trace }
 import ./grid { Cell, Coordinate, cells_between, max_coordinate, span }
 import ./lengths { Length, Meters, to_millimeters }
-import ./topo { Topo }
+import ./topo { Measurement, Topo, are_apart, place }
 
 // The heights and distances here are in millimeters.
 pub type Survey {
@@ -33,8 +35,99 @@ data Step { span: Int, row: Coordinate }
 // A measured climb, by the steps that it covers.
 data Stretch { first: Size, end: Size, millimeters: Int }
 
+// Whether the route between these cells was all measured, in climbs that add up to this length.
+pub spec fn was_climbed(
+  from: Cell,
+  to: Cell,
+  meters: Meters,
+  climbs: [Measurement],
+  positions: Map<Cell, Size>,
+) -> Bool {
+  low = min(place(from, positions), place(to, positions))
+  high = max(place(from, positions), place(to, positions))
+  positions.has(from)
+    and positions.has(to)
+    and is_all_measured(low, high, climbs, positions)
+    and meters.units == climbed_between(low, high, climbs, positions)
+}
+
+pub spec fn is_all_measured(
+  low: Int,
+  high: Int,
+  climbs: [Measurement],
+  positions: Map<Cell, Size>,
+) -> Bool {
+  every step in low..high {
+    any climb in climbs {
+      low <= place(climb.from, positions) <= step < place(climb.to, positions) <= high
+    }
+  }
+}
+
+pub spec fn was_rappelled(from: Cell, to: Cell, meters: Meters, rappels: [Measurement]) -> Bool {
+  any known in rappels {
+    known.from == from and known.to == to and known.meters == meters
+  }
+}
+
+// The total of the measured climbs between two places in the route's path, in tenths of a meter.
+pub spec fn climbed_between(
+  low: Int,
+  high: Int,
+  climbs: [Measurement],
+  positions: Map<Cell, Size>,
+) -> Int {
+  climbs.sum(
+    climb => if low <= place(climb.from, positions) and place(climb.to, positions) <= high {
+      climb.meters.units
+    } else {
+      0
+    }
+  )
+}
+
 // The topo has to have passed its check.
 pub fn Survey.new(sketch: Topo) -> Survey {
+  // A length is called measured only if it was.
+  claim if are_apart(sketch.climbs, sketch.positions()) {
+    every from: Cell, to: Cell {
+      if result.climb(from, to) is some(length) and not length.is_estimate {
+        was_climbed(from, to, length.meters, sketch.climbs, sketch.positions())
+      }
+    }
+  }
+
+  claim if are_apart(sketch.climbs, sketch.positions()) {
+    every from: Cell, to: Cell {
+      if result.rappel(from, to) is some(length) and not length.is_estimate {
+        foot = if to.row == 0 { sketch.route.first() else to } else { to }
+        was_rappelled(from, to, length.meters, sketch.rappels)
+          or was_climbed(foot, from, length.meters, sketch.climbs, sketch.positions())
+      }
+    }
+  }
+
+  // However the route is drawn, no climb is shorter than those that were measured along it.
+  claim if are_apart(sketch.climbs, sketch.positions()) {
+    every from, low in sketch.positions() {
+      every to, high in sketch.positions() {
+        if low <= high and result.climb(from, to) returns found {
+          found is some(length)
+            and length.meters.units >= climbed_between(low, high, sketch.climbs, sketch.positions())
+        }
+      }
+    }
+  }
+
+  // A rappel that was measured is never taken to be any other length.
+  claim every known in sketch.rappels {
+    if known.to.row < known.from.row {
+      result.rappel(known.from, known.to) is some(length)
+        and not length.is_estimate
+        and was_rappelled(known.from, known.to, length.meters, sketch.rappels)
+    }
+  }
+
   steps = steps_along(sketch.route)
   positions = sketch.positions()
   stretches = sketch.climbs.map(climb => Stretch {
@@ -54,6 +147,17 @@ pub fn Survey.new(sketch: Topo) -> Survey {
   for row, height in rows { heights.push(heights[row] + height) }
 
   along = waypoints_along(steps, stretches, rows)
+  prove if are_apart(sketch.climbs, positions) { are_disjoint(stretches) }
+  prove every j in 0..along.size {
+    every i in 0..=j {
+      if are_apart(sketch.climbs, positions) {
+        agree_with_climbs(i, j, along, sketch.climbs, positions)
+      }
+    }
+  } by {
+    stretches_are_climbs(i, j, along, stretches, sketch.climbs, positions)
+  }
+
   rappel_traces = sketch.rappels.map(rappel => Trace {
     corners: [rappel.from, rappel.to],
     millimeters: to_millimeters(rappel.meters),
@@ -65,9 +169,22 @@ pub fn Survey.new(sketch: Topo) -> Survey {
     extent: Extent(to_millimeters(sketch.scale), climb_traces(sketch, stretches) + rappel_traces),
     rappelled: Extent(0, rappel_traces),
     start: sketch.route.first(),
-    waypoints: Map.of_pairs(positions.map((cell, position) => (cell, along[position]))),
+    waypoints: by_cell(along, positions),
     rappels: Map.of(sketch.rappels, rappel => ((rappel.from, rappel.to), rappel.meters)),
   }
+}
+
+fn by_cell(along: [Waypoint], positions: Map<Cell, Size>) -> Map<Cell, Waypoint> {
+  claim every cell: Cell {
+    result.get(cell)
+      == if positions.get(cell) is some(position) { along.get(position) } else { none }
+  }
+
+  claim every cell, _ in positions { result.has(cell) }
+
+  var waypoints = Map<Cell, Waypoint>()
+  for cell, position in positions { waypoints[cell] = along[position] }
+  waypoints
 }
 
 fn steps_along(route: [Cell]) -> List<Step> {
@@ -109,7 +226,7 @@ fn rows_by_climbs(steps: [Step], stretches: [Stretch]) -> List<Int> {
 }
 
 // The same for the measured rappels.
-fn rows_by_rappels(rappels: [topo.Measurement]) -> List<Int> {
+fn rows_by_rappels(rappels: [Measurement]) -> List<Int> {
   var rows = List.filled(max_coordinate + 1, 0)
   for rappel in rappels {
     height = (to_millimeters(rappel.meters) * 1000).ceil_div(span(rappel.from, rappel.to))
@@ -120,9 +237,31 @@ fn rows_by_rappels(rappels: [topo.Measurement]) -> List<Int> {
 }
 
 fn waypoints_along(steps: [Step], stretches: [Stretch], rows: [Int]) -> List<Waypoint> {
-  var step_lengths = steps.map(step => (step.span * rows[step.row]).ceil_div(1000))
+  claim result.size == steps.size + 1
+  claim if are_disjoint(stretches) {
+    every j in 0..result.size {
+      every i in 0..=j { agree(i, j, result, stretches) }
+    }
+  }
+
+  var step_lengths = steps.map(step => Size((step.span * rows[step.row]).ceil_div(1000)))
   var runs = List<Size?>.filled(steps.size + 1, none)
-  for stretch in stretches.sorted_by(other => other.first) {
+  in_order = stretches.sorted_by(other => other.first)
+  prove if are_disjoint(stretches) { are_disjoint(in_order) }
+  for done, stretch in in_order {
+    invariant runs.size == steps.size + 1 and step_lengths.size == steps.size
+    invariant every i, known in runs {
+      if known is some(run) { is_run(run, i, stretches) }
+    }
+
+    invariant if are_disjoint(stretches) {
+      every earlier in in_order[..done] {
+        earlier.end <= steps.size
+          and step_lengths[earlier.first..earlier.end].sum() == earlier.millimeters
+      }
+    }
+
+    spec before = step_lengths
     run = runs[stretch.first] else stretch.first
     (runs[stretch.first], runs[stretch.end]) = (run, run)
 
@@ -130,6 +269,14 @@ fn waypoints_along(steps: [Step], stretches: [Stretch], rows: [Int]) -> List<Way
     var length_left = stretch.millimeters
     var span_left = steps[stretch.first..stretch.end].sum(step => step.span)
     for i in stretch.first..stretch.end {
+      invariant step_lengths.size == steps.size
+      invariant span_left == steps[i..stretch.end].sum(step => step.span)
+      invariant step_lengths[stretch.first..i].sum() + length_left == stretch.millimeters
+      invariant if i == stretch.end and i > stretch.first { length_left == 0 }
+      invariant every other in 0..steps.size {
+        stretch.first <= other < stretch.end or step_lengths[other] == before[other]
+      }
+
       step_lengths[i] = length_left * steps[i].span / span_left
       length_left -= step_lengths[i]
       span_left -= steps[i].span
@@ -138,7 +285,20 @@ fn waypoints_along(steps: [Step], stretches: [Stretch], rows: [Int]) -> List<Way
 
   var along: List<Waypoint> = [Waypoint { distance: 0, run: runs[0] }]
   for i, length in step_lengths {
+    invariant along.size == i + 1
+    invariant every j, waypoint in along {
+      waypoint.run == runs[j] and waypoint.distance == step_lengths[..j].sum()
+    }
+
     along.push(Waypoint { distance: along[i].distance + length, run: runs[i + 1] })
+  }
+
+  prove every j in 0..along.size {
+    every i in 0..=j {
+      if are_disjoint(stretches) { agree(i, j, along, stretches) }
+    }
+  } by {
+    waypoints_agree(i, j, along, step_lengths, stretches)
   }
 
   along

@@ -58,7 +58,9 @@ pub fn Topo.blank() -> Topo {
 // The one way that the editor changes a topo. The change is made to a copy, which is then checked.
 // A measurement is dropped if the change takes away one of its ends.
 pub fn Topo.changed(self, change: fn(edit Topo) fails Problem) -> Topo {
-  claim if succeeds { result.is_one_line() }
+  claim if succeeds {
+    result.is_one_line() and are_apart(result.climbs, result.positions())
+  }
 
   var draft = copy self
   change(edit draft)
@@ -69,7 +71,7 @@ pub fn Topo.changed(self, change: fn(edit Topo) fails Problem) -> Topo {
 }
 
 pub fn Topo.check(self) {
-  claim if succeeds { @is_one_line() }
+  claim if succeeds { @is_one_line() and are_apart(@climbs, @positions()) }
 
   @check_drawing()
   if @fitting_climbs().size < @climbs.size or @fitting_rappels().size < @rappels.size {
@@ -114,6 +116,23 @@ pub spec fn Topo.is_one_line(self) -> Bool {
     and has_no_repeats(@path())
 }
 
+// Whether each of these climbs runs up the route, and no two share any of it.
+pub spec fn are_apart(climbs: [Measurement], positions: Map<Cell, Size>) -> Bool {
+  (every climb in climbs {
+    positions.has(climb.from)
+      and positions.has(climb.to)
+      and place(climb.from, positions) < place(climb.to, positions)
+  })
+    and every j in 0..climbs.size {
+      every i in 0..j {
+        place(climbs[i].to, positions) <= place(climbs[j].from, positions)
+          or place(climbs[j].to, positions) <= place(climbs[i].from, positions)
+      }
+    }
+}
+
+pub spec fn place(cell: Cell, positions: Map<Cell, Size>) -> Int { positions.get(cell) else 0 }
+
 pub spec fn has_no_repeats(cells: [Cell]) -> Bool {
   every j in 0..cells.size {
     every i in 0..j { cells[i] != cells[j] }
@@ -122,6 +141,9 @@ pub spec fn has_no_repeats(cells: [Cell]) -> Bool {
 
 // Where each of the route's cells is in its path.
 pub fn Topo.positions(self) -> Map<Cell, Size> {
+  claim every cell, position in result { @path().get(position) == cell }
+  claim every cell in @path() { result.has(cell) }
+
   var found = Map<Cell, Size>()
   for position, cell in @path() { found[cell] = position }
   found
@@ -227,9 +249,20 @@ pub fn Topo.measure_rappel(edit self, from: Cell, aim: Cell, meters: Distance?) 
 
 // The climbs that run up the route, and don't overlap an earlier one.
 fn Topo.fitting_climbs(self) -> List<Measurement> {
+  claim are_apart(result, @positions())
+  claim if result.size >= @climbs.size { result == @climbs }
+
   positions = @positions()
   var fitting = List<Measurement>(), is_covered = List.filled(positions.size, false)
-  for climb in @climbs {
+  for done, climb in @climbs {
+    invariant are_apart(fitting, positions)
+    invariant fitting.size < done or fitting == @climbs[..done]
+    invariant every kept in fitting {
+      every step in place(kept.from, positions)..place(kept.to, positions) {
+        is_covered.get(step) == true
+      }
+    }
+
     (some(from), some(to)) = (positions.get(climb.from), positions.get(climb.to)) else continue
     if from >= to or is_covered[from..to].has(true) { continue }
     for position in from..to { is_covered[position] = true }
