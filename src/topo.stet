@@ -56,7 +56,8 @@ pub fn Topo.blank() -> Topo {
 }
 
 // The one way that the editor changes a topo. The change is made to a copy, which is then checked.
-// A measurement is dropped if the change takes away one of its ends.
+// A climb is dropped if the change takes the route off one of its ends, and a rappel if it takes
+// away one of its anchors.
 pub fn Topo.changed(self, change: fn(edit Topo) fails Problem) -> Topo {
   claim if succeeds {
     result.is_one_line() and are_apart(result.climbs, result.positions())

@@ -1,4 +1,4 @@
-import ./samples { at, ladder }
+import ./samples { at, ladder, random_face }
 
 test "a route starts on the ground below its first point, and the start can be moved" {
   var sketch = Topo.blank()
@@ -83,6 +83,50 @@ test "a measurement goes when one of its ends does" {
   sketch = sketch.changed((edit draft) => draft.erase(at(10, 20)))
   expect sketch.rappels.is_empty() and sketch.climbs.size == 1
   expect sketch.changed((edit draft) => draft.erase(at(10, 20))).climbs.is_empty()
+}
+
+type Edit = extend | bend | stance | anchor | erase
+
+test "on any face, a change keeps just the measurements that still have both ends" (
+  seed: Int,
+  spot: u8,
+  aside: Bool,
+) {
+  before = random_face(seed)
+  spots = before.route + before.marks()
+  cell = spots[spot % spots.size].moved(if aside { 1 } else { 0 }, 0)
+  change = each(Edit.all)
+  after = before.changed((edit draft) => match change {
+    :extend => draft.extend_route(cell)
+    :bend => draft.bend_route(cell)
+    :stance => draft.toggle_stance(cell)
+    :anchor => draft.toggle_anchor(cell)
+    :erase => draft.erase(cell)
+  }) catch _ {
+    return
+  }
+
+  path = after.path()
+  expect after.climbs == before.climbs.filter(climb => path.has(climb.from) and path.has(climb.to))
+  expect after.rappels == before.rappels.filter(
+    rappel => after.anchors.has(rappel.from)
+      and (rappel.to.row == 0 or after.anchors.has(rappel.to))
+  )
+}
+
+test "measurements that overlap, repeat or run the wrong way fail the check" {
+  sketch = ladder([10, 20])
+  up = Measurement { from: at(10, 0), to: at(10, 10), meters: 20 }
+  down = Measurement { from: at(10, 10), to: at(10, 0), meters: 20 }
+  expect Topo { ..sketch, climbs: [up], rappels: [down] }.check() succeeds
+  expect each(
+    Topo { ..sketch, climbs: [down] },
+    Topo { ..sketch, climbs: [Measurement { ..up, to: up.from }] },
+    Topo { ..sketch, climbs: [up, Measurement { ..up, from: at(10, 9), to: at(10, 20) }] },
+    Topo { ..sketch, rappels: [up] },
+    Topo { ..sketch, rappels: [down, Measurement { ..down, meters: 5 }] },
+    Topo { ..sketch, rappels: [Measurement { ..down, to: at(11, 0) }] },
+  ).check() fails :stray_measurement
 }
 
 test "a measured route that would run over itself is refused" {

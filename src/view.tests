@@ -115,6 +115,18 @@ test "the user is told when a change takes a measurement with it" {
   expect press(edit app, "u").contains("R1  A1 to ground       15 m")
 }
 
+test "a measured climb outlasts its stance, and goes with a notice once the route leaves its end" {
+  var app = App(Topo.blank())
+  expect not press(edit app, "KKrsam25\rKKrsa[x").contains("removed")
+  expect sheet.lines(app.study).has("  climb from ground to unmarked spot: 25 m")
+  expect press(edit app, "").contains("P1  ground to A1      ~45 m")
+
+  // The bend goes too, but the route is straight, and still passes through there.
+  expect not press(edit app, "x").contains("removed") and app.study.sketch.climbs.size == 1
+  expect press(edit app, "Lb").contains("That also removed 1 measurement.")
+  expect not sheet.lines(app.study).has("Measured")
+}
+
 test "the plans are made for the ropes in the form" {
   var app = App(ladder([20]))
   expect press(edit app, "").contains("60 m rope: 1 up, no way down")
