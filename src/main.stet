@@ -3,6 +3,7 @@
 // An editor for climbing topos, which plans the pitches and the rappels. FILE is saved as it
 // changes.
 import cli
+import file_changes
 import io
 import screen_io { ScreenIo }
 import terminal
@@ -12,6 +13,9 @@ import ./sheet
 import ./storage { TopoFile, Unreadable }
 import ./study { Study }
 import ./view
+
+// No file is written or removed, except by the save that checks whose contents it replaces.
+claim never uses files except [io.read, file_changes.snapshot, TopoFile.save]
 
 // Sketches a rock face, and plans the ways up and down it.
 data Options {
@@ -57,19 +61,29 @@ fn print_sheet(study: Study) {
   for line in sheet.lines(study) { Console.print(line) }
 }
 
-fn edit_topo(path: Path) -> u8 {
-  (file, sketch) = storage.open(path)
-  var state = State { app: App(sketch), file }
-  ending = run_on_screen(edit state) catch e {
-    fail Failure { message: "can't use the terminal: {e}" }
-  }
+fn save_or_print(edit state: State) {
+  claim if succeeds { TopoFile.save returned _ } else { Console.print called }
 
-  if state.app.prints_on_exit { print_sheet(state.app.study) }
   state.file.save(state.app.study.sketch) catch e {
     Console.print(storage.to_json(state.app.study.sketch).trim_end())
     fail Failure { message: "can't save the topo, so it's printed above to be kept by hand: {e}" }
   }
+}
 
+fn edit_topo(path: Path) -> u8 {
+  // However the editor ends, the topo is saved, or else printed.
+  claim after run_on_screen(_) returned _ { save_or_print called }
+  claim after run_on_screen(_) failed _ { save_or_print called }
+
+  (file, sketch) = storage.open(path)
+  var state = State { app: App(sketch), file }
+  ending = run_on_screen(edit state) catch e {
+    save_or_print(edit state)
+    fail Failure { message: "can't use the terminal: {e}" }
+  }
+
+  if state.app.prints_on_exit { print_sheet(state.app.study) }
+  save_or_print(edit state)
   match ending {
     :quit => 0
     :interrupted => 130  // as a shell reports Ctrl-C

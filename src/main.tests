@@ -40,7 +40,7 @@ test "a topo is saved however the editor ends, and opens again" with scenarios {
   on_machine(() => {
     editor = start_editor()
     press(editor, up + "ra", "1 up, 1 down")
-    match each("q", "Ctrl-C", "SIGTERM", "SIGKILL") {
+    match each("q", "Ctrl-C", "SIGTERM", "hangup", "no more input", "SIGKILL", "power cut") {
       "q" => {
         editor.type_text("q")
         expect editor.wait_for_exit(5s) == 0
@@ -52,6 +52,18 @@ test "a topo is saved however the editor ends, and opens again" with scenarios {
       "SIGTERM" => {
         editor.signal(:term)
         _ = editor.wait_for_exit(5s)
+      }
+      "hangup" => {
+        editor.signal(:hup)
+        _ = editor.wait_for_exit(5s)
+      }
+      "no more input" => {
+        editor.close_input()
+        _ = editor.wait_for_exit(5s)
+      }
+      "power cut" => {
+        _ = tasks.sleep(300ms)
+        main_host().power_loss()
       }
       else => {
         _ = tasks.sleep(1s)
@@ -97,6 +109,16 @@ test "a full disk is shown until there's room again" with scenarios {
     main_host().edit_disk(disk => disk.free_bytes = 1_000_000)
     expect becomes_true(2s, () => not screen(editor).contains("Not saved"))
     expect saved().anchors.size == 1
+  })
+}
+
+test "a failing save is shown on the other pages too" with scenarios {
+  on_machine(() => {
+    editor = start_editor()
+    main_host().edit_disk(disk => disk.free_bytes = 0)
+    (key, page) = each(("p", "Enter print and quit"), ("?", "Drawing the rock"))
+    press(editor, up + "a" + key, page)
+    press(editor, "", "Not saved")
   })
 }
 

@@ -39,6 +39,18 @@ pub fn TopoFile.needs_saving(self, sketch: Topo) -> Bool { @settled != sketch }
 
 // Fails with `changed` rather than write over what someone else has saved.
 pub fn TopoFile.save(edit self, sketch: Topo) {
+  claim before file_changes.Snapshot.replace_if_unchanged(seen, _, bytes) {
+    (seen.bytes == old @known or (seen.bytes is not none and seen.bytes == old @attempted))
+      and bytes == to_json(sketch).bytes
+  }
+
+  // It never reports a save that didn't happen, and one that failed is still owed.
+  claim if succeeds and (old self).needs_saving(sketch) {
+    file_changes.Snapshot.replace_if_unchanged returned _
+  }
+
+  claim if fails { @needs_saving(sketch) }
+
   if not @needs_saving(sketch) { return }
 
   current = file_changes.snapshot(@path)

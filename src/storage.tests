@@ -1,4 +1,5 @@
-import system { FakeDisk }
+import sim
+import system { FakeDisk, FakeLog }
 import ./samples { at, buttress, ladder }
 
 with Fs, Disk, FileInfo, FileControl = FakeDisk.new()
@@ -45,4 +46,24 @@ test "after saves that fail at any point, the next one works" {
   last = each(Topo.blank(), ladder([5]), ladder([7]))
   file.save(last)
   expect open("wall.topo").1 == last
+}
+
+// Each run goes on from what it finds in the file, and logs each version that it has saved itself.
+test "whatever fails, the file holds the last topo that was saved, or a later one"
+    with Log = FakeLog.new() {
+  versions = [ladder([5]), ladder([6]), ladder([7])]
+  var first = open("wall.topo").0
+  first.save(versions[0])
+  simulate(() => sim.with_crashes(() => {
+    (opened, found) = open("wall.topo") catch io.Error(_) { return }
+    var file = opened
+    for i in (versions.find(found) else panic("it's a version that was saved")) + 1..versions.size {
+      file.save(versions[i]) catch _ { continue }
+      Log.line("{i}")
+    }
+  }))
+
+  Disk.restart(Sim.below(9))
+  last_saved = Log.lines.map(line => line.to_int() else panic("a line is a number")).max() else 0
+  expect versions[last_saved..].has(open("wall.topo").1)
 }

@@ -43,6 +43,10 @@ pub fn show(edit app: App) {
     false
   })
 
+  if app.save_failure is some(reason) {
+    ui.text("Not saved: {reason}", style: Style { color: :red, reverse: true })
+  }
+
   if app.mode is not (:previewing(_) | :reading_help) { editor(app) }
   mode = copy app.mode
   match mode {
@@ -57,10 +61,6 @@ pub fn show(edit app: App) {
 }
 
 fn editor(app: App) {
-  if app.save_failure is some(reason) {
-    ui.text("Not saved: {reason}", style: Style { color: :red, reverse: true })
-  }
-
   ui.row(height: :fill, () => {
     ui.panel("Topo", width: :fill, () => ui.canvas((edit frame) => face.paint(edit frame, app)))
     ui.panel("Plans (Tab to switch)", width: :fixed(plans_width), () => plans(app))
