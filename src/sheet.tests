@@ -1,5 +1,6 @@
 import ./grid
-import ./samples { at, buttress, ladder }
+import ./lengths { Meters }
+import ./samples { at, buttress, ladder, random_face }
 import ./topo { Topo }
 
 test "the whole sheet" {
@@ -85,6 +86,54 @@ test "with nothing measured, every leg and total is labeled as an estimate" (ris
   }
 
   expect legs >= 5
+}
+
+fn written(meters: Meters, is_estimate: Bool) -> Text {
+  tenths = if meters.units % 10 == 0 { "" } else { ".{meters.units % 10}" }
+  "{if is_estimate { "~" } else { "" }}{meters.units / 10}{tenths} m"
+}
+
+// The part of the sheet that's under one plan's title, where the two stand side by side.
+fn under_title(page: [Text], start: Size, is_second: Bool) -> List<Text> {
+  page.map(line => {
+    var part = ""
+    for column, symbol in line.char_list() {
+      if (column >= start) == is_second { part.push_char(symbol) }
+    }
+
+    Text(part.words().list().join(" "))
+  })
+}
+
+test "on any face, each plan's legs and totals are under its own title, and labeled" (seed: Int) {
+  study = Study(random_face(seed))
+  page = lines(study)
+  rule =
+    page.find_where(line => line.starts_with("─".repeat(list_width))) else panic("there are plans")
+  blank = page[1..].find("") else panic("the drawing ends")
+  for (plan, is_second) in [(study.full, false), (study.shortened, true)] {
+    title = report.rope_title(plan.ropes)
+    listed = under_title(page[rule - 1..], page[rule].char_count() - list_width, is_second)
+    beside = under_title(
+      page[..=blank],
+      page[0].size - report.rope_title(study.shortened.ropes).size,
+      is_second,
+    )
+    expect listed[0] == title and beside[0] == title
+
+    for (letter, legs) in [("P", plan.pitches.legs()), ("R", plan.descent.legs())] {
+      expect listed.count(line => line.starts_with(letter)) == legs.size
+      for i, leg in legs {
+        (tag, length) = ("{letter}{i + 1}", written(leg.length.meters, leg.length.is_estimate))
+        (from, to) = (study.drawing.name_of(leg.from), study.drawing.name_of(leg.to))
+        expect listed.has("{tag} {from} to {to} {length}")
+        expect beside.any(line => line.contains("{tag} {length}"))
+      }
+
+      total = written(legs.sum(leg => leg.length.meters), legs.any(leg => leg.length.is_estimate))
+      if legs.size > 1 { expect listed.has("in all {total}") }
+    }
+  }
 }
 
 test "scrolling sideways never parts an estimate from its label" {

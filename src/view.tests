@@ -1,6 +1,6 @@
 // A Session runs the view with no terminal.
 import extra/tui { Frame }
-import ./samples { at, ladder }
+import ./samples { at, ladder, random_face }
 import ./storage
 import ./topo { Line, Topo }
 
@@ -76,6 +76,18 @@ test "the plans follow each change, and Tab shows the other one" {
   expect screen.contains("R1  A2 to ground      ~28 m") and screen.contains(report.estimate_note)
   expect press(edit app, "\t").contains("R1  A2 to A1          ~14 m")
   expect press(edit app, "]a").contains("50 m rope: 1 up, no way down")
+}
+
+test "on any face, the screen lists the whole of the plan that's chosen" (
+  seed: Int,
+  is_shortened: Bool,
+) {
+  var app = App(random_face(seed)), session = ui.Session.new((80, 50))
+  if app.study.sketch.top() is none { return }
+  if is_shortened { session.send_keys("\t", uses_alt: false) }
+  screen = render(edit session, edit app).text()
+  plan = if is_shortened { app.study.shortened } else { app.study.full }
+  for remark in report.describe(plan, app.study.drawing) { expect screen.contains(remark.text) }
 }
 
 test "a long plan scrolls" {
