@@ -247,9 +247,7 @@ fn waypoints_along(steps: [Step], stretches: [Stretch], rows: [Int]) -> List<Way
   var step_lengths = steps.map(step => Size((step.span * rows[step.row]).ceil_div(1000)))
   var runs = List<Size?>.filled(steps.size + 1, none)
   in_order = stretches.sorted_by(other => other.first)
-  prove if are_disjoint(stretches) { are_disjoint(in_order) }
   for done, stretch in in_order {
-    invariant runs.size == steps.size + 1 and step_lengths.size == steps.size
     invariant every i, known in runs {
       if known is some(run) { is_run(run, i, stretches) }
     }
@@ -261,7 +259,6 @@ fn waypoints_along(steps: [Step], stretches: [Stretch], rows: [Int]) -> List<Way
       }
     }
 
-    spec before = step_lengths
     run = runs[stretch.first] else stretch.first
     (runs[stretch.first], runs[stretch.end]) = (run, run)
 
@@ -269,13 +266,9 @@ fn waypoints_along(steps: [Step], stretches: [Stretch], rows: [Int]) -> List<Way
     var length_left = stretch.millimeters
     var span_left = steps[stretch.first..stretch.end].sum(step => step.span)
     for i in stretch.first..stretch.end {
-      invariant step_lengths.size == steps.size
       invariant span_left == steps[i..stretch.end].sum(step => step.span)
       invariant step_lengths[stretch.first..i].sum() + length_left == stretch.millimeters
       invariant if i == stretch.end and i > stretch.first { length_left == 0 }
-      invariant every other in 0..steps.size {
-        stretch.first <= other < stretch.end or step_lengths[other] == before[other]
-      }
 
       step_lengths[i] = length_left * steps[i].span / span_left
       length_left -= step_lengths[i]
@@ -285,7 +278,6 @@ fn waypoints_along(steps: [Step], stretches: [Stretch], rows: [Int]) -> List<Way
 
   var along: List<Waypoint> = [Waypoint { distance: 0, run: runs[0] }]
   for i, length in step_lengths {
-    invariant along.size == i + 1
     invariant every j, waypoint in along {
       waypoint.run == runs[j] and waypoint.distance == step_lengths[..j].sum()
     }

@@ -100,11 +100,7 @@ pub fn Topo.path(self) -> List<Cell> {
   claim result.first() == @route.first() and result.last() == @route.last()
 
   var cells = copy @route.first_items(1)
-  for i in 1..@route.size {
-    invariant cells.first() == @route.first() and cells.last() == @route.get(i - 1)
-
-    cells.extend(cells_between(@route[i - 1], @route[i])[1..])
-  }
+  for i in 1..@route.size { cells.extend(cells_between(@route[i - 1], @route[i])[1..]) }
 
   cells
 }
@@ -256,6 +252,7 @@ fn Topo.fitting_climbs(self) -> List<Measurement> {
   positions = @positions()
   var fitting = List<Measurement>(), is_covered = List.filled(positions.size, false)
   for done, climb in @climbs {
+    // A climb is kept only if its steps are free, and it then covers them.
     invariant are_apart(fitting, positions)
     invariant fitting.size < done or fitting == @climbs[..done]
     invariant every kept in fitting {

@@ -49,12 +49,8 @@ proof fn rappel_is_a_stage(
   }
 
   stays_below_top(legs, i)
-  if i > 0 { stays_below_top(legs, i - 1) }
   prove anchors.has(legs[i].from)
-  if i + 1 < legs.size {
-    prove legs[i + 1].from == legs[i].to
-    prove anchors.has(legs[i].to)
-  }
+  if i + 1 < legs.size { prove anchors.has(legs[i].to) }
 }
 
 spec fn rappel_stage(leg: Leg, anchors: List<Cell>) -> stages.Stage {
@@ -65,6 +61,7 @@ spec fn rappel_stage(leg: Leg, anchors: List<Cell>) -> stages.Stage {
   }
 }
 
+// So the search, which misses no way, would have found one.
 proof fn descent_is_a_way(
   legs: List<Leg>,
   anchors: List<Cell>,
@@ -94,13 +91,6 @@ proof fn descent_is_a_way(
   } by {
     rappel_is_a_stage(legs, i, anchors, sketch, survey, ropes)
   }
-
-  prove stages.is_way(
-    way,
-    anchors.size,
-    ropes.rappel_reach(),
-    (from, to) => survey.rappel(anchors[from], landing(anchors, from, to)),
-  )
 }
 
 spec fn stances_among(cells: [Cell], sketch: Topo, top: Cell) -> [Cell] {
@@ -130,29 +120,7 @@ proof fn stop_is_listed(position: Int, stops: [Cell], path: [Cell], sketch: Topo
     and stops[stop_at(position, path, sketch)] == path[position]
   claim if 0 < position == path.size - 1 { stop_at(position, path, sketch) == stops.size - 1 }
 
-  top = path[path.size - 1]
   prove path == path[..position] + [path[position]] + path[position + 1..]
-  filter_join(
-    path[..position] + [path[position]],
-    path[position + 1..],
-    cell => sketch.stances.has(cell) and cell != top,
-  )
-  filter_join(path[..position], [path[position]], cell => sketch.stances.has(cell) and cell != top)
-}
-
-proof fn stops_are_in_order(i: Int, j: Int, path: [Cell], sketch: Topo) {
-  require topo.has_no_repeats(path), 0 <= i < j < path.size
-  require i == 0 or sketch.stances.has(path[i])
-  claim stop_at(i, path, sketch) < stop_at(j, path, sketch)
-
-  top = path[path.size - 1]
-  prove path[..j] == path[..i] + [path[i]] + path[i + 1..j]
-  filter_join(
-    path[..i] + [path[i]],
-    path[i + 1..j],
-    cell => sketch.stances.has(cell) and cell != top,
-  )
-  filter_join(path[..i], [path[i]], cell => sketch.stances.has(cell) and cell != top)
 }
 
 spec fn stop_number(cell: Cell, path: [Cell], sketch: Topo) -> Int {
@@ -182,14 +150,10 @@ proof fn pitch_is_a_stage(
   claim if i == 0 { from == 0 }
   claim if i == legs.size - 1 { to == stops.size - 1 }
 
-  prove goes_forward(legs[i].from, legs[i].to, path)
   first = path.find(legs[i].from) else 0
   last = path.find(legs[i].to) else 0
-  prove first < last and path[first] == legs[i].from and path[last] == legs[i].to
-  prove i == 0 or legs[i].from == legs[i - 1].to
   stop_is_listed(first, stops, path, sketch)
   stop_is_listed(last, stops, path, sketch)
-  stops_are_in_order(first, last, path, sketch)
 }
 
 // The same for all of an ascent's pitches.
@@ -205,6 +169,7 @@ spec fn is_stage(leg: Leg, stops: [Cell], path: [Cell], sketch: Topo) -> Bool {
   0 <= from < to < stops.size and stops[from] == leg.from and stops[to] == leg.to
 }
 
+// The `min` only shows that each number fits in a Size.
 spec fn pitch_stage(leg: Leg, path: List<Cell>, sketch: Topo) -> stages.Stage {
   stages.Stage {
     from: min(stop_number(leg.from, path, sketch), 1 << 56),
@@ -213,6 +178,7 @@ spec fn pitch_stage(leg: Leg, path: List<Cell>, sketch: Topo) -> stages.Stage {
   }
 }
 
+// So the search, which misses no way, would have found one.
 proof fn ascent_is_a_way(
   legs: List<Leg>,
   stops: List<Cell>,
@@ -224,8 +190,6 @@ proof fn ascent_is_a_way(
   require lists_every_stance(stops, path, sketch), is_ascent(legs, path, sketch, survey, ropes)
   claim any way: List<stages.Stage> { is_way_up(way, stops, survey, ropes) }
 
-  pitch_is_a_stage(legs, 0, stops, path, sketch, survey, ropes)
-  pitch_is_a_stage(legs, legs.size - 1, stops, path, sketch, survey, ropes)
   prove every i in 0..legs.size { is_stage(legs[i], stops, path, sketch) } by {
     pitch_is_a_stage(legs, i, stops, path, sketch, survey, ropes)
   }
@@ -258,13 +222,7 @@ proof fn stages_are_a_way(
   claim any way: List<stages.Stage> { is_way_up(way, stops, survey, ropes) }
 
   way = legs.map(leg => pitch_stage(leg, path, sketch))
-  prove every i in 0..legs.size {
-    way[i].from == stop_number(legs[i].from, path, sketch)
-      and way[i].to == stop_number(legs[i].to, path, sketch)
-      and way[i].length == legs[i].length
-  }
 
-  prove stages.leads_to(way, 0, stops.size - 1)
   prove is_way_up(way, stops, survey, ropes)
 }
 
@@ -273,20 +231,4 @@ proof fn stops_go_forward(i: Int, j: Int, stops: [Cell], path: [Cell], sketch: T
   require lists_every_stance(stops, path, sketch), 0 <= i < j < stops.size
   require path[0] != path[path.size - 1], not sketch.stances.has(path[0])
   claim goes_forward(stops[i], stops[j], path)
-
-  top = path[path.size - 1]
-  stances = stances_among(path, sketch, top)
-  prove path.has(stops[i]) and path.has(stops[j])
-  if i > 0 and j < stops.size - 1 { stances_go_forward(i - 1, j - 1, path, sketch, top) }
-}
-
-proof fn stances_go_forward(i: Int, j: Int, path: [Cell], sketch: Topo, top: Cell) {
-  spec stances = stances_among(path, sketch, top)
-
-  require 0 <= i < j < stances.size
-
-  claim goes_forward(stances[i], stances[j], path)
-
-  rest = path[..path.size - 1]
-  if j < stances_among(rest, sketch, top).size { stances_go_forward(i, j, rest, sketch, top) }
 }

@@ -45,6 +45,7 @@ spec fn agree(low: Int, high: Int, along: [Waypoint], stretches: [Stretch]) -> B
     }
 }
 
+// Each call passes the stretch that starts at `low`, or one step if there is none.
 proof fn steps_add_up(low: Int, high: Int, lengths: [Size], stretches: [Stretch]) {
   require 0 <= low <= high <= lengths.size,
     are_disjoint(stretches),
@@ -60,21 +61,8 @@ proof fn steps_add_up(low: Int, high: Int, lengths: [Size], stretches: [Stretch]
   if stretches.find_where(stretch => stretch.first == low and stretch.end <= high) is some(at) {
     next = stretches[at].end
     steps_add_up(next, high, lengths, stretches)
-    sum_differs_at(
-      stretches,
-      at,
-      stretch => if low <= stretch.first and stretch.end <= high { stretch.millimeters } else { 0 },
-      stretch => if next <= stretch.first and stretch.end <= high {
-        stretch.millimeters
-      } else {
-        0
-      },
-    )
-    prove if is_covered(low, high, stretches) { is_covered(next, high, stretches) }
   } else {
     steps_add_up(low + 1, high, lengths, stretches)
-    prove total_between(low, high, stretches) == total_between(low + 1, high, stretches)
-    prove not is_covered(low, high, stretches)
   }
 }
 
@@ -83,14 +71,6 @@ spec fn have_their_lengths(stretches: [Stretch], lengths: [Size]) -> Bool {
     stretch.first <= stretch.end <= lengths.size
       and lengths[stretch.first..stretch.end].sum() == stretch.millimeters
   }
-}
-
-proof fn run_is_covered(run: Int, low: Int, high: Int, stretches: [Stretch]) {
-  require are_disjoint(stretches), is_run(run, low, stretches), is_run(run, high, stretches)
-  claim is_covered(low, high, stretches)
-
-  prove every stretch in stretches { not (stretch.first < low < stretch.end) }
-  prove every stretch in stretches { not (stretch.first < high < stretch.end) }
 }
 
 proof fn waypoints_agree(
@@ -108,9 +88,6 @@ proof fn waypoints_agree(
   claim agree(low, high, along, stretches)
 
   steps_add_up(low, high, lengths, stretches)
-  if along[low].run is some(run) and along[high].run == run {
-    run_is_covered(run, low, high, stretches)
-  }
 }
 
 // The same as `agree`, for the climbs that the stretches were made from.
@@ -142,8 +119,6 @@ proof fn stretches_are_climbs(
 ) {
   require agree(low, high, along, stretches), are_made_from(stretches, climbs, positions)
   claim agree_with_climbs(low, high, along, climbs, positions)
-
-  totals_match(low, high, stretches, climbs, positions)
 }
 
 spec fn are_made_from(
@@ -155,20 +130,5 @@ spec fn are_made_from(
     stretches[i].first == place(climbs[i].from, positions)
       and stretches[i].end == place(climbs[i].to, positions)
       and stretches[i].millimeters == 100 * climbs[i].meters.units
-  }
-}
-
-proof fn totals_match(
-  low: Int,
-  high: Int,
-  stretches: [Stretch],
-  climbs: [Measurement],
-  positions: Map<Cell, Size>,
-) {
-  require are_made_from(stretches, climbs, positions)
-  claim total_between(low, high, stretches) == 100 * climbed_between(low, high, climbs, positions)
-
-  if climbs.size > 0 {
-    totals_match(low, high, stretches[..climbs.size - 1], climbs[..climbs.size - 1], positions)
   }
 }
