@@ -181,6 +181,47 @@ test "a traverse that's drawn too short lengthens the rappel back across it" {
   expect rappel(sketch, at(14, 10), at(14, 0)) == "~20 m"
 }
 
+test "a bent pitch that's drawn too short stretches both its height and its traverse" {
+  // It's drawn as 8 m up and 6 m across, and is five times that.
+  var sketch = Topo { ..Topo.blank(), route: [at(10, 0), at(10, 4), at(16, 4), at(16, 6)] }
+  sketch.toggle_stance(at(16, 4))
+  sketch.measure_climb(at(16, 4), 70)
+  expect rappel(sketch, at(30, 4), at(30, 0)) == "~40 m"
+
+  // The traverse's own row is stretched too, so this drops 52 m, and half of that sideways.
+  expect rappel(sketch, at(16, 6), at(10, 0)) == "~59 m"
+}
+
+test "a rappel that slants across stretched rows is stretched sideways too" {
+  var sketch = ladder([4])
+  sketch.measure_climb(at(10, 4), 40)
+  expect rappel(sketch, at(30, 4), at(34, 0)) == "~45 m"
+}
+
+test "a measurement stretches the climbs across its rows, going up or down" {
+  var sketch = ladder([5, 10])
+  for stop in [at(12, 10), at(12, 5)] {
+    sketch.extend_route(stop)
+    sketch.toggle_stance(stop)
+  }
+
+  sketch.measure_climb(at(10, 10), 40)
+  expect climb(sketch, at(12, 10), at(12, 5)) == "~40 m"
+
+  sketch.toggle_anchor(at(30, 5))
+  sketch.measure_rappel(at(30, 5), at(30, 0), 25)
+  expect climb(sketch, at(10, 0), at(10, 10)) == "~65 m"
+}
+
+test "a disputed rappel is no shorter than the climb between its ends" {
+  var sketch = ladder([10, 20])
+  sketch.bend_route(at(40, 15))
+  sketch.measure_climb(at(10, 20), 60)
+  for anchor in [at(5, 12), at(5, 11)] { sketch.toggle_anchor(anchor) }
+  sketch.measure_rappel(at(5, 12), at(5, 11), 3)
+  expect rappel(sketch, at(10, 20), at(10, 10)) == "~60 m"
+}
+
 test "a slanting rappel that's too long isn't offered from just above its anchor" {
   var sketch = ladder([10])
   sketch.toggle_anchor(at(11, 11))
