@@ -39,6 +39,7 @@ pub fn TopoFile.needs_saving(self, sketch: Topo) -> Bool { @settled != sketch }
 
 // Fails with `changed` rather than write over what someone else has saved.
 pub fn TopoFile.save(edit self, sketch: Topo) {
+  claim never uses files except [file_changes.snapshot, file_changes.Snapshot.replace_if_unchanged]
   claim before file_changes.Snapshot.replace_if_unchanged(seen, _, bytes) {
     (seen.bytes == old @known or (seen.bytes is not none and seen.bytes == old @attempted))
       and bytes == to_json(sketch).bytes
