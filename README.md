@@ -49,18 +49,31 @@ For a first route, type `KKrsa` three times. Each goes up 20 m, extends the rout
 NOTES.md says how lengths are estimated and how a plan is chosen.
 
 ## What's proved
-- No rappel on a single rope is longer than half of it, less the reserve. With two ropes, each rappel leaves the reserve on both strands, whether they're tied together or the longer is doubled.
+**Ropes**
+- No rappel on a single rope is longer than half of it, less the reserve. With two ropes, doubling or tying them as the plan advises leaves the reserve on both strands of every rappel.
+- Both plans are made from the topo that they're kept with: one for the ropes as entered, and one with each rope shortened.
+
+**Plans**
 - A descent starts at the top of the route and ends on the ground. Each rappel starts at an anchor, where the one before it ended.
-- The pitches run without a gap from the route's start to its top. Each ends at a stance or the top, and is no longer than the rope less the reserve.
-- The search finds a way whenever there's one among the stops and lengths that it's given.
+- The pitches follow the route without a gap, from its start on the ground to its top. Each ends at a stance or the top, and is no longer than the rope less the reserve.
+- If any choice of stances leads up, or any choice of anchors leads down, a way is found.
+
+Those hold for the lengths that the program has worked out, and the rappels that it takes to be possible.
+
+**Lengths**
+- A climb counts as measured only if measured climbs cover all of it, and it's then exactly their sum. A rappel counts as measured only if it has the length that was entered for it, or that of such a climb between its ends.
+- No climb is shorter than the measured climbs along it, and a measured rappel keeps its length.
 - An estimate's label begins with `~`, and a sum with an estimate in it is an estimate.
 
-Those hold for the lengths that the program has worked out.
+**The file**
+- There's one way to write a file, and it replaces only the contents that the editor has on record as read or written. A save that's needed never succeeds without writing, and one that fails is still owed.
+- However the editor is left, a last save is tried, unless the program is killed or panics first.
+
+The proofs cover calls that return, so they don't rule out a panic. Those of the pitches and the lengths need a route that starts on the ground and doesn't cross itself, and measured climbs that don't overlap. That's checked at run time when a topo is read and after each change, and the check is proved to ensure it.
 
 ## What's only tested
-- Working out those lengths, and which of them count as measured. That includes that a sketch drawn too short never hides a measurement.
-- That a plan is offered whenever the face has one, since that needs the search to be given every stance and anchor. Also that the best way is picked. The search and the descent are compared with trying every way on small inputs.
-- That the screen and the sheet show the right plans, with every estimate labeled.
-- Editing, undo and saving, including a full disk and two editors on one file.
-
-A topo is checked at run time when it's read, and after each change.
+- The size of an estimate, how far a rappel may swing, and which cells a leg of the route passes through. That includes that no estimated rappel is shorter than a measurement that it takes in, and no estimated climb shorter than such a rappel. It's tried on random faces with bends, traverses and anchors off the route.
+- That the best way is picked, and that the right leg is named where there's none. Both plans are compared with trying every way on those faces.
+- That the screen and the sheet show the right plans in the right words, with every estimate labeled.
+- Editing and undo, and which measurements a change keeps.
+- That a saved topo reads back, that the record of the file's contents is right, and that a topo which can't be saved is printed. The tests have a full disk, crashes, power cuts and two editors on one file.
