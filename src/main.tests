@@ -101,6 +101,26 @@ test "of two editors at once, one saves, and the other warns and prints its work
   })
 }
 
+test "a topo that someone else has written over is printed, though nothing is left to save"
+    with scenarios {
+  on_machine(() => {
+    editor = start_editor()
+    press(editor, up + "ra", "1 up, 1 down")
+    _ = tasks.sleep(1s)
+    drawn = saved()
+    write_file("wall.topo", storage.to_json(buttress()))
+    if each(true, false) {
+      press(editor, "s", "Not saved")
+      press(editor, "u", "×A1")
+    }
+
+    editor.type_text("q")
+    expect editor.wait_for_exit(5s) == 1
+    expect editor.terminal_output().contains(storage.to_json(drawn).trim_end())
+    expect saved() == buttress()
+  })
+}
+
 test "a full disk is shown until there's room again" with scenarios {
   on_machine(() => {
     editor = start_editor()
