@@ -45,12 +45,15 @@ pub fn TopoFile.save(edit self, sketch: Topo) {
       and bytes == to_json(sketch).bytes
   }
 
-  // It never reports a save that didn't happen, and one that failed is still owed.
+  // It never reports a save that didn't happen.
   claim if succeeds and (old self).needs_saving(sketch) {
     file_changes.Snapshot.replace_if_unchanged returned _
   }
 
-  claim if fails { @needs_saving(sketch) }
+  // After a failure, a save is owed whatever the user changes or undoes.
+  claim if fails {
+    every later: Topo { @needs_saving(later) }
+  }
 
   if not @needs_saving(sketch) { return }
 

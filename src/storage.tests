@@ -36,6 +36,41 @@ test "of two editors, the second doesn't write over the first" {
   expect open("wall.topo").1 == ladder([5, 6]) and second.needs_saving(ladder([9]))
 }
 
+type Version = Int where 0 <= it <= 2
+type Event = save(Version) | overwrite | remove
+
+// Version 0 is the one that was opened, so until another is saved, the user has only been looking.
+test "whatever others do to the file, a save that succeeds leaves my work in it" (
+  events: List<Event>,
+) {
+  versions = [ladder([5]), ladder([6]), ladder([7])]
+  io.save("wall.topo", to_json(versions[0]))
+  var file = open("wall.topo").0, has_drawn = false, is_disturbed = false
+  for event in events.first_items(12) {
+    match event {
+      :overwrite => io.save("wall.topo", to_json(buttress()))
+      :remove => io.remove("wall.topo")
+      :save(version) => {
+        has_drawn = has_drawn or version > 0
+        before = file_changes.snapshot("wall.topo").bytes
+        if has_drawn and is_disturbed {
+          expect file.save(versions[version]) fails io.Error { reason: :changed, .. }
+        } else {
+          file.save(versions[version])
+        }
+
+        if is_disturbed {
+          expect file_changes.snapshot("wall.topo").bytes == before
+        } else {
+          expect open("wall.topo").1 == versions[version]
+        }
+      }
+    }
+
+    is_disturbed = is_disturbed or event is not :save(_)
+  }
+}
+
 test "after saves that fail at any point, the next one works" {
   var file = open("wall.topo").0
   simulate(() => {
