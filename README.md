@@ -66,7 +66,7 @@ Those hold for the lengths that the program has worked out, and the rappels that
 - An estimate's label begins with `~`, and a sum with an estimate in it is an estimate.
 
 **The file**
-- There's one way to write a file, and it replaces only the contents that the editor has on record as read or written. A save that's needed never succeeds without writing, and one that fails is still owed.
+- There's one way to write a file, and it replaces only the contents that the editor has on record as read or written. A save that's needed never succeeds without writing, and after one has failed, a save is owed whatever is changed or undone.
 - However the editor is left, a last save is tried, unless the program is killed or panics first.
 
 The proofs cover calls that return, so they don't rule out a panic. Those of the pitches and the lengths need a route that starts on the ground and doesn't cross itself, and measured climbs that don't overlap. That's checked at run time when a topo is read and after each change, and the check is proved to ensure it.
@@ -76,4 +76,4 @@ The proofs cover calls that return, so they don't rule out a panic. Those of the
 - That the best way is picked, and that the right leg is named where there's none. Both plans are compared with trying every way on those faces.
 - That the screen and the sheet show the right plans in the right words, with every estimate labeled.
 - Editing and undo, and which measurements a change keeps.
-- That a saved topo reads back, that the record of the file's contents is right, and that a topo which can't be saved is printed. The tests have a full disk, crashes, power cuts and two editors on one file.
+- That a saved topo reads back, that the record of the file's contents is right, and that a topo which can't be saved is printed. The tests have a full disk, crashes, power cuts, two editors on one file, and others who write over it or remove it.

@@ -10,7 +10,8 @@ pub type TopoFile {
   path: Path,
   // What the file held when it was last seen, or none if it was missing.
   known: List<u8>?,
-  // A save that fails may still have reached the file, so that isn't someone else's change.
+  // What this editor last tried to write, if anything. A save that fails may still have reached the
+  // file, so that isn't someone else's change.
   attempted: List<u8>?,
   // The topo that doesn't need saving. It's none after a save has failed.
   settled: Topo?,
@@ -55,14 +56,21 @@ pub fn TopoFile.save(edit self, sketch: Topo) {
     every later: Topo { @needs_saving(later) }
   }
 
-  if not @needs_saving(sketch) { return }
+  // Work that was saved here may have been written over since, so that's worth a look too.
+  is_owed = @needs_saving(sketch)
+  if not is_owed and @attempted is none { return }
 
+  @settled = none
   current = file_changes.snapshot(@path)
   is_ours = current.bytes == @known or (@attempted is not none and current.bytes == @attempted)
   if not is_ours { fail io.error(@path, :changed) }
 
-  bytes = to_json(sketch).into_bytes()
-  (@known, @attempted, @settled) = (current.bytes, bytes, none)
-  current.replace_if_unchanged(@path, bytes)
-  (@known, @attempted, @settled) = (bytes, none, sketch)
+  if is_owed {
+    bytes = to_json(sketch).into_bytes()
+    (@known, @attempted) = (current.bytes, bytes)
+    current.replace_if_unchanged(@path, bytes)
+    @known = bytes
+  }
+
+  @settled = sketch
 }
