@@ -43,6 +43,17 @@ test "a descent may leave the route, and passes up an anchor that leads nowhere"
   expect full_plan(sketch).descent.legs().map(leg => leg.to) == [at(16, 22), at(24, 11), at(24, 0)]
 }
 
+// The top is 10 m above the last anchor, and 20 m to its side, however the traverse is drawn.
+test "a descent doesn't swing back across a long traverse that's drawn narrow" {
+  var sketch = ladder([12, 17])
+  sketch.toggle_anchor(at(10, 17))
+  top = at(each(30, 14), 17)
+  sketch.extend_route(top)
+  sketch.toggle_anchor(top)
+  sketch.measure_climb(top, 20)
+  expect full_plan(sketch).descent is :too_long(leg) and leg.to == top.ground_below()
+}
+
 test "a stance counts anywhere on the route, and nowhere off it" {
   var sketch = ladder([40])
   sketch.toggle_stance(at(11, 20))
