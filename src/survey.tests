@@ -169,6 +169,58 @@ test "on any face, measurements that the sketch has room for stretch no rappel" 
   }
 }
 
+type Drop = Int where 1 <= it <= 30
+type Width = Int where 1 <= it <= 40
+
+// The route goes up, across and up again. At this scale, a column that's drawn true is 1 m.
+test "a traverse leaves the same rappels possible, however narrow it's drawn" (
+  drop: Drop,
+  rise: Drop,
+  width: Width,
+  drawn: Width,
+  is_all_measured: Bool,
+) {
+  (level, side) = (5 + min(rise - 1, drop), 10 + min(drawn, width))
+  top = at(side, 5 + drop)
+  var sketch = Topo.blank()
+  for stop in [at(10, 5), at(10, level), at(side, level), top] {
+    if sketch.top() == stop { continue }
+    sketch.extend_route(stop)
+    sketch.stances.add(stop)
+    (from, _) = sketch.section_at(stop)
+    if is_all_measured {
+      sketch.measure_climb(stop, Meters(max(2 * (stop.row - from.row), 1)))
+    }
+  }
+
+  sketch.measure_climb(at(side, level), Meters(width))
+  expect (rappel(sketch, top, at(10, 5)) is not none) == (width <= drop)
+}
+
+// The part of a straight measurement that goes sideways, in tenths of a meter.
+fn sideways(known: topo.Measurement) -> F64 {
+  across = F64(known.to.column - known.from.column).abs() / 2
+  F64(known.meters.units) * across / across.hypot(F64(known.to.row - known.from.row))
+}
+
+// A rappel that goes sideways by half its drop is the square root of 5 times as long as its swing.
+test "on any face, no estimated rappel is too short for the swing that was measured" (seed: Int) {
+  sketch = random_face(seed)
+  survey = Survey(sketch)
+  straight = sketch.rappels + straight_climbs(sketch)
+  spots = sketch.anchors.keys() + sketch.route
+  for from in spots {
+    for to in spots {
+      length = survey.rappel(from, to) else continue
+      for known in straight {
+        if length.is_estimate and takes_in((from, to), (known.from, known.to)) {
+          expect F64(length.meters.units) >= (sideways(known) * F64(5).sqrt()).floor()
+        }
+      }
+    }
+  }
+}
+
 test "a traverse that's drawn too short lengthens the rappel back across it" {
   var sketch = ladder([5, 10])
   sketch.extend_route(at(14, 10))
