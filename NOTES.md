@@ -33,7 +33,7 @@
 - The best way has the fewest legs, and then the most even ones, with some preference for those that were measured.
 - The route's start and top count as stances. Any other stance counts only if it's on the route. An anchor isn't a stance unless it's marked as one, and may be off the route.
 - A descent needs an anchor at the route's top. It has no walking or downclimbing, even along a ledge. Cracks, ledges, roofs and edges are only drawn, and don't change a plan.
-- A rappel goes down, and at most a column sideways for each row, unless it was measured as a rappel. One to the ground lands straight below its anchor, and the ground is level.
+- A rappel goes down, and at most a column sideways for each row, unless it was measured as a rappel. That's half its drop, and the limit holds in meters too, where measurements show the columns to be wider. One to the ground lands straight below its anchor, and the ground is level.
 - Where there's no way, the plan names the leg that decides how much rope it would take, and offers no part of a way.
 
 **The drawing and its file**

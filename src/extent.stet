@@ -58,6 +58,21 @@ fn running_totals(sizes: [F64]) -> List<F64> {
 
 // The straight distance between two cells, in millimeters.
 pub fn Extent.between(self, from: Cell, to: Cell) -> Int {
+  (up, across) = (@height_between(from, to), @width_between(from, to))
+  (up * up + across * across).sqrt().round().to_int()
+    else panic("the grid and its lengths are bounded")
+}
+
+// Whether two cells are no more than half as far apart sideways as in height, to the millimeter.
+pub fn Extent.is_steep(self, from: Cell, to: Cell) -> Bool {
+  (2 * @width_between(from, to) - @height_between(from, to)).round() <= 0
+}
+
+fn Extent.height_between(self, from: Cell, to: Cell) -> F64 {
+  (@heights[to.row] - @heights[from.row]).abs()
+}
+
+fn Extent.width_between(self, from: Cell, to: Cell) -> F64 {
   (low, high) = (min(from.row, to.row), max(from.row, to.row))
   (left, right) = (min(from.column, to.column), max(from.column, to.column))
   missing = min(
@@ -65,8 +80,5 @@ pub fn Extent.between(self, from: Cell, to: Cell) -> Int {
     @missing_by_level[2 * high + 1] - @missing_by_level[2 * low],
   )
 
-  up = @heights[high] - @heights[low]
-  across = F64(right - left) * @column_width + missing
-  (up * up + across * across).sqrt().round().to_int()
-    else panic("the grid and its lengths are bounded")
+  F64(right - left) * @column_width + missing
 }

@@ -310,12 +310,13 @@ pub fn Survey.climb(self, from: Cell, to: Cell) -> Length? {
   }
 }
 
-// The length of a rappel, or none if it doesn't go down, or swings too far to the side.
+// The length of a rappel, or none if it doesn't go down, or swings too far to the side, whether as
+// it's drawn or as the measurements show it.
 pub fn Survey.rappel(self, from: Cell, to: Cell) -> Length? {
   drop = from.row - to.row
   if drop <= 0 { return none }
   if @rappels.get((from, to)) is some(meters) { return Length.measured(meters) }
-  if (from.column - to.column).abs() > drop { return none }
+  if (from.column - to.column).abs() > drop or not @extent.is_steep(from, to) { return none }
 
   by_rows = (span(from, to) * (@heights[from.row] - @heights[to.row])).ceil_div(drop * 1000)
   sketched = max(by_rows, @extent.between(from, to))

@@ -225,7 +225,13 @@ test "a traverse that's drawn too short lengthens the rappel back across it" {
   var sketch = ladder([5, 10])
   sketch.extend_route(at(14, 10))
   sketch.measure_climb(at(14, 10), 40)
-  expect rappel(sketch, at(14, 10), at(10, 5)) == "~42 m"
+  expect rappel(sketch, at(14, 10), at(10, 5)) is none
+
+  // This one drops 90 m, which is enough for the swing.
+  var taller = ladder([5, 50])
+  taller.extend_route(at(14, 50))
+  taller.measure_climb(at(14, 50), 40)
+  expect rappel(taller, at(14, 50), at(10, 5)) == "~99 m"
 
   // The ones that stay below it, or to one side, don't cross it.
   expect rappel(sketch, at(14, 9), at(10, 5)) == "~9 m"
@@ -240,8 +246,10 @@ test "a bent pitch that's drawn too short stretches both its height and its trav
   sketch.measure_climb(at(16, 4), 70)
   expect rappel(sketch, at(30, 4), at(30, 0)) == "~40 m"
 
-  // The traverse's own row is stretched too, so this drops 52 m, and half of that sideways.
-  expect rappel(sketch, at(16, 6), at(10, 0)) == "~59 m"
+  // It takes a drop of 60 m to swing back across those 30 m. For the length, the traverse's own row
+  // is stretched too, so that's 68 m.
+  expect rappel(sketch, at(16, each(6, 13)), at(10, 0)) is none
+  expect rappel(sketch, at(16, 14), at(10, 0)) == "~70 m"
 }
 
 test "a rappel that slants across stretched rows is stretched sideways too" {
