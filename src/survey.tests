@@ -43,6 +43,12 @@ test "a rappel down a measured climb has its length, until it's measured itself"
   expect climb(sketch, at(10, 10), at(10, 20)) == "35 m"
 }
 
+test "a rappel that lands beside the route's start is an estimate, though the climb was measured" {
+  var sketch = Topo { ..Topo.blank(), route: [at(10, 0), at(40, 6)] }
+  sketch.measure_climb(at(40, 6), 22.5)
+  expect rappel(sketch, at(40, 6), at(40, 0)) == "~23 m"
+}
+
 test "a pitch that's drawn too short stretches the rappels beside it, and a long one doesn't" {
   var sketch = ladder([5, 15])
   sketch.measure_climb(at(10, 5), 40)
