@@ -100,9 +100,8 @@ pub fn Survey.new(sketch: Topo) -> Survey {
   claim if are_apart(sketch.climbs, sketch.positions()) {
     every from: Cell, to: Cell {
       if result.rappel(from, to) is some(length) and not length.is_estimate {
-        foot = if to.row == 0 { sketch.route.first() else to } else { to }
         was_rappelled(from, to, length.meters, sketch.rappels)
-          or was_climbed(foot, from, length.meters, sketch.climbs, sketch.positions())
+          or was_climbed(to, from, length.meters, sketch.climbs, sketch.positions())
       }
     }
   }
