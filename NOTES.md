@@ -25,7 +25,7 @@
 - A climb is measured from one stance to the next. It counts as measured only if all of it was, so a part of a measured stretch is an estimate.
 - A new measurement replaces the climbs that it overlaps, and the dialog lists them first.
 - A measurement is removed, with a notice, when it loses an end. A climb's ends are two cells of the route, marked or not, so it outlasts its stances, and is then listed with an "unmarked spot". It goes when the route no longer passes through both. A rappel's ends are its anchors, or its anchor and the ground.
-- A rappel has the length that was measured for it. Failing that, it has the length of the climb between its ends, if all of that was measured, counting the ground as the route's start. That becomes an estimate if measured rappels show those rows to be taller, or its ends to be further apart. Any other rappel is estimated along a straight line.
+- A rappel has the length that was measured for it. Failing that, it has the length of the climb between its ends, if all of that was measured. One that lands on the ground beside the route's start has the length of the climb from there, but as an estimate. Either is stretched, as an estimate, if measured rappels show those rows to be taller, or its ends to be further apart. Any other rappel is estimated along a straight line.
 - Where a measurement shows that rows are drawn too short, every estimate across those rows is stretched to match. Rows that are drawn too long aren't shrunk.
 - A measured traverse or slant that's drawn too narrow widens the estimated rappels that cross it. So an estimated rappel is never shorter than a measured rappel, or a measured straight climb, whose rows and columns all lie between its ends. An estimated climb is never shorter than such a rappel, or than the measured climbs along it.
 

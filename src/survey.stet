@@ -326,7 +326,10 @@ pub fn Survey.rappel(self, from: Cell, to: Cell) -> Length? {
   millimeters = to_millimeters(climbed.meters)
   is_disputed =
     @is_disputed[to.row..from.row].has(true) or @rappelled.between(from, to) > millimeters
-  if is_disputed { Length.estimated(max(sketched, millimeters)) } else { climbed }
+  if is_disputed { return Length.estimated(max(sketched, millimeters)) }
+
+  // Beside the route's start, only the sketch says that the ground is no lower.
+  if to.is_ground() and @start != to { Length.estimated(millimeters) } else { climbed }
 }
 
 // The climb from a rappel's landing to its anchor, if all of it was measured.

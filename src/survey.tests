@@ -119,6 +119,14 @@ fn straight_climbs(sketch: Topo) -> List<topo.Measurement> {
   )
 }
 
+// Whether a rappel goes to the ground, and has the length of the measured climb from the start.
+fn is_borrowed(length: Length, from: Cell, to: Cell, sketch: Topo, survey: Survey) -> Bool {
+  climbed = survey.climb(sketch.route[0], from) else return false
+  to.is_ground()
+    and not climbed.is_estimate
+    and length == Length.estimated(to_millimeters(climbed.meters))
+}
+
 test "on any face, no rappel hides a measurement that it takes in" (seed: Int) {
   sketch = random_face(seed)
   survey = Survey(sketch)
@@ -130,7 +138,8 @@ test "on any face, no rappel hides a measurement that it takes in" (seed: Int) {
       length = survey.rappel(from, to) else continue
 
       // The climb between a rappel's own ends counts for more than other climbs do.
-      for known in if length.is_estimate { sketch.rappels + straight } else { sketch.rappels } {
+      is_sketched = length.is_estimate and not is_borrowed(length, from, to, sketch, survey)
+      for known in if is_sketched { sketch.rappels + straight } else { sketch.rappels } {
         if takes_in((from, to), (known.from, known.to)) { expect length.meters >= known.meters }
       }
     }
@@ -169,7 +178,7 @@ test "on any face, measurements that the sketch has room for stretch no rappel" 
   for from in sketch.anchors {
     for to in sketch.anchors.keys() + [from.ground_below()] {
       if measured.rappel(from, to) is some(length) and length.is_estimate {
-        expect length == bare.rappel(from, to)
+        expect length == bare.rappel(from, to) or is_borrowed(length, from, to, sketch, measured)
       }
     }
   }
