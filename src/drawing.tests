@@ -45,3 +45,10 @@ test "no name hides a mark, however crowded they are" {
   expect sketch.marks().all(mark => drawing.at(mark.column, mark.row)?.ink == :anchor)
   expect drawing.name_of(at(3, 3)) == "A12" and drawing.name_of(at(3, 0)) == "ground"
 }
+
+test "a name isn't moved off its ledge to stand beside another anchor" {
+  var sketch = Topo.blank()
+  sketch.lines = [Line { rock: :ledge, from: at(6, 1), to: at(15, 1) }]
+  for row in [1, 2] { sketch.toggle_anchor(at(10, row)) }
+  expect picture(Drawing(sketch, [], []), 2)[..2] == ["    ×A2   ", "════×A1═══"]
+}
