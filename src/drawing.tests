@@ -1,5 +1,5 @@
 import ./lengths { Length }
-import ./samples { at, ladder }
+import ./samples { at, ladder, random_face }
 
 // Columns 6 to 15, from this row down to the ground.
 fn picture(drawing: Drawing, top: Int) -> List<Text> {
@@ -51,4 +51,43 @@ test "a name isn't moved off its ledge to stand beside another anchor" {
   sketch.lines = [Line { rock: :ledge, from: at(6, 1), to: at(15, 1) }]
   for row in [1, 2] { sketch.toggle_anchor(at(10, row)) }
   expect picture(Drawing(sketch, [], []), 2)[..2] == ["    ×A2   ", "════×A1═══"]
+}
+
+// The cells that this name is written in, which are none if it's left out.
+fn cells_of(name: Str, drawing: Drawing) -> List<(Int, Int)> {
+  symbols = name.char_list()
+  for (column, row), _ in drawing.glyphs {
+    cells = List.filled_by(symbols.size, i => (column + i, row))
+    written = cells.filter_map(((x, y)) => drawing.at(x, y)?.symbol)
+    if written == symbols and drawing.at(column + symbols.size, row)?.ink != :name { return cells }
+  }
+
+  []
+}
+
+// The square of the distance from a mark to the nearest of these cells. A row is two columns tall.
+fn nearness(mark: Cell, cells: [(Int, Int)]) -> Int? {
+  cells.map(((column, row)) => (column - mark.column).pow(2) + (2 * (row - mark.row)).pow(2)).min()
+}
+
+test "on any face, each name is nearer to its own mark than to any other" (seed: Int) {
+  var sketch = random_face(seed)
+  marks = sketch.marks()
+  for mark in sketch.stances {
+    sketch.lines.push(Line { rock: :ledge, from: mark.moved(-3, 0), to: mark.moved(3, 0) })
+  }
+
+  drawing = Drawing(sketch, [], [])
+  for mark in marks {
+    others = marks.filter(other => other != mark)
+    cells = cells_of(drawing.name_of(mark), drawing)
+    if nearness(mark, cells) is some(own) {
+      expect own <= 5 and others.all(other => nearness(other, cells) is some(far) and far > own)
+    } else {
+      // A name is left out only where marks are crowded.
+      expect others.any(
+        other => nearness(other, [(mark.column, mark.row)]) is some(far) and far < 64
+      )
+    }
+  }
 }
