@@ -38,6 +38,7 @@
 
 **The drawing and its file**
 - The grid is 1,000 cells each way. There's one route, which starts on the ground and can't cross itself.
-- Marks are numbered from the bottom up, so adding one renumbers those above it.
+- Marks are numbered from the bottom up, and from left to right, so adding one renumbers those above it.
+- A name is nearer to its own mark than to any other. Where marks are too crowded for that, it's left off the drawing.
 - The file is JSON. It's created at the first change, and saved within a quarter of a second of each. Undo goes back to when it was opened.
 - A file that isn't a valid topo, or that someone else has changed since, is never written over. While saving fails, the screen says so. If it still fails at the end, the topo is printed as JSON and the exit code is 1. The same happens if the editor has saved the topo, and finds at the end that someone else has changed or removed the file.

@@ -112,13 +112,45 @@ fn Drawing.draw_rappels(edit self, rappels: [Leg], ink: Ink) {
   }
 }
 
-// Writes a name where it hides least. It's left out if it would hide a mark or another name.
+// Writes a name where it hides least. It's left out if it would hide a mark or another name, or
+// could be taken for another mark's.
 fn Drawing.write_beside(edit self, mark: Cell, name: Str) {
   (right, left) = (mark.column + 1, mark.column - name.size)
-  spots = [(right, mark.row), (left, mark.row), (right, mark.row + 1), (left, mark.row + 1)]
-  free = spots.filter_map(((column, row)) => (try @hidden_by(column, row, name.size), column, row))
+  (above, below) = (mark.row + 1, mark.row - 1)
+  spots = [
+    (right, mark.row),
+    (left, mark.row),
+    (right, above),
+    (left, above),
+    (mark.column, above),
+    (left + 1, above),
+    (mark.column, below),
+    (left + 1, below),
+  ]
+  plain = spots.filter(((column, row)) => @is_nearest(mark, column, row, name.size))
+  free = plain.filter_map(((column, row)) => (try @hidden_by(column, row, name.size), column, row))
   (_, start, line) = free.min_by(spot => spot.0) else return
   for i, symbol in name.char_list() { @glyphs[(start + i, line)] = Glyph { symbol, ink: :name } }
+}
+
+// Whether this mark is nearer than any other to a name that touches it.
+fn Drawing.is_nearest(self, mark: Cell, start: Int, row: Int, width: Int) -> Bool {
+  last = start + width - 1
+  own = squared_gap(mark.column, start, last, mark.row - row)
+  for up in -1..=1 {
+    for column in start - 2..=last + 2 {
+      is_rival = (column, row + up) != (mark.column, mark.row)
+        and @at(column, row + up)?.ink is some(:stance | :anchor | :belay)
+      if is_rival and squared_gap(column, start, last, up) <= own { return false }
+    }
+  }
+
+  true
+}
+
+// From a column to the nearest of `first..=last`, that many rows apart. A row is two columns tall.
+fn squared_gap(column: Int, first: Int, last: Int, rows: Int) -> Int {
+  (column - column.clamp(first, last)).pow(2) + (2 * rows).pow(2)
 }
 
 // How much a name would hide here, or none if it can't go here.
