@@ -33,6 +33,13 @@ test "the arrows move the cursor, and the face scrolls to follow it" {
   expect frame.cursor is some((_, row)) and 0 < row < 20
 }
 
+test "the edge of the face doesn't turn A12 into A1" {
+  var sketch = Topo.blank()
+  for row in 1..=12 { sketch.toggle_anchor(at(38, row)) }
+  var app = App(sketch)
+  expect press(edit app, "").count("×A1") == 1
+}
+
 test "a line of rock is shown as it's stretched, and kept only if it's pinned" {
   var app = App(Topo.blank())
   expect press(edit app, up + "l" + right.repeat(3)).contains(" ════ ")
