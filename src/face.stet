@@ -1,7 +1,7 @@
 // Paints the part of the face that's around the cursor.
 import extra/tui { Frame, Style }
 import ./app { App }
-import ./drawing { Glyph, Ink }
+import ./drawing { Drawing, Glyph, Ink }
 import ./grid
 import ./topo { Line }
 
@@ -25,7 +25,12 @@ pub fn paint(edit frame: Frame, app: App) {
   top = first_shown(app.cursor.row, frame.rows) + frame.rows - 1
   for y in 0..frame.rows {
     for x in 0..frame.columns {
-      if app.study.drawing.at(left + x, top - y) is some(glyph) { put(edit frame, x, y, glyph) }
+      glyph = app.study.drawing.at(left + x, top - y) else continue
+      if glyph.ink is :name and is_cut(app.study.drawing, left + x, top - y, left, frame.columns) {
+        continue
+      }
+
+      put(edit frame, x, y, glyph)
     }
   }
 
@@ -43,6 +48,19 @@ pub fn paint(edit frame: Frame, app: App) {
   }
 
   frame.cursor = (app.cursor.column - left, top - app.cursor.row)
+}
+
+// Whether the name at this cell runs past an edge of the frame. A part of it could read as another.
+fn is_cut(drawing: Drawing, column: Int, row: Int, left: Int, width: Int) -> Bool {
+  is_all_name(drawing, left - 1, column, row) or is_all_name(drawing, column, left + width, row)
+}
+
+fn is_all_name(drawing: Drawing, first: Int, last: Int, row: Int) -> Bool {
+  for column in first..=last {
+    if drawing.at(column, row)?.ink != :name { return false }
+  }
+
+  true
 }
 
 fn put(edit frame: Frame, x: Int, y: Int, glyph: Glyph) {
