@@ -102,3 +102,14 @@ test "whatever fails, the file holds the last topo that was saved, or a later on
   last_saved = Log.lines.map(line => line.to_int() else panic("a line is a number")).max() else 0
   expect versions[last_saved..].has(open("wall.topo").1)
 }
+
+// A save that's killed after its rename leaves a file that reads as new, and isn't on the disk yet.
+test "a topo that was opened, with no save owed, outlasts a power cut" {
+  io.save("wall.topo", to_json(ladder([5])))
+  io.save("killed", to_json(ladder([6])))
+  io.rename("killed", "wall.topo", durable: false)
+  (file, shown) = open("wall.topo")
+  expect shown == ladder([6]) and not file.needs_saving(shown)
+  Disk.restart(each(0..9))
+  expect open("wall.topo").1 == shown
+}
