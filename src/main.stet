@@ -15,7 +15,7 @@ import ./study { Study }
 import ./view
 
 // No file is written or removed, except by the save that checks whose contents it replaces.
-claim never uses files except [io.read, file_changes.snapshot, TopoFile.save]
+claim never uses files except [io.read, io.sync_parent, file_changes.snapshot, TopoFile.save]
 
 // Sketches a rock face, and plans the ways up and down it.
 data Options {

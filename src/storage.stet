@@ -13,7 +13,7 @@ pub type TopoFile {
   // What this editor last tried to write, if anything. A save that fails may still have reached the
   // file, so that isn't someone else's change.
   attempted: List<u8>?,
-  // The topo that doesn't need saving. It's none after a save has failed.
+  // The topo that doesn't need saving. It's none after a save or a sync has failed.
   settled: Topo?,
 }
 
@@ -33,7 +33,14 @@ pub fn from_json(bytes: [u8]) -> Topo {
 pub fn open(path: Path) -> (TopoFile, Topo) {
   known = file_changes.snapshot(path).bytes
   sketch = if known is some(bytes) { from_json(bytes) } else { Topo.blank() }
-  (TopoFile { path, known, attempted: none, settled: sketch }, sketch)
+  var file = TopoFile { path, known, attempted: none, settled: sketch }
+
+  // A run that was killed during a save may have left a file that isn't on the disk yet.
+  if known is not none {
+    io.sync_parent(path) catch _ { file.settled = none }
+  }
+
+  (file, sketch)
 }
 
 pub fn TopoFile.needs_saving(self, sketch: Topo) -> Bool { @settled != sketch }

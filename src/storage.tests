@@ -83,7 +83,7 @@ test "after saves that fail at any point, the next one works" {
   expect open("wall.topo").1 == last
 }
 
-// Each run goes on from what it finds in the file, and logs each version that it has saved itself.
+// Each run goes on from what it finds in the file, and logs each version that it takes to be saved.
 test "whatever fails, the file holds the last topo that was saved, or a later one"
     with Log = FakeLog.new() {
   versions = [ladder([5]), ladder([6]), ladder([7])]
@@ -92,7 +92,8 @@ test "whatever fails, the file holds the last topo that was saved, or a later on
   simulate(() => sim.with_crashes(() => {
     (opened, found) = open("wall.topo") catch io.Error(_) { return }
     var file = opened
-    for i in (versions.find(found) else panic("it's a version that was saved")) + 1..versions.size {
+    start = versions.find(found) else panic("it's a version that was saved")
+    for i in start..versions.size {
       file.save(versions[i]) catch _ { continue }
       Log.line("{i}")
     }
