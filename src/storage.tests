@@ -36,6 +36,13 @@ test "of two editors, the second doesn't write over the first" {
   expect open("wall.topo").1 == ladder([5, 6]) and second.needs_saving(ladder([9]))
 }
 
+test "putting an earlier save back is someone else's change too" {
+  var file = open("wall.topo").0
+  for row in [5, 6] { file.save(ladder([row])) }
+  io.save("wall.topo", to_json(ladder([5])))
+  expect file.save(ladder([each(6, 7)])) fails io.Error { reason: :changed, .. }
+}
+
 type Version = Int where 0 <= it <= 2
 type Event = save(Version) | overwrite | remove
 
@@ -113,4 +120,11 @@ test "a topo that was opened, with no save owed, outlasts a power cut" {
   expect shown == ladder([6]) and not file.needs_saving(shown)
   Disk.restart(each(0..9))
   expect open("wall.topo").1 == shown
+}
+
+test "a topo whose file can't be synced still opens, with a save owed" {
+  io.save("wall.topo", to_json(ladder([5])))
+  Disk.failing_syncs = 1
+  (file, shown) = open("wall.topo")
+  expect shown == ladder([5]) and file.needs_saving(shown)
 }

@@ -1,5 +1,7 @@
 // A Session runs the view with no terminal.
 import extra/tui { Frame }
+import ./lengths { Distance, number }
+import ./ropes { Gear }
 import ./samples { at, ladder, random_face }
 import ./storage
 import ./topo { Line, Topo }
@@ -151,6 +153,21 @@ test "the plans are made for the ropes in the form" {
   expect press(edit app, "").contains("60 m rope: 1 up, no way down")
   screen = press(edit app, "g" + clear_field + "70\t50\t\t" + clear_field + "15\r")
   expect screen.contains("70 + 50 m ropes: 1 up, 1 down") and screen.contains("55 + 35 m ropes")
+}
+
+test "each length in the form goes where its title says" (gear: Gear, scale: Distance) {
+  var app = App(ladder([20]))
+  fields: List<(Text, Text)> = [
+    ("Rope", number(gear.rope)),
+    ("Second rope, if any", if gear.second_rope is some(meters) { number(meters) } else { "" }),
+    ("Reserve", number(gear.reserve)),
+    ("Lost from a shortened rope", number(gear.cut)),
+    ("Height of one row", number(scale)),
+  ]
+  screen = press(edit app, "g" + fields.map(field => clear_field + field.1).join("\t"))
+  for (title, typed) in fields { expect screen.contains("│ {title.pad_end(29)}{typed} ") }
+  _ = press(edit app, "\r")
+  expect app.study.sketch.gear == gear and app.study.sketch.scale == scale
 }
 
 test "a form with a mistake stays open, and Esc discards it" {
