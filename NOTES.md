@@ -3,7 +3,10 @@
 ## Open questions about the spec
 - **Is the reserve taken before or after halving?** "Half its length, less the chosen reserve" is read as length / 2 - reserve, the safer of the two. A 60 m rope with 2 m in reserve reaches 28 m.
 - **Which are "both plans"?** They're taken to be the one for the full rope and the one for the shortened rope. Each has its pitches and its descent.
-- **Which rope is shortened, if there are two?** Both are, so the plan holds whichever one is damaged.
+- **Which rope is shortened, if there are two?** Both are, so the plan holds whichever one is damaged. Its advice names a rope by what's left of it: for ropes of 60 and 50 m, "Double the 50 m rope" there means the longer one. It could say "the longer rope" instead.
+- **Should a rappel borrow the length of the measured climb between its two ends?** It does, with no `~`, since the number isn't from the sketch. Below a pitch that wanders, that's too long, and can rule out a descent until the rappel is measured. It could be labeled, or estimated along a straight line.
+- **Should a measured traverse make the face taller?** One that's drawn too narrow also stretches the row above it. A 12 m traverse that's drawn as 4 m adds 4 m to every estimate across that row, which is the safe side, but can rule out a descent. It could add only width.
+- **Should a roof block a rappel?** It doesn't, though an anchor under a roof may be out of reach from the rope.
 
 ## Rules that must always hold
 1. A rappel on one doubled rope is never longer than half the rope, less my reserve. On two ropes tied together, it's never longer than the shorter one, less my reserve.
@@ -37,7 +40,7 @@
 - Where there's no way, the plan names the leg that decides how much rope it would take, and offers no part of a way.
 
 **The drawing and its file**
-- The grid is 1,000 cells each way. There's one route, which starts on the ground and can't cross itself.
+- The grid is 1,000 cells each way. There's one route, which starts on the ground and can't pass through a cell twice. Two slanting legs may cross between cells.
 - Marks are numbered from the bottom up, and from left to right, so adding one renumbers those above it.
 - A name is nearer to its own mark than to any other. Where marks are too crowded for that, it's left off the drawing.
 - The file is JSON. It's created at the first change, and saved within a quarter of a second of each. Undo goes back to when it was opened.

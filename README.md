@@ -61,7 +61,7 @@ NOTES.md says how lengths are estimated and how a plan is chosen.
 Those hold for the lengths that the program has worked out, and the rappels that it takes to be possible.
 
 **Lengths**
-- A climb counts as measured only if measured climbs cover all of it, and it's then exactly their sum. A rappel counts as measured only if it has the length that was entered for it, or that of such a climb between its ends.
+- A climb counts as measured only if measured climbs cover all of it, and it's then exactly their sum. A rappel counts as measured only if it has the length that was entered for it, or that of such a climb between its own two ends.
 - No climb is shorter than the measured climbs along it, and a measured rappel keeps its length.
 - An estimate's label begins with `~`, and a sum with an estimate in it is an estimate.
 
@@ -69,11 +69,12 @@ Those hold for the lengths that the program has worked out, and the rappels that
 - There's one way to write a file, and it replaces only the contents that the editor has on record as read or written. A save that's needed never succeeds without writing, and after one has failed, a save is owed whatever is changed or undone.
 - However the editor is left, a last save is tried, unless the program is killed or panics first.
 
-The proofs cover calls that return, so they don't rule out a panic. Those of the pitches and the lengths need a route that starts on the ground and doesn't cross itself, and measured climbs that don't overlap. That's checked at run time when a topo is read and after each change, and the check is proved to ensure it.
+The proofs cover calls that return, so they don't rule out a panic. Those of the pitches and the lengths need a route that starts on the ground and passes through no cell twice, and measured climbs that don't overlap. That's checked at run time when a topo is read and after each change, and the check is proved to ensure it.
 
 ## What's only tested
 - The size of an estimate, how far a rappel may swing, and which cells a leg of the route passes through. That includes that no rappel which is estimated from the drawing is shorter than a straight measurement that it takes in, or swings back across one that's too wide, and that no estimated climb is shorter than a measured rappel that it takes in. It's tried on random faces with bends, traverses and anchors off the route.
 - That the best way is picked, and that the right leg is named where there's none. Both plans are compared with trying every way on those faces.
 - That the screen and the sheet show the right plans in the right words, with every estimate labeled.
-- Editing and undo, and which measurements a change keeps.
-- That a saved topo reads back, that the record of the file's contents is right, and that a topo which can't be saved is printed. The tests have a full disk, crashes, power cuts, two editors on one file, and others who write over it or remove it.
+- That a name on the drawing is whole, and nearest to its own mark.
+- Editing and undo, that the ropes and the reserve are stored as they're typed, and which measurements a change keeps.
+- That a saved topo reads back, that the record of the file's contents is right, that the last save notices if the file was written over, and that a topo which can't be saved is printed. The tests have a full disk, crashes, power cuts, two editors on one file, and others who write over it or remove it.
