@@ -30,7 +30,7 @@
 - A measurement is removed, with a notice, when it loses an end. A climb's ends are two cells of the route, marked or not, so it outlasts its stances, and is then listed with an "unmarked spot". It goes when the route no longer passes through both. A rappel's ends are its anchors, or its anchor and the ground.
 - A rappel has the length that was measured for it. Failing that, it has the length of the climb between its ends, if all of that was measured. One that lands on the ground beside the route's start has the length of the climb from there, but as an estimate. Either is stretched, as an estimate, if measured rappels show those rows to be taller, or its ends to be further apart. Any other rappel is estimated along a straight line.
 - Where a measurement shows that rows are drawn too short, every estimate across those rows is stretched to match. Rows that are drawn too long aren't shrunk.
-- A measured traverse or slant that's drawn too narrow widens the estimated rappels that cross it. So an estimated rappel is never shorter than a measured rappel, or a measured straight climb, whose rows and columns all lie between its ends. An estimated climb is never shorter than such a rappel, or than the measured climbs along it.
+- A measured traverse or slant that's drawn too narrow widens the estimated rappels that cross it. So a rappel that's estimated along a straight line is never shorter than a measured rappel, or a measured straight climb, whose rows and columns all lie between its ends. An estimated climb is never shorter than such a rappel, or than the measured climbs along it.
 
 **Plans**
 - The best way has the fewest legs, and then the most even ones, with some preference for those that were measured.
