@@ -1,12 +1,7 @@
 # Notes
 
 ## Open questions about the spec
-- **Is the reserve taken before or after halving?** "Half its length, less the chosen reserve" is read as length / 2 - reserve, the safer of the two. A 60 m rope with 2 m in reserve reaches 28 m.
-- **Which are "both plans"?** They're taken to be the one for the full rope and the one for the shortened rope. Each has its pitches and its descent.
-- **Which rope is shortened, if there are two?** Both are, so the plan holds whichever one is damaged. Its advice names a rope by what's left of it: for ropes of 60 and 50 m, "Double the 50 m rope" there means the longer one. It could say "the longer rope" instead.
-- **Should a rappel borrow the length of the measured climb between its two ends?** It does, with no `~`, since the number isn't from the sketch. Below a pitch that wanders, that's too long, and can rule out a descent until the rappel is measured. It could be labeled, or estimated along a straight line.
-- **Should a measured traverse make the face taller?** One that's drawn too narrow also stretches the row above it. A 12 m traverse that's drawn as 4 m adds 4 m to every estimate across that row, which is the safe side, but can rule out a descent. It could add only width.
-- **Should a roof block a rappel?** It doesn't, though an anchor under a roof may be out of reach from the rope.
+None.
 
 ## Rules that must always hold
 1. A rappel on one doubled rope is never longer than half the rope, less my reserve. On two ropes tied together, it's never longer than the shorter one, less my reserve.
@@ -20,6 +15,8 @@
 ## Other rules
 **Ropes**
 - A new topo has one 60 m rope, 2 m of reserve, 10 m lost from a shortened rope, and 2 m to a row. A column is half a row.
+- The limit for one rope is half its length, and then less the reserve. A 60 m rope with 2 m in reserve reaches 28 m.
+- The two plans are for the full ropes and the shortened ones. Each has its pitches and its descent. With two ropes, both are shortened.
 - A pitch is led on the first rope, and may use all of it but the reserve.
 - With two ropes, the plan says whether to tie them together or to double the longer one.
 
@@ -36,8 +33,10 @@
 - The best way has the fewest legs, and then the most even ones, with some preference for those that were measured.
 - The route's start and top count as stances. Any other stance counts only if it's on the route. An anchor isn't a stance unless it's marked as one, and may be off the route.
 - A descent needs an anchor at the route's top. It has no walking or downclimbing, even along a ledge. Cracks, ledges, roofs and edges are only drawn, and don't change a plan.
+- A roof doesn't block a rappel, since the sketch can't show how far it juts out.
 - A rappel goes down, and at most a column sideways for each row, unless it was measured as a rappel. That's half its drop, and the limit holds in meters too, where measurements show the columns to be wider. One to the ground lands straight below its anchor, and the ground is level.
 - Where there's no way, the plan names the leg that decides how much rope it would take, and offers no part of a way.
+- If that's a rappel with a measured climb's length, as it is or rounded up, two lines follow it: "That's the length of the climb." and "Measure the rappel to be sure." They don't follow one that was itself measured, or estimated from the drawing, or stretched beyond the climb's length, or one in a descent that's found.
 
 **The drawing and its file**
 - The grid is 1,000 cells each way. There's one route, which starts on the ground and can't pass through a cell twice. Two slanting legs may cross between cells.
