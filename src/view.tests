@@ -24,6 +24,26 @@ fn press(edit app: App, keys: Str) -> Text {
   render(edit session, edit app).text()
 }
 
+// The full plan and the shortened one as the screen shows them, with one space between words.
+fn both_plans(edit app: App) -> (Text, Text) {
+  full = listed_plan(press(edit app, ""))
+  shortened = listed_plan(press(edit app, "\t"))
+  _ = press(edit app, "\t")
+  (full, shortened)
+}
+
+// The plan starts on the sixth line of the panel on the right, and the last four lines are below
+// it.
+fn listed_plan(screen: Str) -> Text {
+  rows = screen.lines()
+  inside = rows[5..rows.size - 4].map(row => {
+    parts = row.split_text("│").list()
+    Text(parts[parts.size - 2].words().list().join(" "))
+  })
+
+  Text(inside.join("\n").trim_end())
+}
+
 test "the arrows move the cursor, and the face scrolls to follow it" {
   var app = App(Topo.blank()), session = ui.Session.new((80, 24))
   expect press(edit app, up + right).contains("▒▒▒")
@@ -153,6 +173,30 @@ test "the plans are made for the ropes in the form" {
   expect press(edit app, "").contains("60 m rope: 1 up, no way down")
   screen = press(edit app, "g" + clear_field + "70\t50\t\t" + clear_field + "15\r")
   expect screen.contains("70 + 50 m ropes: 1 up, 1 down") and screen.contains("55 + 35 m ropes")
+}
+
+test "the rope to double isn't named by what's left of it, which may be the other's length" {
+  (first, second, advice) = each(
+    ("60", "50", "Double the longer rope."),
+    ("50", "60", "Double the longer rope."),
+    ("60", "60", "Double either rope."),
+  )
+  var app = App(Topo.blank())
+  _ = press(edit app, "KKrsad[\r23\rg{clear_field}{first}\t{second}\r")
+  (full, shortened) = both_plans(edit app)
+  expect shortened.ends_with("R1 A1 to ground 23 m\n{advice}")
+  expect full.ends_with("R1 A1 to ground 23 m\n{advice}")
+  expect sheet.lines(app.study).join("\n").count(advice) == 2
+}
+
+test "one plan may tie the ropes together, and the other double the longer" {
+  var app = App(Topo.blank())
+  _ = press(edit app, "KKrsa".repeat(3) + "g\t50\r")
+  (full, shortened) = both_plans(edit app)
+  expect full.count("\nR") == 2 and full.ends_with("\nTie both ropes together.")
+  expect shortened.ends_with(
+    "R1 A3 to A2 ~20 m\nR2 A2 to A1 ~20 m\nR3 A1 to ground ~20 m\nin all ~60 m\nDouble the longer rope."
+  )
 }
 
 test "each length in the form goes where its title says" (gear: Gear, scale: Distance) {
