@@ -31,8 +31,30 @@ fn count(way: Way) -> Text {
   if way is :found(legs) { "{legs.size}" } else { "no way" }
 }
 
+// Whether a team that follows these words has this much rope on both strands, whichever of its two
+// ropes it could take them to mean.
+spec fn is_sound(words: Str, strand: Int, first: Meters, second: Meters) -> Bool {
+  (shorter, longer) = (min(first.units, second.units), max(first.units, second.units))
+  (words == "Double the longer rope." and shorter < longer and 2 * strand <= longer)
+    or (words == "Double either rope." and 2 * strand <= shorter)
+    or (words == "Tie both ropes together." and strand <= shorter)
+}
+
 pub fn describe(plan: Plan, drawing: Drawing) -> List<Remark> {
   claim if plan.rigging() is some(rigging) { result.last()?.text == advice(rigging) }
+
+  // Nobody is told to use a rope that's too short for one of the plan's rappels.
+  claim if plan.ropes.second is some(second) {
+    every leg in plan.descent.legs() {
+      result.last() is some(last)
+        and is_sound(
+          last.text,
+          leg.length.meters.units + plan.ropes.reserve.units,
+          plan.ropes.main,
+          second,
+        )
+    }
+  }
 
   var remarks = describe_way(plan.pitches, :up, plan.ropes.lead_reach(), drawing)
   remarks.push(Remark { text: "", tone: :plain })

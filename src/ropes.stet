@@ -22,6 +22,13 @@ pub fn Gear.shortened(self) -> Ropes {
     result.second is none
   }
 
+  // "The longer rope" is the same one before and after, unless nothing is left of either.
+  claim if @second_rope is some(second)
+      and result.second is some(left)
+      and max(result.main, left) > 0 {
+    (result.main > left) == (@rope > second) and (result.main < left) == (@rope < second)
+  }
+
   // A rope that has been cut never reaches further than it did.
   claim result.rappel_reach() <= @full().rappel_reach()
 

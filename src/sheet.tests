@@ -120,6 +120,9 @@ test "on any face, each plan's legs and totals are under its own title, and labe
       is_second,
     )
     expect listed[0] == title and beside[0] == title
+    for i, remark in report.describe(plan, study.drawing) {
+      expect listed[2 + i] == remark.text.words().list().join(" ")
+    }
 
     for (letter, legs) in [("P", plan.pitches.legs()), ("R", plan.descent.legs())] {
       expect listed.count(line => line.starts_with(letter)) == legs.size
