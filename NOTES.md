@@ -11,6 +11,7 @@ None.
 5. If there's a way up or down for my ropes, I'm shown one.
 6. A sketch that's drawn too short never hides a length that I measured.
 7. My topo isn't lost or written over without my being told.
+8. The rope that I'm told to double is never one that's too short for a rappel of that plan.
 
 ## Other rules
 **Ropes**
@@ -18,7 +19,7 @@ None.
 - The limit for one rope is half its length, and then less the reserve. A 60 m rope with 2 m in reserve reaches 28 m.
 - The two plans are for the full ropes and the shortened ones. Each has its pitches and its descent. With two ropes, both are shortened.
 - A pitch is led on the first rope, and may use all of it but the reserve.
-- With two ropes, the plan says whether to tie them together or to double the longer one.
+- With two ropes, a descent ends "Double the longer rope.", or "Double either rope." if they're the same length. Where doubling wouldn't reach, it ends "Tie both ropes together."
 
 **Lengths**
 - They're in meters, to a tenth, and what's entered is at most 10,000. Estimates are rounded up to a whole meter.

@@ -50,7 +50,7 @@ NOTES.md says how lengths are estimated and how a plan is chosen.
 
 ## What's proved
 **Ropes**
-- No rappel on a single rope is longer than half of it, less the reserve. With two ropes, doubling or tying them as the plan advises leaves the reserve on both strands of every rappel.
+- No rappel on a single rope is longer than half of it, less the reserve. With two ropes, doubling or tying them as the plan advises leaves the reserve on both strands of every rappel. That's proved of the advice's own words, and "the longer rope" is the same one after both are shortened.
 - Both plans are made from the topo that they're kept with: one for the ropes as entered, and one with each rope shortened.
 
 **Plans**

@@ -2,7 +2,7 @@
 part proofs/plans
 
 import ./grid { Cell }
-import ./lengths { Allowance, Length }
+import ./lengths { Length }
 import ./ropes { Ropes }
 import ./stages
 import ./survey { Survey }
@@ -27,17 +27,18 @@ pub fn Plan.new(sketch: Topo, survey: Survey, ropes: Ropes) -> Plan {
   Plan { ropes, pitches: pitches(sketch, survey, ropes), descent: descent(sketch, survey, ropes) }
 }
 
-// How to hang two ropes for a descent. `doubled` holds the length of the one to use.
-pub type Rigging = doubled(Allowance) | tied
+// How to hang two ropes for a descent. It names neither by its length, since what's left of one
+// may be what the other is known by.
+pub type Rigging = longer_doubled | either_doubled | tied
 
 // It's none if there's just one rope, or no descent.
 pub fn Plan.rigging(self) -> Rigging? {
   claim (result is not none) == (@ropes.second is not none and @descent.legs().size > 0)
 
   // A team that does as it's told has the reserve left on both strands, on every rappel.
-  claim if result is some(:doubled(rope)) {
-    (rope == @ropes.main or @ropes.second == rope) and every leg in @descent.legs() {
-      2 * (leg.length.meters.units + @ropes.reserve.units) <= rope.units
+  claim if result is some(:longer_doubled | :either_doubled) and @ropes.second is some(second) {
+    (result is some(:either_doubled)) == (second == @ropes.main) and every leg in @descent.legs() {
+      2 * (leg.length.meters.units + @ropes.reserve.units) <= max(@ropes.main, second).units
     }
   }
 
@@ -57,7 +58,8 @@ pub fn Plan.rigging(self) -> Rigging? {
   second = try @ropes.second
   longest = try @descent.legs().map(leg => leg.length.meters).max()
   longer = Ropes { ..@ropes, main: max(@ropes.main, second), second: none }
-  if longest > longer.rappel_reach() { :tied } else { :doubled(longer.main) }
+  if longest > longer.rappel_reach() { return :tied }
+  if second == @ropes.main { :either_doubled } else { :longer_doubled }
 }
 
 // Only a way that was found has legs.

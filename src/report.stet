@@ -68,7 +68,8 @@ pub fn describe(plan: Plan, drawing: Drawing) -> List<Remark> {
 
 fn advice(rigging: Rigging) -> Text {
   match rigging {
-    :doubled(rope) => "Double the {with_unit(rope)} rope."
+    :longer_doubled => "Double the longer rope."
+    :either_doubled => "Double either rope."
     :tied => "Tie both ropes together."
   }
 }

@@ -41,7 +41,7 @@ test "with two ropes, it says how to rig them" {
   sketch.gear.second_rope = 50
   expect full_report(sketch).last() == "Tie both ropes together."
   sketch.gear.second_rope = 90
-  expect full_report(sketch).last() == "Double the 90 m rope."
+  expect full_report(sketch).last() == "Double the longer rope."
 }
 
 test "the longest rappel decides the rigging, wherever it comes in the descent" {
@@ -57,7 +57,7 @@ test "a rope is doubled only if that leaves the reserve" {
   var sketch = ladder([10])
   (sketch.gear.rope, sketch.gear.second_rope) = each((60, 50), (50, 60))
   sketch.measure_climb(at(10, 10), 28)
-  expect full_report(sketch).last() == "Double the 60 m rope."
+  expect full_report(sketch).last() == "Double the longer rope."
 
   study = Study(sketch)
   expect describe(study.shortened, study.drawing).last()?.text == "Tie both ropes together."
