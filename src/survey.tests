@@ -254,6 +254,45 @@ test "a traverse that's drawn too short lengthens the rappel back across it" {
   expect rappel(sketch, at(14, 10), at(14, 0)) == "~20 m"
 }
 
+test "a measured traverse doesn't lengthen the route beyond its ends, even on the same row" {
+  var sketch = ladder([10])
+  for stop in [at(14, 10), at(18, 10), at(22, 10)] {
+    sketch.extend_route(stop)
+    sketch.toggle_stance(stop)
+  }
+
+  sketch.measure_climb(at(18, 10), 12)
+  expect climb(sketch, at(10, 10), at(14, 10)) == "~4 m"
+  expect climb(sketch, at(18, 10), at(22, 10)) == "~4 m"
+  expect climb(sketch, at(10, 10), at(22, 10)) == "~20 m"
+}
+
+// Its last few cells are all on its top row.
+test "a shallow slant doesn't stretch the row above it" {
+  var sketch = ladder([10])
+  for stop in [at(22, 11), at(22, 21)] {
+    sketch.extend_route(stop)
+    sketch.toggle_stance(stop)
+  }
+
+  sketch.measure_climb(at(22, 11), 40)
+  expect climb(sketch, at(22, 11), at(22, 21)) == "~20 m"
+}
+
+test "a traverse doesn't widen a rappel that's to one side of it" {
+  var sketch = ladder([5])
+  for stop in [at(14, 5), at(14, 20), at(18, 20)] {
+    sketch.extend_route(stop)
+    sketch.toggle_stance(stop)
+  }
+
+  // The rappel is above the first traverse, and to the left of the second.
+  sketch.measure_climb(at(14, 5), 20)
+  expect rappel(sketch, at(14, 20), at(10, 10)) == "~21 m"
+  sketch.measure_climb(at(18, 20), 20)
+  expect rappel(sketch, at(14, 20), at(10, 10)) == "~21 m"
+}
+
 test "a bent pitch that's drawn too short stretches both its height and its traverse" {
   // It's drawn as 8 m up and 6 m across, and is five times that.
   var sketch = Topo { ..Topo.blank(), route: [at(10, 0), at(10, 4), at(16, 4), at(16, 6)] }

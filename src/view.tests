@@ -134,6 +134,35 @@ test "a measured climb loses its label, and gets it back when it's forgotten" {
   expect press(edit app, "\x04").contains("The climb from ground to A1 is ~14 m.")
 }
 
+test "measuring a level traverse doesn't lengthen the pitch above it" {
+  var app = App(Topo.blank())
+  screen = press(edit app, "KKrsa{right.repeat(4)}rsaKK{up.repeat(3)}rsa[m12\r]")
+  expect screen.contains("~46 m up. The climb from A2 to A3 is ~26 m.")
+  (full, shortened) = both_plans(edit app)
+  expect full.ends_with("R1 A3 to A2 ~26 m\nR2 A2 to ground ~20 m\nin all ~46 m")
+  expect shortened.ends_with("None. This rappel is too long:\nA3 to A2, ~26 m")
+}
+
+test "a level traverse still limits the swing back across it" {
+  var app = App(Topo.blank())
+  _ = press(edit app, "KKrsaKrs{right.repeat(4)}rsam20\r")
+  expect app.study.survey.rappel(at(24, 15), at(20, 10)) is none
+  (full, shortened) = both_plans(edit app)
+  for plan in [full, shortened] {
+    expect plan.ends_with("None. This rappel is too long:\nA3 to ground, ~30 m")
+  }
+}
+
+test "the level part of a measured climb doesn't lengthen the pitch above it" {
+  var app = App(Topo.blank())
+  screen = press(edit app, "KKrLLrsaKK{up.repeat(3)}rsa[m45\r]")
+  expect screen.contains("~56 m up. The climb from A1 to A2 is ~26 m.")
+  (full, shortened) = both_plans(edit app)
+  for plan in [full, shortened] {
+    expect plan.contains("None. This rappel is too long:\nA1 to ground, ~45 m")
+  }
+}
+
 test "a length that can't be read changes nothing, and stays to be corrected" {
   var app = App(ladder([7]))
   expect press(edit app, "m" + each("", "0", "q", "1,5") + "\r").contains("Enter meters from")
