@@ -212,6 +212,93 @@ test "a traverse leaves the same rappels possible, however narrow it's drawn" (
   expect (rappel(sketch, top, at(10, 5)) is not none) == (width <= drop)
 }
 
+data Stair { rise: Rise, width: Width, drawn: Width }
+
+// The route goes up and to the right by turns. A row is 2 m, and a column is 1 m.
+fn staircase(stairs: [Stair], is_drawn_true: Bool) -> Topo {
+  var sketch = Topo { ..Topo.blank(), route: [at(10, 0)] }, top = at(10, 0)
+  for stair in stairs {
+    columns = if is_drawn_true { stair.width } else { min(stair.drawn, stair.width) }
+    for (right, up) in [(0, Int(stair.rise)), (Int(columns), 0)] {
+      top = top.moved(right, up)
+      sketch.extend_route(top)
+      sketch.toggle_stance(top)
+    }
+
+    sketch.measure_climb(top, Meters(stair.width))
+  }
+
+  sketch
+}
+
+test "measured traverses give the lengths of a true sketch, however narrow they're drawn" (
+  stairs: [Stair; 4],
+) {
+  (narrow, wide) = (staircase(stairs, false), staircase(stairs, true))
+  (survey, truth) = (Survey(narrow), Survey(wide))
+  for j, high in narrow.route {
+    expect survey.height_of(high) == Length.estimated(2000 * high.row)
+    for i, low in narrow.route[..j] {
+      expect survey.climb(low, high) == truth.climb(wide.route[i], wide.route[j])
+      expect survey.rappel(high, low) == truth.rappel(wide.route[j], wide.route[i])
+    }
+  }
+}
+
+fn Survey.row_height(self, row: Coordinate) -> Int { @heights[row + 1] - @heights[row] }
+
+test "on any face, a measured climb stretches only the rows that it rises or falls through" (
+  seed: Int,
+) {
+  sketch = random_face(seed)
+  (survey, path, positions) = (Survey(sketch), sketch.path(), sketch.positions())
+  for known in sketch.climbs {
+    passed = path[positions[known.from]..=positions[known.to]]
+    without = Survey(Topo { ..sketch, climbs: sketch.climbs.filter(other => other != known) })
+    for row in 0..=max_coordinate {
+      if passed.all(cell => cell.row <= row) or passed.all(cell => cell.row > row) {
+        expect survey.row_height(row) == without.row_height(row)
+      }
+    }
+  }
+}
+
+test "on any face, measuring a level traverse changes nothing beyond its ends" (
+  seed: Int,
+  meters: Distance,
+) {
+  var sketch = random_face(seed)
+  (route, path) = (sketch.route, sketch.path())
+  legs = List.filled_by(route.size - 1, i => (route[i], route[i + 1]))
+  level = legs.first_where(((from, to)) => from.row == to.row) else return
+  sketch.stances.extend([level.0, level.1])
+  (start, end) = sketch.section_at(level.1)
+  sketch.measure_climb(end, none)
+  before = Survey(sketch)
+  sketch.measure_climb(end, meters)
+  after = Survey(sketch)
+
+  positions = sketch.positions()
+  for rest in [path[..=positions[start]], path[positions[end]..]] {
+    for cell in rest[1..] {
+      expect after.climb(rest[0], cell) == before.climb(rest[0], cell)
+    }
+  }
+
+  (left, right) = (min(start.column, end.column), max(start.column, end.column))
+  spots = sketch.anchors.keys() + path
+  for from in spots {
+    for to in spots + [from.ground_below()] {
+      is_aside = max(from.column, to.column) <= left or min(from.column, to.column) >= right
+
+      // A rappel may take the length of a climb that the traverse is part of.
+      if is_aside and after.measured_climb_to(from, to) == before.measured_climb_to(from, to) {
+        expect after.rappel(from, to) == before.rappel(from, to)
+      }
+    }
+  }
+}
+
 // The part of a straight measurement that goes sideways, in tenths of a meter.
 fn sideways(known: topo.Measurement) -> F64 {
   across = F64(known.to.column - known.from.column).abs() / 2
