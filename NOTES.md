@@ -9,7 +9,7 @@ None.
 3. A length that comes from the sketch is always labeled as an estimate.
 4. The pitches take me from the ground to the top, stop only at stances, and each fits my rope.
 5. If there's a way up or down for my ropes, I'm shown one.
-6. A sketch that's drawn too short never hides a length that I measured.
+6. A sketch that's drawn too short or too narrow never hides a length that I measured.
 7. My topo isn't lost or written over without my being told.
 8. The rope that I'm told to double is never one that's too short for a rappel of that plan.
 
@@ -27,7 +27,8 @@ None.
 - A new measurement replaces the climbs that it overlaps, and the dialog lists them first.
 - A measurement is removed, with a notice, when it loses an end. A climb's ends are two cells of the route, marked or not, so it outlasts its stances, and is then listed with an "unmarked spot". It goes when the route no longer passes through both. A rappel's ends are its anchors, or its anchor and the ground.
 - A rappel has the length that was measured for it. Failing that, it has the length of the climb between its ends, if all of that was measured. One that lands on the ground beside the route's start has the length of the climb from there, but as an estimate. Either is stretched, as an estimate, if measured rappels show those rows to be taller, or its ends to be further apart. Any other rappel is estimated along a straight line.
-- Where a measurement shows that rows are drawn too short, every estimate across those rows is stretched to match. Rows that are drawn too long aren't shrunk.
+- Where a measurement shows that the rows it rises or falls through are drawn too short, every estimate across those rows is stretched to match. No other row is, and rows that are drawn too long aren't shrunk. A level part of the route that wasn't measured is estimated at the scale of the row above it.
+- A measured level traverse, or the level part of a measured climb, adds width alone, between its own columns. It lengthens the rappels that cross it, and limits their swing. It doesn't lengthen the route beyond its ends, even on the same row.
 - A measured traverse or slant that's drawn too narrow widens the estimated rappels that cross it. So a rappel that's estimated along a straight line is never shorter than a measured rappel, or a measured straight climb, whose rows and columns all lie between its ends. An estimated climb is never shorter than such a rappel, or than the measured climbs along it.
 
 **Plans**

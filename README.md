@@ -72,7 +72,7 @@ Those hold for the lengths that the program has worked out, and the rappels that
 The proofs cover calls that return, so they don't rule out a panic. Those of the pitches and the lengths need a route that starts on the ground and passes through no cell twice, and measured climbs that don't overlap. That's checked at run time when a topo is read and after each change, and the check is proved to ensure it.
 
 ## What's only tested
-- The size of an estimate, how far a rappel may swing, and which cells a leg of the route passes through. That includes that no rappel which is estimated from the drawing is shorter than a straight measurement that it takes in, or swings back across one that's too wide, and that no estimated climb is shorter than a measured rappel that it takes in. It's tried on random faces with bends, traverses and anchors off the route.
+- The size of an estimate, how far a rappel may swing, and which cells a leg of the route passes through. That includes that no rappel which is estimated from the drawing is shorter than a straight measurement that it takes in, or swings back across one that's too wide, and that no estimated climb is shorter than a measured rappel that it takes in. It also includes that a measured climb stretches only the rows that it rises or falls through, and that a level traverse adds only width, in its own columns. It's tried on random faces with bends, traverses and anchors off the route.
 - That the best way is picked, and that the right leg is named where there's none. Both plans are compared with trying every way on those faces.
 - That the screen and the sheet show the right plans in the right words, with every estimate labeled.
 - That a name on the drawing is whole, and nearest to its own mark.

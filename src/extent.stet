@@ -2,7 +2,7 @@
 //
 // Taller rows aren't enough for that. A traverse crosses no row, and only a part of a slanting
 // length is height, so this also keeps the width that the sketch leaves out.
-import ./grid { Cell, max_coordinate }
+import ./grid { Cell, Coordinate, max_coordinate }
 
 // A length that was measured along straight lines, from each of these cells to the next.
 pub data Trace { corners: List<Cell>, millimeters: Int }
@@ -11,10 +11,13 @@ pub data Trace { corners: List<Cell>, millimeters: Int }
 pub type Extent {
   column_width: F64,
   heights: List<F64>,
-  // The width that's missing from the sketch, by the columns that it's in, and by how high it is,
-  // in half rows. What's between two cells is in both, so it's no more than the smaller of them.
+  // The width that's missing from the sketch, by the columns that it's in, and by how high it is.
+  // What's between two cells is in both, so it's no more than the smaller of them.
   missing_by_column: List<F64>,
-  missing_by_level: List<F64>,
+  // A slant's is at its middle, in half rows.
+  slants_by_level: List<F64>,
+  // A level traverse's is by row and then by column, so that it counts only in its own columns.
+  traverses_by_row: List<Frozen<List<F64>>>,
 }
 
 // `scale` is how tall a row is where nothing shows it to be taller.
@@ -22,6 +25,7 @@ pub fn Extent.new(scale: Int, traces: [Trace]) -> Extent {
   column_width = F64(scale) / 2
   var rows = List.filled(max_coordinate, F64(scale))
   var columns = List.filled(max_coordinate, 0.0), levels = List.filled(2 * max_coordinate + 1, 0.0)
+  var traverses = Map<Coordinate, List<F64>>()
   for trace in traces {
     legs = List.filled_by(trace.corners.size - 1, i => (trace.corners[i], trace.corners[i + 1]))
     height = F64(trace.millimeters) / legs.sum(((from, to)) => rows_between(from, to))
@@ -29,7 +33,12 @@ pub fn Extent.new(scale: Int, traces: [Trace]) -> Extent {
     for (from, to) in legs {
       raise(edit rows, from.row, to.row, height)
       raise(edit columns, from.column, to.column, missing)
-      levels[from.row + to.row] += missing * F64((to.column - from.column).abs())
+      if from.row == to.row {
+        edit widths = traverses.get_or_insert_by(from.row, () => List.filled(max_coordinate, 0.0))
+        raise(edit widths, from.column, to.column, missing)
+      } else {
+        levels[from.row + to.row] += missing * F64((to.column - from.column).abs())
+      }
     }
   }
 
@@ -37,7 +46,8 @@ pub fn Extent.new(scale: Int, traces: [Trace]) -> Extent {
     column_width,
     heights: running_totals(rows),
     missing_by_column: running_totals(columns),
-    missing_by_level: running_totals(levels),
+    slants_by_level: running_totals(levels),
+    traverses_by_row: running_totals_by_row(traverses),
   }
 }
 
@@ -53,6 +63,22 @@ fn raise(edit sizes: [F64], from: Int, to: Int, least: F64) {
 fn running_totals(sizes: [F64]) -> List<F64> {
   var totals: List<F64> = [0.0]
   for i, size in sizes { totals.push(totals[i] + size) }
+  totals
+}
+
+// For each row and column, the total below it and to its left. A row that adds nothing is shared.
+fn running_totals_by_row(rows: Map<Coordinate, List<F64>>) -> List<Frozen<List<F64>>> {
+  var below = Frozen.of(List.filled(max_coordinate + 1, 0.0))
+  var totals: List<Frozen<List<F64>>> = [below]
+  for row in 0..=max_coordinate {
+    if rows.get(row) is some(sizes) {
+      along = running_totals(sizes)
+      below = Frozen.of(List.filled_by(along.size, column => below.value[column] + along[column]))
+    }
+
+    totals.push(below)
+  }
+
   totals
 }
 
@@ -75,10 +101,9 @@ fn Extent.height_between(self, from: Cell, to: Cell) -> F64 {
 fn Extent.width_between(self, from: Cell, to: Cell) -> F64 {
   (low, high) = (min(from.row, to.row), max(from.row, to.row))
   (left, right) = (min(from.column, to.column), max(from.column, to.column))
-  missing = min(
-    @missing_by_column[right] - @missing_by_column[left],
-    @missing_by_level[2 * high + 1] - @missing_by_level[2 * low],
-  )
-
+  (below, up_to) = (@traverses_by_row[low].value, @traverses_by_row[high + 1].value)
+  traverses = (up_to[right] - up_to[left]) - (below[right] - below[left])
+  slants = @slants_by_level[2 * high + 1] - @slants_by_level[2 * low]
+  missing = min(@missing_by_column[right] - @missing_by_column[left], slants + traverses)
   F64(right - left) * @column_width + missing
 }

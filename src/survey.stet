@@ -3,7 +3,8 @@
 // Topos are seldom to scale. Where a measurement shows that some rows are drawn too short, they're
 // taken to be taller in every estimate that crosses them. Otherwise, the sketch could offer one
 // short rappel past two long pitches that were measured. Rows are never taken to be shorter.
-// A measurement that goes sideways adds its width too, to the estimates that take it in.
+// A measurement that goes sideways adds its width too, to the estimates that take it in. Where it's
+// level, that's all that it adds.
 part proofs/survey
 
 import ./extent { Extent, Trace }
@@ -30,7 +31,7 @@ pub type Survey {
 data Waypoint { distance: Int, run: Size? }
 
 // From one cell of the route to the next. `span` is as in grid, and `row` is the lower cell's.
-data Step { span: Int, row: Coordinate }
+data Step { span: Int, row: Coordinate, is_level: Bool }
 
 // A measured climb, by the steps that it covers.
 data Stretch { first: Size, end: Size, millimeters: Int }
@@ -194,7 +195,8 @@ fn steps_along(route: [Cell]) -> List<Step> {
     for i in 1..=count {
       // Rounding each step by itself would add up along the leg.
       step_span = leg_span * i / count - leg_span * (i - 1) / count
-      steps.push(Step { span: step_span, row: min(cells[i - 1].row, cells[i].row) })
+      (from, to) = (cells[i - 1].row, cells[i].row)
+      steps.push(Step { span: step_span, row: min(from, to), is_level: from == to })
     }
   }
 
@@ -212,13 +214,15 @@ fn climb_traces(sketch: Topo, stretches: [Stretch]) -> List<Trace> {
   })
 }
 
-// How tall each row has to be for the measured climbs to fit. It's 0 where there are none.
+// How tall each row has to be for the measured climbs to fit. It's 0 where none passes through.
 fn rows_by_climbs(steps: [Step], stretches: [Stretch]) -> List<Int> {
   var rows = List.filled(max_coordinate + 1, 0)
   for stretch in stretches {
     covered = steps[stretch.first..stretch.end]
     height = (stretch.millimeters * 1000).ceil_div(covered.sum(step => step.span))
-    for step in covered { rows[step.row] = max(rows[step.row], height) }
+    for step in covered {
+      if not step.is_level { rows[step.row] = max(rows[step.row], height) }
+    }
   }
 
   rows

@@ -387,10 +387,9 @@ test "a bent pitch that's drawn too short stretches both its height and its trav
   sketch.measure_climb(at(16, 4), 70)
   expect rappel(sketch, at(30, 4), at(30, 0)) == "~40 m"
 
-  // It takes a drop of 60 m to swing back across those 30 m. For the length, the traverse's own row
-  // is stretched too, so that's 68 m.
+  // It takes a drop of 60 m to swing back across those 30 m.
   expect rappel(sketch, at(16, each(6, 13)), at(10, 0)) is none
-  expect rappel(sketch, at(16, 14), at(10, 0)) == "~70 m"
+  expect rappel(sketch, at(16, 14), at(10, 0)) == "~68 m"
 }
 
 test "a rappel that slants across stretched rows is stretched sideways too" {
