@@ -10,7 +10,12 @@ pub type Allowance = Meters where 0 <= it <= max_entered
 pub type Distance = Meters where 0 < it <= max_entered
 
 // The number and its source stay together, so that it can't be shown without its label.
-pub type Length { pub readonly meters: Meters, pub readonly is_estimate: Bool }
+pub type Length {
+  pub readonly meters: Meters,
+  pub readonly is_estimate: Bool,
+  // Whether it's a rappel's, and was taken from a measured climb.
+  pub readonly is_borrowed: Bool = false,
+}
 
 pub fn Length.measured(meters: Meters) -> Length { Length { meters, is_estimate: false } }
 
@@ -21,6 +26,8 @@ pub fn Length.estimated(millimeters: Int) -> Length {
 
   Length { meters: Meters.units(millimeters.ceil_div(1000) * 10), is_estimate: true }
 }
+
+pub fn Length.borrowed(self) -> Length { Length { ..self, is_borrowed: true } }
 
 pub fn Length.plus(self, other: Length) -> Length {
   claim result.is_estimate == (@is_estimate or other.is_estimate)

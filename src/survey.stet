@@ -107,6 +107,22 @@ pub fn Survey.new(sketch: Topo) -> Survey {
     }
   }
 
+  // A rappel with no ~ was measured itself, or else it's known to be borrowed.
+  claim every from: Cell, to: Cell {
+    if result.rappel(from, to) is some(length) and not length.is_estimate {
+      length.is_borrowed or was_rappelled(from, to, length.meters, sketch.rappels)
+    }
+  }
+
+  // A borrowed length is that of the measured climb to the rappel's anchor, at most rounded up.
+  claim every from: Cell, to: Cell {
+    if result.rappel(from, to) is some(length) and length.is_borrowed {
+      result.climb(if to.is_ground() { sketch.route[0] } else { to }, from) is some(climbed)
+        and not climbed.is_estimate
+        and climbed.meters.units <= length.meters.units < climbed.meters.units + 10
+    }
+  }
+
   // However the route is drawn, no climb is shorter than those that were measured along it.
   claim if are_apart(sketch.climbs, sketch.positions()) {
     every from, low in sketch.positions() {
@@ -124,6 +140,7 @@ pub fn Survey.new(sketch: Topo) -> Survey {
     if known.to.row < known.from.row {
       result.rappel(known.from, known.to) is some(length)
         and not length.is_estimate
+        and not length.is_borrowed
         and was_rappelled(known.from, known.to, length.meters, sketch.rappels)
     }
   }
@@ -330,10 +347,12 @@ pub fn Survey.rappel(self, from: Cell, to: Cell) -> Length? {
   millimeters = to_millimeters(climbed.meters)
   is_disputed =
     @is_disputed[to.row..from.row].has(true) or @rappelled.between(from, to) > millimeters
-  if is_disputed { return Length.estimated(max(sketched, millimeters)) }
+  if is_disputed and sketched > millimeters { return Length.estimated(sketched) }
 
   // Beside the route's start, only the sketch says that the ground is no lower.
-  if to.is_ground() and @start != to { Length.estimated(millimeters) } else { climbed }
+  is_beside_start = to.is_ground() and @start != to
+  length = if is_disputed or is_beside_start { Length.estimated(millimeters) } else { climbed }
+  length.borrowed()
 }
 
 // The climb from a rappel's landing to its anchor, if all of it was measured.

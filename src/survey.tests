@@ -49,6 +49,34 @@ test "a rappel that lands beside the route's start is an estimate, though the cl
   expect rappel(sketch, at(40, 6), at(40, 0)) == "~23 m"
 }
 
+fn borrows(sketch: Topo, from: Cell, to: Cell) -> Bool? {
+  Survey(sketch).rappel(from, to)?.is_borrowed
+}
+
+test "a rappel borrows from one measured climb or several, until it's measured itself" {
+  var sketch = ladder([10, 20, 30])
+  sketch.measure_climb(at(10, 10), 20)
+  sketch.measure_climb(at(10, 20), 22.5)
+  expect borrows(sketch, at(10, 20), at(10, each(0, 10))) == true
+  expect borrows(sketch, at(10, 30), at(10, each(0, 20))) == false
+
+  // It makes no difference that the two lengths are the same.
+  sketch.measure_rappel(at(10, 20), at(10, 10), 22.5)
+  expect borrows(sketch, at(10, 20), at(10, 10)) == false
+}
+
+test "a disputed rappel is borrowed unless it's stretched beyond the climb's length" {
+  (meters, label, is_the_climb) =
+    each((3, "~60 m", true), (42, "~60 m", true), (43, "~61 m", false))
+  var sketch = ladder([10, 20])
+  sketch.bend_route(at(40, 15))
+  sketch.measure_climb(at(10, 20), 60)
+  for anchor in [at(5, 12), at(5, 11)] { sketch.toggle_anchor(anchor) }
+  sketch.measure_rappel(at(5, 12), at(5, 11), Meters(meters))
+  expect rappel(sketch, at(10, 20), at(10, 10)) == label
+  expect borrows(sketch, at(10, 20), at(10, 10)) == is_the_climb
+}
+
 test "a pitch that's drawn too short stretches the rappels beside it, and a long one doesn't" {
   var sketch = ladder([5, 15])
   sketch.measure_climb(at(10, 5), 40)
@@ -124,7 +152,7 @@ fn is_borrowed(length: Length, from: Cell, to: Cell, sketch: Topo, survey: Surve
   climbed = survey.climb(sketch.route[0], from) else return false
   to.is_ground()
     and not climbed.is_estimate
-    and length == Length.estimated(to_millimeters(climbed.meters))
+    and length == Length.estimated(to_millimeters(climbed.meters)).borrowed()
 }
 
 test "on any face, no rappel hides a measurement that it takes in" (seed: Int) {
