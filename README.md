@@ -26,7 +26,9 @@ Sketch a rock face in the terminal, enter the lengths you measured, and mark the
 ▒▒▒▒▒▒▒▒▒•▒▒▒▒▒▒▒▒▒▒▒▒▒  └          └           └          └
 ```
 
-`~` marks an estimate from the sketch. P is a pitch, R a rappel, S a stance and A an anchor. The program knows only what was drawn and measured, so check its plans against the rock.
+`~` marks an estimate from the sketch. P is a pitch, R a rappel, S a stance and A an anchor. The program knows only what was drawn and measured, so check its plans against the rock. Two limits matter most:
+- **A borrowed length may be too long.** A rappel that wasn't measured takes the length of the measured climb between its ends, however much that wanders. Where a plan names such a rappel as too long, it says where the length came from, and asks you to measure the rappel.
+- **An anchor under a roof may be out of reach.** A roof doesn't block a rappel, since the sketch can't show how far it juts out.
 
 ## Running it
     stet build
@@ -61,7 +63,8 @@ NOTES.md says how lengths are estimated and how a plan is chosen.
 Those hold for the lengths that the program has worked out, and the rappels that it takes to be possible.
 
 **Lengths**
-- A climb counts as measured only if measured climbs cover all of it, and it's then exactly their sum. A rappel counts as measured only if it has the length that was entered for it, or that of such a climb between its own two ends.
+- A climb counts as measured only if measured climbs cover all of it, and it's then exactly their sum. A rappel counts as measured only if it has the length that was entered for it, or that of such a climb between its own two ends, in which case it's marked as borrowed.
+- A length that's marked as borrowed is that of the measured climb to the rappel's anchor, or less than a meter more. A rappel that was itself measured is never marked.
 - No climb is shorter than the measured climbs along it, and a measured rappel keeps its length.
 - An estimate's label begins with `~`, and a sum with an estimate in it is an estimate.
 
@@ -74,7 +77,7 @@ The proofs cover calls that return, so they don't rule out a panic. Those of the
 ## What's only tested
 - The size of an estimate, how far a rappel may swing, and which cells a leg of the route passes through. That includes that no rappel which is estimated from the drawing is shorter than a straight measurement that it takes in, or swings back across one that's too wide, and that no estimated climb is shorter than a measured rappel that it takes in. It also includes that a measured climb stretches only the rows that it rises or falls through, and that a level traverse adds only width, in its own columns. It's tried on random faces with bends, traverses and anchors off the route.
 - That the best way is picked, and that the right leg is named where there's none. Both plans are compared with trying every way on those faces.
-- That the screen and the sheet show the right plans in the right words, with every estimate labeled.
+- That the screen and the sheet show the right plans in the right words, with every estimate labeled. That includes the two lines below a borrowed length, and that an estimate which keeps a climb's length is marked as borrowed.
 - That a name on the drawing is whole, and nearest to its own mark.
 - Editing and undo, that the ropes and the reserve are stored as they're typed, and which measurements a change keeps.
 - That a saved topo reads back, that the record of the file's contents is right, that the last save notices if the file was written over, and that a topo which can't be saved is printed. The tests have a full disk, crashes, power cuts, two editors on one file, and others who write over it or remove it.

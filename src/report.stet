@@ -81,13 +81,22 @@ fn describe_way(way: Way, direction: Direction, reach: Meters, drawing: Drawing)
     :found(legs) => return [heading] + list_legs(legs, direction, drawing)
     :no_route => ["There's no route yet."]
     :no_top_anchor => ["None. The top has no anchor."]
-    :too_long(leg) => [
-      "None. This {direction.noun} is too long:",
-      "{ends(leg.from, leg.to, drawing)}, {leg.length.label()}",
-    ]
+    :too_long(leg) => describe_too_long(leg, direction, drawing)
   }
 
   [heading] + troubles.map(text => Remark { text, tone: :warning })
+}
+
+fn describe_too_long(leg: Leg, direction: Direction, drawing: Drawing) -> List<Text> {
+  var lines: List<Text> = [
+    "None. This {direction.noun} is too long:",
+    "{ends(leg.from, leg.to, drawing)}, {leg.length.label()}",
+  ]
+  if leg.length.is_borrowed {
+    lines += ["That's the length of the climb.", "Measure the rappel to be sure."]
+  }
+
+  lines
 }
 
 fn list_legs(legs: [Leg], direction: Direction, drawing: Drawing) -> List<Remark> {

@@ -36,6 +36,33 @@ test "where there's no way, it says what's in the way, and lists no legs" {
   ]
 }
 
+test "a borrowed length is pointed out below the rappel, and not below the pitch that it's from" {
+  var sketch = ladder([10])
+  sketch.route[0] = at(12, 0)
+  sketch.measure_climb(at(10, 10), 70.5)
+  expect full_report(sketch) == [
+    "Up: pitches, at most 58 m",
+    "None. This pitch is too long:",
+    "ground to A1, 70.5 m",
+    "",
+    "Down: rappels, at most 28 m",
+    "None. This rappel is too long:",
+    "A1 to ground, ~71 m",
+    "That's the length of the climb.",
+    "Measure the rappel to be sure.",
+  ]
+}
+
+test "a rappel that's stretched beyond the climb's length isn't said to have it" {
+  var sketch = ladder([10, 12])
+  sketch.measure_climb(at(10, 10), 20)
+  sketch.measure_climb(at(10, 12), 5)
+  sketch.toggle_anchor(at(10, 10))
+  sketch.toggle_anchor(at(40, 10))
+  sketch.measure_rappel(at(40, 10), at(40, 0), 35)
+  expect full_report(sketch).last() == "A3 to ground, ~40 m"
+}
+
 test "with two ropes, it says how to rig them" {
   var sketch = ladder([20])
   sketch.gear.second_rope = 50

@@ -7,11 +7,14 @@ import ./storage
 import ./topo { Line, Topo }
 
 const up = "\x1b[A"
+const left = "\x1b[D"
 const right = "\x1b[C"
 const shift_up = "\x1b[1;2A"
 const page_down = "\x1b[6~"
 const clear_field = "\x15"
 const escape = "\x1b"
+
+const borrowed_note = "That's the length of the climb.\nMeasure the rappel to be sure."
 
 fn render(edit session: ui.Session, edit app: App) -> Frame {
   session.render((edit provider) => with ui.View = edit provider { show(edit app) })
@@ -159,8 +162,36 @@ test "the level part of a measured climb doesn't lengthen the pitch above it" {
   expect screen.contains("~56 m up. The climb from A1 to A2 is ~26 m.")
   (full, shortened) = both_plans(edit app)
   for plan in [full, shortened] {
-    expect plan.contains("None. This rappel is too long:\nA1 to ground, ~45 m")
+    expect plan.ends_with("None. This rappel is too long:\nA1 to ground, ~45 m\n{borrowed_note}")
   }
+}
+
+test "a rappel that's too long says that its length is the climb's, until it's measured" {
+  var app = App(Topo.blank())
+  (out, back) = (right.repeat(12) + up.repeat(6), left.repeat(12) + up.repeat(6))
+  _ = press(edit app, "KKrsa{out}r{back}rsam34\r")
+  (full, shortened) = both_plans(edit app)
+  for plan in [full, shortened] {
+    expect plan.ends_with("None. This rappel is too long:\nA2 to A1, 34 m\n{borrowed_note}")
+  }
+
+  page = sheet.lines(app.study).join("\n")
+  for line in borrowed_note.lines() { expect page.count(line) == 2 }
+
+  _ = press(edit app, "d[\r25\r")
+  (full_now, shortened_now) = both_plans(edit app)
+  expect full_now.ends_with("R1 A2 to A1 25 m\nR2 A1 to ground ~20 m\nin all ~45 m")
+  expect shortened_now.ends_with("None. This rappel is too long:\nA2 to A1, 25 m")
+}
+
+test "a descent that's found doesn't say where a length was borrowed from" {
+  var app = App(Topo.blank())
+  _ = press(edit app, "KKrsa".repeat(3) + "m27.5\r")
+  (full, shortened) = both_plans(edit app)
+  expect full.ends_with(
+    "R1 A3 to A2 27.5 m\nR2 A2 to A1 ~20 m\nR3 A1 to ground ~20 m\nin all ~67.5 m"
+  )
+  expect shortened.ends_with("None. This rappel is too long:\nA3 to A2, 27.5 m\n{borrowed_note}")
 }
 
 test "a length that can't be read changes nothing, and stays to be corrected" {
