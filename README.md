@@ -64,7 +64,7 @@ Those hold for the lengths that the program has worked out, and the rappels that
 
 **Lengths**
 - A climb counts as measured only if measured climbs cover all of it, and it's then exactly their sum. A rappel counts as measured only if it has the length that was entered for it, or that of such a climb between its own two ends, in which case it's marked as borrowed.
-- A length that's marked as borrowed is that of the measured climb to the rappel's anchor, or less than a meter more. A rappel that was itself measured is never marked.
+- A rappel that's marked as borrowed has the length of the measured climb to its anchor, or less than a meter more. A rappel that was itself measured is never marked.
 - No climb is shorter than the measured climbs along it, and a measured rappel keeps its length.
 - An estimate's label begins with `~`, and a sum with an estimate in it is an estimate.
 
