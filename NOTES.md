@@ -1,17 +1,18 @@
 # Notes
 
 ## Open questions about the spec
-None.
+- Should a ramp across stretched rows be stretched sideways too? A slanting rappel is, so for now a walk is as well, which errs on the long side. A ramp of 30 columns, across 10 rows that were measured as 30 m, is ~55 m. With only its rise stretched, it would be ~43 m.
 
 ## Rules that must always hold
 1. A rappel on one doubled rope is never longer than half the rope, less my reserve. On two ropes tied together, it's never longer than the shorter one, less my reserve.
-2. A descent never leaves me hanging. It starts at the top of the route, each rappel starts at the anchor where the last one ended, and the last one ends on the ground.
+2. A descent never leaves me hanging. It starts at the top, each walk or rappel starts where the last ended, each rappel starts at an anchor, and it ends on the ground.
 3. A length that comes from the sketch is always labeled as an estimate.
 4. The pitches take me from the ground to the top, stop only at stances, and each fits my rope.
-5. If there's a way up or down for my ropes, I'm shown one.
+5. If there's a way up for my ropes, or a way down by rappels and walks, I'm shown one.
 6. A sketch that's drawn too short or too narrow never hides a length that I measured.
 7. My topo isn't lost or written over without my being told.
 8. The rope that I'm told to double is never one that's too short for a rappel of that plan.
+9. I'm sent on foot only along ledges that I drew and that can be walked, and never across a gap.
 
 ## Other rules
 **Ropes**
@@ -19,7 +20,7 @@ None.
 - The limit for one rope is half its length, and then less the reserve. A 60 m rope with 2 m in reserve reaches 28 m.
 - The two plans are for the full ropes and the shortened ones. Each has its pitches and its descent. With two ropes, both are shortened.
 - A pitch is led on the first rope, and may use all of it but the reserve.
-- With two ropes, a descent ends "Double the longer rope.", or "Double either rope." if they're the same length. Where doubling wouldn't reach, it ends "Tie both ropes together."
+- With two ropes, a descent ends "Double the longer rope.", or "Double either rope." if they're the same length. Where doubling wouldn't reach, it ends "Tie both ropes together." That goes by the rappels alone, and a descent with none has no advice.
 
 **Lengths**
 - They're in meters, to a tenth, and what's entered is at most 10,000. Estimates are rounded up to a whole meter.
@@ -31,13 +32,24 @@ None.
 - A measured level traverse, or the level part of a measured climb, adds width alone, between its own columns. It lengthens the rappels that cross it, and limits their swing. It doesn't lengthen the route beyond its ends, even on the same row.
 - A measured traverse or slant that's drawn too narrow widens the estimated rappels that cross it. So a rappel that's estimated along a straight line is never shorter than a measured rappel, or a measured straight climb, whose rows and columns all lie between its ends. An estimated climb is never shorter than such a rappel, or than the measured climbs along it.
 
+**Ledges and walks**
+- A ledge line, from one pin to the next, can be walked either way if its rise in meters is no more than its width as drawn. That's two columns for each row, or more where measurements stretch its rows.
+- On any cell of a steeper one, even where it meets one that can be walked, the status line adds "This ledge is too steep to walk." if it would give just the height, or "On the ground."
+- Walkable lines join where they share a cell, or have cells side by side in one row, and nowhere else. Nothing drawn over a ledge breaks it. The top or an anchor is on a ledge only if it's in one of its cells.
+- A walk starts at the route's top or where a rappel landed, and ends at an anchor or at the first cell of the ground that it reaches. It may go uphill, even above the top, and needs no rope. Two walks never follow each other.
+- A walk takes the shortest way along the ledges' lines, and a part of a line counts as its share of that line. Its length is always an estimate, rounded up once.
+- Measurements lengthen a walk as they do an estimated rappel: by the rows that it rises or falls through, and by the width of a measured traverse that it takes in. It's never shorter than the straight distance between its ends, as the measurements show that.
+- Walks are listed in order among the rappels, and numbered by themselves. "rappels in all" needs two or more rappels, and "W is a walk along a ledge." follows. The summary counts only rappels. With none, it ends "walk off", and the heading is "Down: on foot".
+- The cells that either plan walks are drawn as ↔, over the rock and under the route, marks and names. So a walk doesn't show where the route runs along it.
+
 **Plans**
-- The best way has the fewest legs, and then the most even ones, with some preference for those that were measured.
+- The best way up has the fewest pitches, and then the most even ones, with some preference for those that were measured. The best way down has the fewest rappels, then the least walking by the listed lengths, and then the most even rappels, with the same preference.
 - The route's start and top count as stances. Any other stance counts only if it's on the route. An anchor isn't a stance unless it's marked as one, and may be off the route.
-- A descent needs an anchor at the route's top. It has no walking or downclimbing, even along a ledge. Cracks, ledges, roofs and edges are only drawn, and don't change a plan.
+- "None. The top has no anchor." is for a top that has none, and no walk to one or to the ground.
+- A descent has no downclimbing, and no rappel lands on a ledge without an anchor. Cracks, roofs, edges and steep ledges are only drawn, and don't change a plan. No ledge changes a pitch.
 - A roof doesn't block a rappel, since the sketch can't show how far it juts out.
 - A rappel goes down, and at most a column sideways for each row, unless it was measured as a rappel. That's half its drop, and the limit holds in meters too, where measurements show the columns to be wider. One to the ground lands straight below its anchor, and the ground is level.
-- Where there's no way, the plan names the leg that decides how much rope it would take, and offers no part of a way.
+- Where there's no way, the plan names the pitch or rappel that decides how much rope it would take, with walks allowed, and offers no part of a way.
 - If that's a rappel with a measured climb's length, as it is or rounded up, two lines follow it: "That's the length of the climb." and "Measure the rappel to be sure." They don't follow one that was itself measured, or estimated from the drawing, or stretched beyond the climb's length, or one in a descent that's found.
 
 **The drawing and its file**
