@@ -94,7 +94,7 @@ pub fn Extent.is_steep(self, from: Cell, to: Cell) -> Bool {
   (2 * @width_between(from, to) - @height_between(from, to)).round() <= 0
 }
 
-fn Extent.height_between(self, from: Cell, to: Cell) -> F64 {
+pub fn Extent.height_between(self, from: Cell, to: Cell) -> F64 {
   (@heights[to.row] - @heights[from.row]).abs()
 }
 

@@ -1,6 +1,7 @@
 // The plans in words, for both the screen and the printed sheet.
 import ./drawing { Drawing }
 import ./grid { Cell }
+import ./ledges
 import ./lengths { Length, Meters, with_unit }
 import ./plans { Leg, Plan, Rigging, Way }
 import ./ropes { Ropes }
@@ -133,6 +134,8 @@ pub fn describe_cell(study: Study, cell: Cell) -> Text {
   (from, to) = study.sketch.section_at(cell) catch _ {
     return if study.sketch.stances.has(cell) {
       "{height} This stance is off the route, so no pitch ends here."
+    } else if ledges.is_too_steep_at(cell, study.sketch, study.survey) {
+      "{height} This ledge is too steep to walk."
     } else {
       height
     }

@@ -1,5 +1,5 @@
-import ./samples { at, ladder }
-import ./topo { Topo }
+import ./samples { at, ladder, ledge }
+import ./topo { Line, Topo }
 
 fn full_report(sketch: Topo) -> List<Text> {
   study = Study(sketch)
@@ -98,4 +98,20 @@ test "a stance that's off the route is pointed out" {
   sketch.toggle_stance(at(11, 5))
   expect describe_cell(Study(sketch), at(11, 5)).contains("off the route")
   expect describe_cell(Study(sketch), at(12, 5)) == "~10 m up."
+}
+
+test "a ledge that's too steep is pointed out, where there's only the height to give" {
+  var sketch = ladder([10])
+  sketch.lines = [
+    ledge(at(10, 10), at(29, 0)),
+    ledge(at(40, 10), at(60, 0)),
+    Line { rock: :crack, from: at(70, 1), to: at(70, 9) },
+  ]
+  sketch.toggle_stance(at(12, 9))
+  study = Study(sketch)
+  expect describe_cell(study, at(20, 5)) == "~10 m up. This ledge is too steep to walk."
+  expect describe_cell(study, at(29, 0)) == "On the ground. This ledge is too steep to walk."
+  expect describe_cell(study, at(each(22, 50, 70), 5)) == "~10 m up."
+  expect describe_cell(study, at(10, 10)) == "~20 m up. The climb from ground to A2 is ~20 m."
+  expect describe_cell(study, at(12, 9)).ends_with("so no pitch ends here.")
 }

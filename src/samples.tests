@@ -7,6 +7,8 @@ import ./topo { Line, Topo }
 
 pub fn at(column: Coordinate, row: Coordinate) -> Cell { Cell { column, row } }
 
+pub fn ledge(from: Cell, to: Cell) -> Line { Line { rock: :ledge, from, to } }
+
 // A route straight up column 10, with a stance and an anchor at each of these rows. A row is 2 m.
 pub fn ladder(rows: [Coordinate]) -> Topo {
   var sketch = Topo.blank()

@@ -14,6 +14,8 @@ import ./topo { Measurement, Topo, are_apart, place }
 
 // The heights and distances here are in millimeters.
 pub type Survey {
+  // How tall a row is drawn, which is the width of two columns.
+  scale: Int,
   // For each row, how far it is above the ground.
   heights: List<Int>,
   // For each row, whether a measured rappel makes it taller than the measured climbs do.
@@ -181,6 +183,7 @@ pub fn Survey.new(sketch: Topo) -> Survey {
   })
 
   Survey {
+    scale: to_millimeters(sketch.scale),
     heights,
     is_disputed: List.filled_by(rows.size, row => by_rappels[row] > by_climbs[row]),
     extent: Extent(to_millimeters(sketch.scale), climb_traces(sketch, stretches) + rappel_traces),
@@ -359,4 +362,14 @@ pub fn Survey.rappel(self, from: Cell, to: Cell) -> Length? {
 fn Survey.measured_climb_to(self, anchor: Cell, landing: Cell) -> Length? {
   climbed = try @climb(if landing.is_ground() { try @start } else { landing }, anchor)
   if climbed.is_estimate { none } else { climbed }
+}
+
+// Whether a ledge between these cells rises by no more than its width as it's drawn.
+pub fn Survey.can_walk(self, from: Cell, to: Cell) -> Bool {
+  (low, high) = (min(from.row, to.row), max(from.row, to.row))
+  width = (to.column - from.column).abs() * @scale / 2
+
+  // Each of the heights' rows was rounded up, which mustn't tip a ledge that's just walkable.
+  @heights[high] - @heights[low] - (high - low) <= width
+    and @extent.height_between(from, to).round() <= F64(width)
 }

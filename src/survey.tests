@@ -475,3 +475,34 @@ test "ground that falls away counts even where the route later climbs down besid
   sketch.measure_rappel(at(5, 5), at(5, 0), 35)
   expect Survey(sketch).rappel(at(10, 10), at(10, 0)) is some(length) and length.meters >= 35
 }
+
+test "a ledge can be walked either way if it has two columns for each row" (
+  from: Cell,
+  to: Cell,
+  scale: Distance,
+) {
+  is_gentle = (to.column - from.column).abs() >= 2 * (to.row - from.row).abs()
+  expect Survey(Topo { ..Topo.blank(), scale }).can_walk(from, to) == is_gentle
+}
+
+test "a ledge across stretched rows needs a column for each meter that was measured" (rows: Rise) {
+  var sketch = ladder([rows])
+  if each(true, false) {
+    sketch.measure_climb(at(10, rows), 50)
+  } else {
+    sketch.measure_rappel(at(10, rows), at(10, 0), 50)
+  }
+
+  survey = Survey(sketch)
+  expect survey.can_walk(at(100, rows), at(150, 0)) and survey.can_walk(at(150, 0), at(100, rows))
+  expect not survey.can_walk(at(100, rows), at(149, 0))
+  expect survey.can_walk(at(100, rows), at(102, rows + 1))
+}
+
+test "a measured traverse doesn't make a steep ledge walkable" {
+  var sketch = ladder([10])
+  sketch.toggle_stance(at(14, 10))
+  sketch.extend_route(at(14, 10))
+  sketch.measure_climb(at(14, 10), 40)
+  expect not Survey(sketch).can_walk(at(10, 10), at(14, 7))
+}
