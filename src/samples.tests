@@ -1,6 +1,6 @@
 // Topos for the tests of several modules.
 import random { Rng }
-import ./grid { Cell, Coordinate }
+import ./grid { Cell, Coordinate, cells_between }
 import ./lengths { Distance, Meters }
 import ./ropes { Gear }
 import ./topo { Line, Topo }
@@ -70,6 +70,32 @@ pub fn random_face(seed: Int) -> Topo {
 
   // One may be inside a measured climb, or leave a measured climb with an unmarked end.
   sketch.toggle_stance(random_cell(edit rng, sketch.path().filter(cell => not cell.is_ground())))
+  sketch.check()
+  sketch
+}
+
+// Such a face with ledges too. They're level, gentle or steep, and start at its top, at an anchor,
+// or on or near another ledge. Some have anchors, and some reach the ground.
+pub fn random_ledges(seed: Int) -> Topo {
+  var sketch = random_face(seed), rng = random.new(~seed)
+  top = sketch.top() else return sketch
+  if rng.below(3) == 0 {
+    sketch = sketch.changed((edit draft) => draft.toggle_anchor(top))
+  }
+
+  var starts = sketch.anchors.keys() + [top, top]
+  for _ in 0..=rng.below(7) {
+    from = random_cell(edit rng, starts)
+    rise = rng.choice([-5, -3, -2, -1, 0, 0, 0, 1, 2]) else panic("there are rises")
+    line = ledge(from, from.moved(rng.below(41) - 20, rise))
+    sketch.lines.push(line)
+
+    along = random_cell(edit rng, cells_between(line.from, line.to))
+    starts += [along, line.to, line.to.moved(rng.below(5) - 2, rng.below(2))]
+    anchor = random_cell(edit rng, [along, line.to])
+    if rng.below(3) > 0 and not anchor.is_ground() { sketch.anchors.add(anchor) }
+  }
+
   sketch.check()
   sketch
 }
