@@ -100,10 +100,18 @@ pub fn Extent.height_between(self, from: Cell, to: Cell) -> F64 {
 
 fn Extent.width_between(self, from: Cell, to: Cell) -> F64 {
   (low, high) = (min(from.row, to.row), max(from.row, to.row))
+  @width_with(from, to, @slants_by_level[2 * high + 1] - @slants_by_level[2 * low])
+}
+
+// The width by the sketch and the level traverses alone. Unlike a slant's, a traverse's width is in
+// known columns, so this can be added up a column at a time.
+pub fn Extent.level_width_between(self, from: Cell, to: Cell) -> F64 { @width_with(from, to, 0.0) }
+
+fn Extent.width_with(self, from: Cell, to: Cell, slants: F64) -> F64 {
+  (low, high) = (min(from.row, to.row), max(from.row, to.row))
   (left, right) = (min(from.column, to.column), max(from.column, to.column))
   (below, up_to) = (@traverses_by_row[low].value, @traverses_by_row[high + 1].value)
   traverses = (up_to[right] - up_to[left]) - (below[right] - below[left])
-  slants = @slants_by_level[2 * high + 1] - @slants_by_level[2 * low]
   missing = min(@missing_by_column[right] - @missing_by_column[left], slants + traverses)
   F64(right - left) * @column_width + missing
 }

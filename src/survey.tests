@@ -506,3 +506,41 @@ test "a measured traverse doesn't make a steep ledge walkable" {
   sketch.measure_climb(at(14, 10), 40)
   expect not Survey(sketch).can_walk(at(10, 10), at(14, 7))
 }
+
+// Along one straight ledge.
+fn walk(sketch: Topo, from: Cell, to: Cell) -> Text {
+  survey = Survey(sketch)
+  survey.walk(from, to, survey.steps_on_foot(cells_between(from, to)).sum()).label()
+}
+
+test "with nothing measured, a walk along a line is as long as that line" (from: Cell, to: Cell) {
+  (across, up) = ((to.column - from.column).abs(), (to.row - from.row).abs())
+  if across < 2 * up { return }
+  meters = F64(across).hypot(F64(2 * up))
+  expect walk(Topo.blank(), from, to) == "~{((meters * 1000).round() / 1000).ceil()} m"
+}
+
+test "a walk is stretched by the rows that it rises or falls through, as a rappel is" {
+  var sketch = ladder([10, 13])
+  expect walk(sketch, at(20, 10), at(36, 13)) == "~18 m"
+  sketch.measure_climb(at(10, 13), 12)
+  expect walk(sketch, at(20, 10), at(36, 13)) == "~35 m"
+  expect walk(sketch, at(36, 13), at(20, 10)) == "~35 m"
+
+  // These are level, or wholly above or below those rows.
+  row = each(10, 11, 13)
+  expect walk(sketch, at(20, row), at(36, row)) == "~16 m"
+  expect walk(sketch, at(20, 13), at(36, 16)) == "~18 m"
+  expect walk(sketch, at(20, 10), at(36, 7)) == "~18 m"
+}
+
+test "a walk is widened by as much of a measured traverse as it takes in" {
+  var sketch = ladder([10])
+  sketch.extend_route(at(14, 10))
+  sketch.measure_climb(at(14, 10), 12)
+  expect walk(sketch, at(14, 10), at(4, 10)) == "~18 m"
+  expect walk(sketch, at(12, 10), at(20, 10)) == "~12 m"
+  expect walk(sketch, at(10, 10), at(18, 13)) == "~18 m"
+  expect walk(sketch, at(14, 10), at(24, 10)) == "~10 m"
+  expect walk(sketch, at(14, 11), at(4, 11)) == "~10 m"
+}
