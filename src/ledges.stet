@@ -1,5 +1,7 @@
 // Where a team can go on foot, along the ledges that were drawn.
 import ./grid { Cell, cells_between, max_coordinate }
+import ./lengths { Length }
+import ./network { Network }
 import ./survey { Survey }
 import ./topo { Topo }
 
@@ -10,6 +12,9 @@ pub type Ledges {
   owners: List<Size?>,
   // For each line, a number that it shares with all that it's joined to, directly or not.
   groups: List<Size>,
+  // Where a walk may end: the anchors that are on those lines, and their cells on the ground.
+  ends: List<Cell>,
+  network: Network,
 }
 
 pub fn Ledges.new(sketch: Topo, survey: Survey) -> Ledges {
@@ -17,7 +22,15 @@ pub fn Ledges.new(sketch: Topo, survey: Survey) -> Ledges {
     sketch.lines.filter(line => line.rock is :ledge and survey.can_walk(line.from, line.to))
   lines = walkable.map(line => cells_between(line.from, line.to))
   owners = owners_of(lines)
-  Ledges { lines, owners, groups: groups_of(lines, owners) }
+  ground = List.filled_by(max_coordinate + 1, column => Cell { column, row: 0 })
+  ends = (sketch.anchors.keys() + ground).filter(cell => owner_at(owners, slot(cell)) is not none)
+  Ledges {
+    lines,
+    owners,
+    groups: groups_of(lines, owners),
+    ends,
+    network: network_of(lines, owners, ends + sketch.route.last_items(1), survey),
+  }
 }
 
 // Each row has a spare slot, so that the one after a cell's is never in the next row.
@@ -58,6 +71,23 @@ fn merge(edit groups: [Size], first: Size, second: Size) {
   }
 }
 
+fn network_of(lines: [List<Cell>], owners: [Size?], stops: [Cell], survey: Survey) -> Network {
+  var junctions = Set.of(stops), joints = List<List<Cell>>()
+  for line, cells in lines {
+    for cell in cells {
+      if owners[slot(cell)] != line {
+        junctions.add(cell)
+      } else if owner_at(owners, slot(cell) + 1) is some(other) and other != line {
+        beside = Cell { column: cell.column + 1, row: cell.row }
+        junctions.extend([cell, beside])
+        joints.push([cell, beside])
+      }
+    }
+  }
+
+  Network(lines, joints, junctions.keys(), survey)
+}
+
 // It's none for a cell that isn't on a ledge that can be walked.
 fn Ledges.group_at(self, cell: Cell) -> Size? { @groups[try owner_at(@owners, slot(cell))] }
 
@@ -65,6 +95,23 @@ fn Ledges.group_at(self, cell: Cell) -> Size? { @groups[try owner_at(@owners, sl
 pub fn Ledges.are_joined(self, from: Cell, to: Cell) -> Bool {
   @group_at(from) is some(group) and @group_at(to) == group
 }
+
+// The length of the walk from the top or an anchor to each place where it may end.
+pub fn Ledges.walks_from(self, start: Cell, survey: Survey) -> Map<Cell, Length> {
+  var walks = Map<Cell, Length>()
+  if @group_at(start) is none { return walks }
+
+  ends = @ends.filter(end => end != start and @are_joined(start, end))
+  for i, distance in @network.distances(start, ends) {
+    // A walk ends on reaching the ground, which may cut it off from some.
+    if distance is some(steps) { walks[ends[i]] = survey.walk(start, ends[i], steps) }
+  }
+
+  walks
+}
+
+// The cells of one of those walks, in order.
+pub fn Ledges.trail(self, from: Cell, to: Cell) -> List<Cell> { @network.trail(from, to) }
 
 pub fn is_too_steep_at(cell: Cell, sketch: Topo, survey: Survey) -> Bool {
   sketch.lines.any(

@@ -1,5 +1,5 @@
 import ./samples { at, ledge, random_ledges }
-import ./topo { Line }
+import ./topo { Line, Measurement }
 
 fn ledges_of(lines: List<Line>) -> Ledges {
   sketch = Topo { ..Topo.blank(), lines }
@@ -65,5 +65,126 @@ test "on any face, the cells that are joined agree with spreading from line to l
   for start in sketch.anchors {
     joined = joined_cells(start, ledges.lines)
     for cell in drawn { expect ledges.are_joined(start, cell) == joined.has(cell) }
+  }
+}
+
+// The walks from the first of these anchors, with nothing measured.
+fn walks_along(lines: List<Line>, anchors: [Cell]) -> List<(Cell, Text)> {
+  sketch = Topo { ..Topo.blank(), lines, anchors: Set.of(anchors) }
+  survey = Survey(sketch)
+  Ledges(sketch, survey).walks_from(anchors[0], survey).map((end, length) => (end, length.label()))
+}
+
+test "a walk is rounded up once, however many lines it takes" {
+  lines = List.filled_by(5, i => ledge(at(2 * i, 10 + i % 2), at(2 * i + 2, 11 - i % 2)))
+  expect walks_along(lines, [at(0, 10), at(10, 11)]) == [(at(10, 11), "~15 m")]
+}
+
+test "a walk takes the shorter of two ways, and may pass an anchor" {
+  over: List<Line> = [ledge(at(0, 10), at(20, 20)), ledge(at(20, 20), at(40, 10))]
+  expect walks_along(over, [at(0, 10), at(40, 10)]) == [(at(40, 10), "~57 m")]
+  expect walks_along(over + [ledge(at(40, 10), at(0, 10))], [at(0, 10), at(9, 10), at(40, 10)])
+    == [(at(9, 10), "~9 m"), (at(40, 10), "~40 m")]
+}
+
+test "a ramp that's drawn over again is no shorter" {
+  (out, back) = (ledge(at(0, 10), at(80, 40)), ledge(at(80, 40), at(0, 70)))
+  again = ledge(at(40, 25), at(0, 10))
+  ends = [at(0, 10), at(0, 70)]
+  expect walks_along([again, out, back, out], ends) == walks_along([out, back], ends)
+}
+
+test "a walk ends at the first cell of the ground" {
+  lines: List<Line> = [
+    ledge(at(0, 2), at(4, 0)),
+    ledge(at(4, 0), at(9, 0)),
+    ledge(at(9, 0), at(13, 2)),
+  ]
+  expect walks_along(lines, [at(0, 2), at(13, 2)]) == [(at(4, 0), "~6 m")]
+}
+
+// A model that lists every step from one cell to the next.
+fn all_steps(lines: [List<Cell>], survey: Survey) -> Map<(Cell, Cell), F64> {
+  var steps = Map<(Cell, Cell), F64>()
+  for cells in lines {
+    for i, length in survey.steps_on_foot(cells) {
+      for step in [(cells[i], cells[i + 1]), (cells[i + 1], cells[i])] {
+        steps[step] = min(steps.get(step) else length, length)
+      }
+    }
+  }
+
+  on_ledges = Set.of(lines.flat_map(cells => copy cells))
+  for from in on_ledges {
+    for to in [from.moved(-1, 0), from.moved(1, 0)] {
+      if to != from and on_ledges.has(to) and not steps.has((from, to)) {
+        steps[(from, to)] = survey.steps_on_foot([from, to])[0]
+      }
+    }
+  }
+
+  steps
+}
+
+// It tries every step again until none gives a shorter way.
+fn all_distances(start: Cell, steps: Map<(Cell, Cell), F64>) -> Map<Cell, F64> {
+  var found = Map.of_pairs([(start, 0.0)])
+  loop {
+    before = copy found
+    for (from, to), length in steps {
+      if from.is_ground() { continue }
+      further = (found.get(from) else continue) + length
+      found[to] = min(found.get(to) else further, further)
+    }
+
+    if found == before { return found }
+  }
+}
+
+test "on any face, each walk and its cells agree with trying every step" (seed: Int) {
+  sketch = random_ledges(seed)
+  survey = Survey(sketch)
+  ledges = Ledges(sketch, survey)
+  steps = all_steps(ledges.lines, survey)
+  for start in sketch.anchors.keys() + [sketch.top() else return] {
+    found = all_distances(start, steps)
+    ends =
+      found.filter((cell, _) => cell != start and (cell.is_ground() or sketch.anchors.has(cell)))
+    walks = ledges.walks_from(start, survey)
+    expect Set.of(walks.keys()) == Set.of(ends.keys())
+    for end, distance in ends {
+      expect walks[end] == survey.walk(start, end, distance)
+      trail = ledges.trail(start, end)
+      expect trail.first() == start and trail.last() == end
+      expect not trail[..trail.size - 1].any(cell => cell.is_ground())
+      walked = List.filled_by(trail.size - 1, i => steps[(trail[i], trail[i + 1])]).sum()
+      expect (walked - distance).abs() < 0.001
+    }
+  }
+}
+
+// Whether a measurement's rows and columns all lie between two cells.
+fn is_between(known: Measurement, a: Cell, b: Cell) -> Bool {
+  [known.from, known.to].all(
+    cell => min(a.row, b.row) <= cell.row <= max(a.row, b.row)
+      and min(a.column, b.column) <= cell.column <= max(a.column, b.column)
+  )
+}
+
+test "on any face, no walk hides a straight measurement that it takes in" (seed: Int) {
+  sketch = random_ledges(seed)
+  (survey, positions) = (Survey(sketch), sketch.positions())
+  ledges = Ledges(sketch, survey)
+  straight = sketch.climbs.filter(
+    climb => not sketch.route.any(
+      bend => positions[climb.from] < positions[bend] < positions[climb.to]
+    )
+  )
+  for start in sketch.anchors {
+    for end, length in ledges.walks_from(start, survey) {
+      for known in sketch.rappels + straight {
+        if is_between(known, start, end) { expect length.meters >= known.meters }
+      }
+    }
   }
 }
