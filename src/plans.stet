@@ -147,7 +147,12 @@ pub fn pitches(sketch: Topo, survey: Survey, ropes: Ropes) -> Way {
     }
   }
 
-  crux = stages.crux(goal, (from, to) => survey.climb(stops[from], stops[to]))
+  crux = stages.crux(goal, (from, to) => if from < to {
+    survey.climb(stops[from], stops[to])
+  } else {
+    none
+  })
+
   :too_long(pitch(stops, crux else panic("a long enough rope leads the whole route")))
 }
 

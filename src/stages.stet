@@ -131,19 +131,24 @@ pub spec fn leads_to(way: [Stage], start: Int, goal: Int) -> Bool {
 }
 
 // Returns the stage that decides how much rope is needed: the longest one, on the way whose longest
-// is shortest. It's none if no rope would do.
+// is shortest. It's none if no rope would do. Here a stage may lead to an earlier stop too.
 pub fn crux(goal: Size, length_of: pure fn(Size, Size) -> Length?) -> Stage? {
-  var cruxes = Map<Size, Stage>()
-  for to in 1..=goal {
-    for from in 0..to {
-      var longest = Stage { from, to, length: length_of(from, to) else continue }
-      if from > 0 {
-        earlier = cruxes.get(from) else continue
-        if earlier.length.meters > longest.length.meters { longest = earlier }
-      }
+  // A stop is due whenever a better way to it is found. One pass is enough unless that leads back.
+  var cruxes = Map<Size, Stage>(), is_due = List.filled_by(goal + 1, stop => stop == 0)
+  while is_due.has(true) {
+    for from in 0..=goal {
+      if not replace(edit is_due[from], false) or from == goal { continue }
+      earlier = copy cruxes.get(from)
+      for to in 1..=goal {
+        var longest = Stage { from, to, length: length_of(from, to) else continue }
+        if earlier is some(stage) and stage.length.meters > longest.length.meters {
+          longest = stage
+        }
 
-      if cruxes.get(to) is some(best) and best.length.meters <= longest.length.meters { continue }
-      cruxes[to] = longest
+        if cruxes.get(to) is some(best) and best.length.meters <= longest.length.meters { continue }
+        cruxes[to] = longest
+        is_due[to] = true
+      }
     }
   }
 

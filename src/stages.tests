@@ -42,7 +42,11 @@ type Goal = Size where 1 <= it <= 5
 type Link = missing | measured(Short) | estimated(Short)
 
 fn link_length(links: [Link], from: Size, to: Size) -> Length? {
-  match links[to * (to - 1) / 2 + from] {
+  if from < to { links[to * (to - 1) / 2 + from].length() } else { none }
+}
+
+fn Link.length(self) -> Length? {
+  match self {
     :missing => none
     :measured(meters) => Length.measured(whole(meters))
     :estimated(meters) => Length.estimated(meters * 1000)
@@ -80,4 +84,35 @@ test "it agrees with trying every way" (links: [Link; 15], goal: Goal, reach: Sh
   hardest = crux(goal, (from, to) => link_length(links, from, to))
   expect hardest?.length.meters == ways.map(way => longest_stage(way)).min()
   if hardest is some(stage) { expect ways.any(way => way.has(stage)) }
+}
+
+// Whether any stages this long or less lead from stop 0 to stop 5, in any order.
+fn is_enough(links: [Link], reach: Meters) -> Bool {
+  var reached = Set.of([0])
+  for _ in 0..5 {
+    for i, link in links {
+      if reached.has(i / 6) and link.length() is some(length) and length.meters <= reach {
+        reached.add(i % 6)
+      }
+    }
+  }
+
+  reached.has(5)
+}
+
+test "the crux is the least rope that will do, where stages may lead back" (links: [Link; 30]) {
+  hardest = crux(5, (from, to) => links[6 * from + to].length())
+  expect hardest?.length.meters
+    == List.filled_by(10, meters => whole(meters)).first_where(reach => is_enough(links, reach))
+}
+
+test "the crux may be on a way that goes back more than once" {
+  hardest = crux(4, (from, to) => match (from, to) {
+    (0, 3) | (2, 1) | (1, 4) => Length.measured(5)
+    (3, 2) => Length.measured(7)
+    (0, 1) | (0, 2) | (0, 4) => Length.measured(9)
+    else => none
+  })
+
+  expect hardest == Stage { from: 3, to: 2, length: Length.measured(7) }
 }
