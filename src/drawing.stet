@@ -14,6 +14,7 @@ pub table Ink  | symbol: Char | meaning: Str {
   belay        | '◉'          | "stance with an anchor"
   rappel       | ':'          | "rappel"
   short_rappel | '¦'          | "rappel only on the shortened rope"
+  walk         | '↔'          | "walk"
   ground       | '▒'          | "ground"
   name         | 'A'          | "name"
 }
@@ -27,13 +28,16 @@ pub type Drawing {
   top: Cell?,
 }
 
-pub fn Drawing.new(sketch: Topo, rappels: [Leg], short_rappels: [Leg]) -> Drawing {
+pub fn Drawing.new(sketch: Topo, descent: [Leg], short_descent: [Leg]) -> Drawing {
   var drawing = Drawing { glyphs: Map(), names: Map(), top: sketch.top() }
-  drawing.draw_rappels(short_rappels, :short_rappel)
-  drawing.draw_rappels(rappels, :rappel)
+  drawing.draw_rappels(short_descent, :short_rappel)
+  drawing.draw_rappels(descent, :rappel)
   for line in sketch.lines {
     for (cell, glyph) in stroke(line) { drawing.glyphs[(cell.column, cell.row)] = glyph }
   }
+
+  drawing.draw_walks(short_descent)
+  drawing.draw_walks(descent)
 
   // A route often follows a crack, so the rock shows through at every other cell.
   for position, cell in sketch.path() {
@@ -106,9 +110,16 @@ fn Drawing.put(edit self, cell: Cell, ink: Ink) {
   @glyphs[(cell.column, cell.row)] = Glyph { symbol: ink.symbol, ink }
 }
 
-fn Drawing.draw_rappels(edit self, rappels: [Leg], ink: Ink) {
-  for rappel in rappels {
-    for cell in cells_between(rappel.from, rappel.to) { @put(cell, ink) }
+fn Drawing.draw_rappels(edit self, descent: [Leg], ink: Ink) {
+  for leg in descent {
+    if leg.is_walk() { continue }
+    for cell in cells_between(leg.from, leg.to) { @put(cell, ink) }
+  }
+}
+
+fn Drawing.draw_walks(edit self, descent: [Leg]) {
+  for leg in descent {
+    for cell in leg.trail else continue { @put(cell, :walk) }
   }
 }
 
@@ -166,7 +177,7 @@ fn Drawing.hidden_by(self, start: Int, row: Int, width: Int) -> Int? {
     hidden += match glyph.ink {
       :stance | :anchor | :belay | :name => return none
       :route => 3
-      :crack | :ledge | :roof | :edge | :rappel | :short_rappel | :ground => 1
+      :crack | :ledge | :roof | :edge | :rappel | :short_rappel | :walk | :ground => 1
     }
   }
 

@@ -91,3 +91,21 @@ test "on any face, each name is nearer to its own mark than to any other" (seed:
     }
   }
 }
+
+test "the cells that either plan walks are over the rock, and under the route and the marks" {
+  var sketch = ladder([3])
+  sketch.lines = [
+    Line { rock: :ledge, from: at(6, 1), to: at(15, 1) },
+    Line { rock: :crack, from: at(12, 1), to: at(12, 2) },
+  ]
+  sketch.toggle_anchor(at(7, 1))
+  trail = cells_between(at(7, 1), at(13, 1))
+  walk = Leg { from: at(7, 1), to: at(13, 1), length: Length.estimated(6000), trail }
+  drawing = if each(true, false) {
+    Drawing(sketch, [walk], [])
+  } else {
+    Drawing(sketch, [], [walk])
+  }
+
+  expect picture(drawing, 3) == ["    ◉A2   ", "1   • │   ", "═×↔↔•↔↔↔══", "▒▒▒▒•▒▒▒▒▒"]
+}

@@ -12,6 +12,7 @@ pub table style_of(ink: Ink) -> Style {
   :stance or :anchor or :belay => Style { color: :red, bold: true }
   :rappel                      => Style { color: :cyan }
   :short_rappel                => Style { color: :magenta }
+  :walk                        => Style { color: :cyan, bold: true }
   :ground                      => Style { color: :green }
   :name                        => Style { bold: true }
 }

@@ -8,16 +8,18 @@ import ./stages
 import ./survey { Survey }
 import ./topo { Topo }
 
-// A pitch or a rappel.
-pub data Leg { from: Cell, to: Cell, length: Length }
+// A pitch, a rappel or a walk. Only a walk has a `trail`, which is each of its cells in order.
+pub data Leg { from: Cell, to: Cell, length: Length, trail: List<Cell>? = none }
+
+pub fn Leg.is_walk(self) -> Bool { @trail is not none }
 
 // `too_long` holds the leg that decides how much rope it would take.
 pub type Way = found(List<Leg>) | too_long(Leg) | no_route | no_top_anchor
 
 pub type Plan { pub readonly ropes: Ropes, pub readonly pitches: Way, pub readonly descent: Way }
-  // Every leg fits the ropes that the plan is shown under.
+  // Every pitch and rappel fits the ropes that the plan is shown under.
   claim every leg in @pitches.legs() { leg.length.meters + @ropes.reserve <= @ropes.main }
-  claim every leg in @descent.legs() { @ropes.can_rappel(leg.length.meters) }
+  claim every leg in @descent.rappels() { @ropes.can_rappel(leg.length.meters) }
 
 pub fn Plan.new(sketch: Topo, survey: Survey, ropes: Ropes) -> Plan {
   claim result.ropes == ropes
@@ -31,32 +33,33 @@ pub fn Plan.new(sketch: Topo, survey: Survey, ropes: Ropes) -> Plan {
 // may be what the other is known by.
 pub type Rigging = longer_doubled | either_doubled | tied
 
-// It's none if there's just one rope, or no descent.
+// It's none if there's just one rope, or no rappel.
 pub fn Plan.rigging(self) -> Rigging? {
-  claim (result is not none) == (@ropes.second is not none and @descent.legs().size > 0)
+  claim (result is not none) == (@ropes.second is not none and @descent.rappels().size > 0)
 
   // A team that does as it's told has the reserve left on both strands, on every rappel.
   claim if result is some(:longer_doubled | :either_doubled) and @ropes.second is some(second) {
-    (result is some(:either_doubled)) == (second == @ropes.main) and every leg in @descent.legs() {
-      2 * (leg.length.meters.units + @ropes.reserve.units) <= max(@ropes.main, second).units
-    }
+    (result is some(:either_doubled)) == (second == @ropes.main)
+      and every leg in @descent.rappels() {
+        2 * (leg.length.meters.units + @ropes.reserve.units) <= max(@ropes.main, second).units
+      }
   }
 
   claim if result is some(:tied) and @ropes.second is some(second) {
-    every leg in @descent.legs() {
+    every leg in @descent.rappels() {
       leg.length.meters + @ropes.reserve <= min(@ropes.main, second)
     }
   }
 
   // The ropes are tied only if neither would do by itself.
   claim if result is some(:tied) and @ropes.second is some(second) {
-    any leg in @descent.legs() {
+    any leg in @descent.rappels() {
       2 * (leg.length.meters.units + @ropes.reserve.units) > max(@ropes.main, second).units
     }
   }
 
   second = try @ropes.second
-  longest = try @descent.legs().map(leg => leg.length.meters).max()
+  longest = try @descent.rappels().map(leg => leg.length.meters).max()
   longer = Ropes { ..@ropes, main: max(@ropes.main, second), second: none }
   if longest > longer.rappel_reach() { return :tied }
   if second == @ropes.main { :either_doubled } else { :longer_doubled }
@@ -66,6 +69,8 @@ pub fn Plan.rigging(self) -> Rigging? {
 pub fn Way.legs(self) -> List<Leg> {
   if self is :found(legs) { legs } else { [] }
 }
+
+pub fn Way.rappels(self) -> List<Leg> { @legs().filter(leg => not leg.is_walk()) }
 
 // Whether there's a leg, and each starts where the one before it ended.
 pub spec fn is_unbroken(legs: [Leg]) -> Bool {

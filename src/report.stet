@@ -25,11 +25,14 @@ pub fn rope_title(ropes: Ropes) -> Text {
 }
 
 pub fn summary(plan: Plan) -> Text {
-  "{rope_title(plan.ropes)}: {count(plan.pitches)} up, {count(plan.descent)} down"
+  down = if is_on_foot(plan.descent) { "walk off" } else { "{count(plan.descent)} down" }
+  "{rope_title(plan.ropes)}: {count(plan.pitches)} up, {down}"
 }
 
+fn is_on_foot(way: Way) -> Bool { way is :found(legs) and legs.all(leg => leg.is_walk()) }
+
 fn count(way: Way) -> Text {
-  if way is :found(legs) { "{legs.size}" } else { "no way" }
+  if way is :found(legs) { "{legs.count(leg => not leg.is_walk())}" } else { "no way" }
 }
 
 // Whether a team that follows these words has this much rope on both strands, whichever of its two
@@ -46,7 +49,7 @@ pub fn describe(plan: Plan, drawing: Drawing) -> List<Remark> {
 
   // Nobody is told to use a rope that's too short for one of the plan's rappels.
   claim if plan.ropes.second is some(second) {
-    every leg in plan.descent.legs() {
+    every leg in plan.descent.rappels() {
       result.last() is some(last)
         and is_sound(
           last.text,
@@ -77,7 +80,8 @@ fn advice(rigging: Rigging) -> Text {
 
 fn describe_way(way: Way, direction: Direction, reach: Meters, drawing: Drawing) -> List<Remark> {
   limit = if reach > 0 { "at most {with_unit(reach)}" } else { "no rope to spare" }
-  heading = Remark { text: "{direction.title}: {direction.plural}, {limit}", tone: :heading }
+  means = if is_on_foot(way) { "on foot" } else { "{direction.plural}, {limit}" }
+  heading = Remark { text: "{direction.title}: {means}", tone: :heading }
   troubles: List<Text> = match way {
     :found(legs) => return [heading] + list_legs(legs, direction, drawing)
     :no_route => ["There's no route yet."]
@@ -102,14 +106,33 @@ fn describe_too_long(leg: Leg, direction: Direction, drawing: Drawing) -> List<T
 
 fn list_legs(legs: [Leg], direction: Direction, drawing: Drawing) -> List<Remark> {
   var remarks = List<Remark>(), total = Length.measured(0)
-  for i, leg in legs {
-    tag = "{direction.letter}{i + 1}"
+  for i, tag in tags(legs, direction) {
+    leg = legs[i]
     remarks.push(length_row("{tag.pad_end(3)} {ends(leg.from, leg.to, drawing)}", leg.length))
-    total = total.plus(leg.length)
+    if not leg.is_walk() { total = total.plus(leg.length) }
   }
 
-  if legs.size > 1 { remarks.push(length_row("    in all", total)) }
+  walks = legs.count(leg => leg.is_walk())
+  if legs.size - walks > 1 {
+    remarks.push(length_row(if walks > 0 { "    rappels in all" } else { "    in all" }, total))
+  }
+
+  if walks > 0 {
+    remarks.push(Remark { text: "W is a walk along a ledge.", tone: :plain })
+  }
+
   remarks
+}
+
+// What each leg is called. Walks are numbered by themselves.
+pub fn tags(legs: [Leg], direction: Direction) -> List<Text> {
+  var named = List<Text>(), walks = 0
+  for i, leg in legs {
+    if leg.is_walk() { walks += 1 }
+    named.push(if leg.is_walk() { "W{walks}" } else { "{direction.letter}{i + 1 - walks}" })
+  }
+
+  named
 }
 
 fn length_row(what: Str, length: Length) -> Remark {

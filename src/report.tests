@@ -115,3 +115,34 @@ test "a ledge that's too steep is pointed out, where there's only the height to 
   expect describe_cell(study, at(10, 10)) == "~20 m up. The climb from ground to A2 is ~20 m."
   expect describe_cell(study, at(12, 9)).ends_with("so no pitch ends here.")
 }
+
+// A descent by way of the anchors of a ladder, where each W is a walk and each R a rappel.
+fn descent_report(letters: Str) -> List<Text> {
+  count = letters.size
+  legs = List.filled_by(count, i => {
+    (from, to) = (at(10, count - i), at(10, count - i - 1))
+    if letters[i] == 'W' {
+      Leg { from, to, length: Length.estimated(12_000), trail: [from, to] }
+    } else {
+      Leg { from, to, length: Length.measured(20.5) }
+    }
+  })
+
+  drawing = Drawing(ladder([1, 2, 3, 4]), [], [])
+  describe_way(:found(legs), :down, 23, drawing).map(remark => remark.text)
+}
+
+test "walks are numbered by themselves, and the total is of two or more rappels alone" {
+  expect descent_report("WRWR") == [
+    "Down: rappels, at most 23 m",
+    "W1  A4 to A3          ~12 m",
+    "R1  A3 to A2         20.5 m",
+    "W2  A2 to A1          ~12 m",
+    "R2  A1 to ground     20.5 m",
+    "    rappels in all     41 m",
+    "W is a walk along a ledge.",
+  ]
+  expect descent_report("WRW")[3..] == ["W2  A1 to ground      ~12 m", "W is a walk along a ledge."]
+  expect descent_report("W")
+    == ["Down: on foot", "W1  A1 to ground      ~12 m", "W is a walk along a ledge."]
+}

@@ -44,7 +44,7 @@ fn annotated_drawing(study: Study) -> List<Text> {
   side_by_side([face, margin(study.full, top), margin(study.shortened, top)])
 }
 
-// A plan's pitches and rappels as brackets, level with the drawing.
+// A plan's pitches, rappels and walks as brackets, level with the drawing.
 fn margin(plan: Plan, top: Int) -> List<Text> {
   lanes = [lane(plan.pitches, :up, top), lane(plan.descent, :down, top)]
   [report.rope_title(plan.ropes)] + side_by_side(lanes)
@@ -56,9 +56,11 @@ fn lane(way: plans.Way, direction: Direction, top: Int) -> List<Text> {
 
   var labels = List.filled(top + 1, List<Text>())
   var goes_up = List.filled(top + 1, false), goes_down = List.filled(top + 1, false)
-  for i, leg in way.legs() {
+  legs = way.legs()
+  for i, tag in report.tags(legs, direction) {
+    leg = legs[i]
     (low, high) = (min(leg.from.row, leg.to.row), max(leg.from.row, leg.to.row))
-    labels[high].push("{direction.letter}{i + 1} {leg.length.label()}")
+    labels[high].push("{tag} {leg.length.label()}")
     for row in low..high { (goes_up[row], goes_down[row + 1]) = (true, true) }
   }
 

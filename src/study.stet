@@ -22,7 +22,7 @@ pub type Study {
 
   // Nobody who has lost some of a single rope slides off what's left of it.
   claim if @sketch.gear.second_rope is none {
-    every leg in @shortened.descent.legs() {
+    every leg in @shortened.descent.rappels() {
       2 * (leg.length.meters.units + @sketch.gear.reserve.units)
         <= max(@sketch.gear.rope.units - @sketch.gear.cut.units, 0)
     }
