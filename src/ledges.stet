@@ -17,6 +17,34 @@ pub type Ledges {
   network: Network,
 }
 
+// Whether these cells lead from one to the other, a step at a time along these lines.
+pub spec fn is_trail(cells: [Cell], from: Cell, to: Cell, lines: [List<Cell>]) -> Bool {
+  cells.size > 0
+    and cells[0] == from
+    and cells[cells.size - 1] == to
+    and every i in 1..cells.size { is_step(cells[i - 1], cells[i], lines) }
+}
+
+// Whether two cells follow each other in a line, or are each in one and side by side in a row.
+pub spec fn is_step(from: Cell, to: Cell, lines: [List<Cell>]) -> Bool {
+  follows(from, to, lines)
+    or follows(to, from, lines)
+    or (from.row == to.row
+      and (from.column - to.column).abs() == 1
+      and is_on(from, lines)
+      and is_on(to, lines))
+}
+
+pub spec fn follows(first: Cell, second: Cell, lines: [List<Cell>]) -> Bool {
+  any cells in lines {
+    any i in 1..cells.size { cells[i - 1] == first and cells[i] == second }
+  }
+}
+
+pub spec fn is_on(cell: Cell, lines: [List<Cell>]) -> Bool {
+  any cells in lines { cells.has(cell) }
+}
+
 pub fn Ledges.new(sketch: Topo, survey: Survey) -> Ledges {
   walkable =
     sketch.lines.filter(line => line.rock is :ledge and survey.can_walk(line.from, line.to))
@@ -94,6 +122,10 @@ fn Ledges.group_at(self, cell: Cell) -> Size? { @groups[try owner_at(@owners, sl
 // Whether ledges lead from one of these cells to the other.
 pub fn Ledges.are_joined(self, from: Cell, to: Cell) -> Bool {
   @group_at(from) is some(group) and @group_at(to) == group
+}
+
+pub fn Ledges.leads_to_ground(self, start: Cell) -> Bool {
+  @ends.any(end => end.is_ground() and @are_joined(start, end))
 }
 
 // The length of the walk from the top or an anchor to each place where it may end.

@@ -1,7 +1,9 @@
 // The way up and the way down, for one set of ropes.
 part proofs/plans
 
+import ./descents
 import ./grid { Cell }
+import ./ledges { Ledges, is_trail }
 import ./lengths { Length }
 import ./ropes { Ropes }
 import ./stages
@@ -21,12 +23,16 @@ pub type Plan { pub readonly ropes: Ropes, pub readonly pitches: Way, pub readon
   claim every leg in @pitches.legs() { leg.length.meters + @ropes.reserve <= @ropes.main }
   claim every leg in @descent.rappels() { @ropes.can_rappel(leg.length.meters) }
 
-pub fn Plan.new(sketch: Topo, survey: Survey, ropes: Ropes) -> Plan {
+pub fn Plan.new(sketch: Topo, survey: Survey, ledges: Ledges, ropes: Ropes) -> Plan {
   claim result.ropes == ropes
   claim result.pitches == pitches(sketch, survey, ropes)
-  claim result.descent == descent(sketch, survey, ropes)
+  claim result.descent == descent(sketch, survey, ledges, ropes)
 
-  Plan { ropes, pitches: pitches(sketch, survey, ropes), descent: descent(sketch, survey, ropes) }
+  Plan {
+    ropes,
+    pitches: pitches(sketch, survey, ropes),
+    descent: descent(sketch, survey, ledges, ropes),
+  }
 }
 
 // How to hang two ropes for a descent. It names neither by its length, since what's left of one
@@ -165,84 +171,79 @@ fn pitch(stops: [Cell], stage: stages.Stage) -> Leg {
   Leg { from: stops[stage.from], to: stops[stage.to], length: stage.length }
 }
 
-// Whether a team with these ropes could get from the top to the ground by these rappels.
-pub spec fn is_descent(legs: [Leg], sketch: Topo, survey: Survey, ropes: Ropes) -> Bool {
+// Whether a team with these ropes could get from the top to the ground by these rappels and walks.
+pub spec fn is_descent(
+  legs: [Leg],
+  sketch: Topo,
+  survey: Survey,
+  ledges: Ledges,
+  ropes: Ropes,
+) -> Bool {
   is_unbroken(legs)
     and sketch.route.size >= 2
     and legs[0].from == sketch.route[sketch.route.size - 1]
     and legs[legs.size - 1].to.row == 0
-    and legs[legs.size - 1].to.column == legs[legs.size - 1].from.column
+    and (every i in 1..legs.size { not (legs[i - 1].is_walk() and legs[i].is_walk()) })
     and every leg in legs {
-      sketch.anchors.has(leg.from)
-        and leg.to.row < leg.from.row
-        and survey.rappel(leg.from, leg.to) == leg.length
-        and ropes.can_rappel(leg.length.meters)
+      is_walk_along(leg, sketch, ledges)
+        or (is_rappel(leg, sketch, survey) and ropes.can_rappel(leg.length.meters))
     }
 }
 
-pub fn descent(sketch: Topo, survey: Survey, ropes: Ropes) -> Way {
+// Whether it leads down from an anchor, to another or to the ground below, and has its true length.
+pub spec fn is_rappel(leg: Leg, sketch: Topo, survey: Survey) -> Bool {
+  leg.trail is none
+    and sketch.anchors.has(leg.from)
+    and leg.to.row < leg.from.row
+    and (if leg.to.row == 0 {
+      leg.to.column == leg.from.column
+    } else {
+      sketch.anchors.has(leg.to)
+    })
+    and survey.rappel(leg.from, leg.to) == leg.length
+}
+
+// Whether it follows these ledges all the way to an anchor or the ground, and is an estimate.
+pub spec fn is_walk_along(leg: Leg, sketch: Topo, ledges: Ledges) -> Bool {
+  leg.trail is some(cells)
+    and is_trail(cells, leg.from, leg.to, ledges.lines)
+    and (sketch.anchors.has(leg.to) or leg.to.row == 0)
+    and leg.length.is_estimate
+}
+
+pub fn descent(sketch: Topo, survey: Survey, ledges: Ledges, ropes: Ropes) -> Way {
   // Nobody is left hanging.
   claim if result is :found(legs) {
     is_unbroken(legs)
       and legs[0].from == sketch.route[sketch.route.size - 1]
       and legs[legs.size - 1].to.row == 0
-      and every leg in legs { sketch.anchors.has(leg.from) and leg.to.row < leg.from.row }
   }
 
-  claim if result is :found(legs) {
-    every leg in legs {
-      survey.rappel(leg.from, leg.to) == leg.length and ropes.can_rappel(leg.length.meters)
-    }
+  claim every leg in result.rappels() {
+    sketch.anchors.has(leg.from)
+      and leg.to.row < leg.from.row
+      and survey.rappel(leg.from, leg.to) == leg.length
+      and ropes.can_rappel(leg.length.meters)
   }
 
   // Nobody slides off the end of a single rope.
-  claim if result is :found(legs) and ropes.second is none {
-    every leg in legs {
+  claim if ropes.second is none {
+    every leg in result.rappels() {
       2 * leg.length.meters.units <= ropes.main.units - 2 * ropes.reserve.units
     }
   }
 
-  // If there's a way down, by any of the anchors, one is found.
-  claim if result is :found(legs) { is_descent(legs, sketch, survey, ropes) }
+  // If there's a way down, by any of the anchors and ledges, one is found.
+  claim if result is :found(legs) { is_descent(legs, sketch, survey, ledges, ropes) }
   claim if result is not :found(_) {
-    every legs: List<Leg> { not is_descent(legs, sketch, survey, ropes) }
+    every legs: List<Leg> { not is_descent(legs, sketch, survey, ledges, ropes) }
   }
 
   top = sketch.top() else return :no_route
-  if not sketch.anchors.has(top) { return :no_top_anchor }
-
-  lower = sketch.anchors.keys().filter(anchor => anchor.row < top.row)
-  anchors: List<Cell> = [top] + lower.sorted_by(anchor => (-anchor.row, anchor.column))
-  prove lists_every_anchor(anchors, sketch)
-
-  ground = anchors.size
-  if stages.find(
-    ground,
-    ropes.rappel_reach(),
-    (from, to) => survey.rappel(anchors[from], landing(anchors, from, to)),
-  ) is some(way) {
-    return :found(way.map(stage => rappel(anchors, stage)))
+  if descents.find(top, sketch, survey, ledges, ropes.rappel_reach()) is some(legs) {
+    return :found(legs)
   }
 
-  prove every legs: List<Leg> { not is_descent(legs, sketch, survey, ropes) } by {
-    if is_descent(legs, sketch, survey, ropes) {
-      descent_is_a_way(legs, anchors, sketch, survey, ropes)
-    }
-  }
-
-  crux = stages.crux(ground, (from, to) => survey.rappel(anchors[from], landing(anchors, from, to)))
-  :too_long(rappel(anchors, crux else panic("a long enough rope reaches the ground from the top")))
-}
-
-// The stop after the last anchor is the ground.
-fn landing(anchors: [Cell], from: Size, to: Size) -> Cell {
-  if to < anchors.size { anchors[to] } else { anchors[from].ground_below() }
-}
-
-fn rappel(anchors: [Cell], stage: stages.Stage) -> Leg {
-  Leg {
-    from: anchors[stage.from],
-    to: landing(anchors, stage.from, stage.to),
-    length: stage.length,
-  }
+  // A long enough rope reaches the ground from any anchor.
+  :too_long(descents.crux(top, sketch, survey, ledges) else return :no_top_anchor)
 }

@@ -1,9 +1,14 @@
 import ./lengths { Meters }
-import ./samples { at, ladder, random_face }
+import ./samples { at, ladder, ledge, random_face, random_ledges }
 
-fn full_plan(sketch: Topo) -> Plan { Plan(sketch, Survey(sketch), sketch.gear.full()) }
+fn plan_for(sketch: Topo, ropes: Ropes) -> Plan {
+  survey = Survey(sketch)
+  Plan(sketch, survey, Ledges(sketch, survey), ropes)
+}
 
-fn short_plan(sketch: Topo) -> Plan { Plan(sketch, Survey(sketch), sketch.gear.shortened()) }
+fn full_plan(sketch: Topo) -> Plan { plan_for(sketch, sketch.gear.full()) }
+
+fn short_plan(sketch: Topo) -> Plan { plan_for(sketch, sketch.gear.shortened()) }
 
 fn end_rows(way: Way) -> List<Int> { way.legs().map(leg => Int(leg.to.row)) }
 
@@ -175,4 +180,120 @@ test "the pitches follow the route where it climbs down" {
   }
 
   expect end_rows(full_plan(sketch).pitches) == [25, 10, 35]
+}
+
+// Each leg's letter, and where it ends.
+fn outline(way: Way) -> List<(Char, Cell)> {
+  way.legs().map(leg => (if leg.is_walk() { 'W' } else { 'R' }, leg.to))
+}
+
+test "a long walk is better than another rappel, and a shorter walk than even rappels" {
+  var sketch = ladder([7, 14, 21, 28])
+  sketch.lines = [ledge(at(10, 21), at(510, 21)), ledge(at(510, 21), at(610, 5))]
+  sketch.anchors.extend([at(610, 5), at(550, 15), at(566, 12), at(585, 9)])
+  expect outline(short_plan(sketch).descent)
+    == [('R', at(10, 21)), ('W', at(585, 9)), ('R', at(585, 0))]
+
+  // The full rope takes two rappels either way.
+  expect outline(full_plan(sketch).descent) == [('R', at(10, 14)), ('R', at(10, 0))]
+}
+
+test "walks that are listed as the same length leave it to the rappels" {
+  var sketch = ladder([10])
+  sketch.toggle_anchor(at(10, 10))
+  sketch.lines = [ledge(at(10, 10), at(1, 11)), ledge(at(10, 10), at(19, 8))]
+  sketch.anchors.extend([at(1, 11), at(19, 8)])
+  expect outline(full_plan(sketch).descent) == [('W', at(19, 8)), ('R', at(19, 0))]
+}
+
+test "a descent may walk back up to an anchor above the one that it rappelled from" {
+  var sketch = ladder([20, 25])
+  sketch.lines = [ledge(at(10, 20), at(50, 30)), ledge(at(50, 24), at(100, 0))]
+  sketch.anchors.extend([at(50, 30), at(50, 24)])
+  expect outline(full_plan(sketch).descent)
+    == [('R', at(10, 20)), ('W', at(50, 30)), ('R', at(50, 24)), ('W', at(99, 0))]
+
+  sketch.gear.rope = 26
+  expect full_plan(sketch).descent
+    == :too_long(Leg { from: at(50, 30), to: at(50, 24), length: Length.estimated(12_000) })
+}
+
+test "a top with no anchor needs a walk to one, or to the ground" {
+  var sketch = ladder([10])
+  sketch.toggle_anchor(at(10, 10))
+  sketch.lines = [ledge(at(0, 10), at(20, 10))]
+  sketch.toggle_stance(at(20, 10))
+  sketch.anchors.extend([at(21, 10), at(10, 9)])
+  expect full_plan(sketch).descent == :no_top_anchor
+}
+
+// What ways are ranked by, in order.
+data Cost { rappels: Int, walked: Meters, strain: Int }
+
+Cost is Ordered
+
+// A model that tries every leg from every place, until none gives a better way.
+fn best_descent(sketch: Topo, survey: Survey, ledges: Ledges, reach: Meters) -> Cost? {
+  start = Cost { rappels: 0, walked: 0, strain: 0 }
+  var best = Map.of_pairs([((try sketch.top(), false), start)])
+  loop {
+    before = copy best
+    for (from, has_walked), way in before {
+      if from.row == 0 { continue }
+      var next = List<((Cell, Bool), Cost)>()
+      for to, length in ledges.walks_from(from, survey) {
+        if not has_walked {
+          next.push(((to, true), Cost { ..way, walked: way.walked + length.meters }))
+        }
+      }
+
+      for to in sketch.anchors.keys() + [at(from.column, 0)] {
+        length = survey.rappel(from, to) else continue
+        if not sketch.anchors.has(from) or length.meters > reach { continue }
+        strain = way.strain + rank([Leg { from, to, length }]).1
+        next.push(((to, false), Cost { rappels: way.rappels + 1, walked: way.walked, strain }))
+      }
+
+      for (place, cost) in next { best[place] = min(best.get(place) else cost, cost) }
+    }
+
+    if best == before {
+      return best.filter((place, _) => place.0.row == 0).values().min()
+    }
+  }
+}
+
+test "on any face with ledges, both descents agree with trying every rappel and walk" (seed: Int) {
+  sketch = random_ledges(seed)
+  if sketch.top() is none { return }
+  survey = Survey(sketch)
+  ledges = Ledges(sketch, survey)
+  for plan in [full_plan(sketch), short_plan(sketch)] {
+    expect plan.pitches == plan_for(Topo { ..sketch, lines: [] }, plan.ropes).pitches
+    best = best_descent(sketch, survey, ledges, plan.ropes.rappel_reach())
+    match plan.descent {
+      :found(legs) => {
+        (rappels, strain) = rank(plan.descent.rappels())
+        walks = legs.filter(leg => leg.is_walk())
+        expect best == Cost { rappels, walked: walks.sum(leg => leg.length.meters), strain }
+      }
+      :too_long(leg) => {
+        expect best is none and sketch.anchors.has(leg.from)
+        expect survey.rappel(leg.from, leg.to) == leg.length
+        expect best_descent(sketch, survey, ledges, leg.length.meters) is not none
+        expect best_descent(sketch, survey, ledges, leg.length.meters - 0.1) is none
+      }
+      :no_top_anchor | :no_route => expect best_descent(sketch, survey, ledges, 100_000) is none
+    }
+  }
+}
+
+test "the random faces with ledges have walks of every kind, and tops with no way down" {
+  ways = List.filled_by(300, seed => short_plan(random_ledges(seed)).descent)
+  letters = ways.map(way => outline(way).map(leg => "{leg.0}").join(""))
+  for part in ["WR", "RW", "RWR"] { expect letters.count(word => word.contains(part)) >= 5 }
+  expect letters.count(word => word == "W") >= 5
+  expect ways.count(way => way.legs().any(leg => leg.to.row > leg.from.row)) >= 2
+  expect ways.count(way => way is :too_long(_)) >= 10
+  expect ways.count(way => way is :no_top_anchor) >= 10
 }

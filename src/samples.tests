@@ -79,21 +79,30 @@ pub fn random_face(seed: Int) -> Topo {
 pub fn random_ledges(seed: Int) -> Topo {
   var sketch = random_face(seed), rng = random.new(~seed)
   top = sketch.top() else return sketch
-  if rng.below(3) == 0 {
-    sketch = sketch.changed((edit draft) => draft.toggle_anchor(top))
+
+  // With fewer anchors, more of the descents need a walk.
+  sketch = sketch.changed((edit draft) => draft.anchors.retain(_ => rng.below(2) == 0))
+  var starts = sketch.anchors.keys() + [top]
+  if rng.below(2) == 0 and top.row > 2 {
+    sketch.anchors.extend([top, top.moved(0, -2)])
+    starts.push(top.moved(0, -2))
   }
 
-  var starts = sketch.anchors.keys() + [top, top]
-  for _ in 0..=rng.below(7) {
-    from = random_cell(edit rng, starts)
-    rise = rng.choice([-5, -3, -2, -1, 0, 0, 0, 1, 2]) else panic("there are rises")
-    line = ledge(from, from.moved(rng.below(41) - 20, rise))
+  for _ in 0..=rng.below(12) {
+    from = random_cell(edit rng, if rng.below(3) == 0 { starts } else { starts.last_items(1) })
+    rise = rng.choice([-12, -5, -3, -2, -1, 0, 0, 0, 1, 2, 3]) else panic("there are rises")
+    line = ledge(from, from.moved(rng.below(71) - 35, rise))
     sketch.lines.push(line)
 
     along = random_cell(edit rng, cells_between(line.from, line.to))
     starts += [along, line.to, line.to.moved(rng.below(5) - 2, rng.below(2))]
     anchor = random_cell(edit rng, [along, line.to])
-    if rng.below(3) > 0 and not anchor.is_ground() { sketch.anchors.add(anchor) }
+    below = anchor.moved(rng.below(3) - 1, -2 - rng.below(4))
+    for cell in [anchor, below] {
+      if rng.below(4) == 0 or cell.is_ground() { break }
+      sketch.anchors.add(cell)
+      starts.push(cell)
+    }
   }
 
   sketch.check()

@@ -1,4 +1,4 @@
-// Divides a way into stages that each fit a rope. It serves for both pitches and rappels.
+// Divides a way into stages that each fit a rope.
 //
 // The places where a team can stop are numbered from 0, where it starts, to `goal`, and a stage
 // always leads to a later one. `length_of` is none for two stops that no stage can join.
@@ -14,13 +14,14 @@ Cost is Ordered
 
 const no_cost = Cost { stages: 0, strain: 0 }
 
-// An estimate counts double, since it needs the spare rope more.
 fn Cost.with_stage(self, length: Length) -> Cost {
+  Cost { stages: @stages + 1, strain: @strain + strain_of(length) }
+}
+
+// An estimate counts double, since it needs the spare rope more.
+pub fn strain_of(length: Length) -> Int {
   square = length.meters.units * length.meters.units
-  Cost {
-    stages: @stages + 1,
-    strain: @strain + if length.is_estimate { 2 * square } else { square },
-  }
+  if length.is_estimate { 2 * square } else { square }
 }
 
 // The best way to a stop, by its last stage.

@@ -1,5 +1,6 @@
 // A topo with all that follows from it. Only `new` makes one, so its plans are never out of date.
 import ./drawing { Drawing }
+import ./ledges { Ledges }
 import ./plans { Plan }
 import ./survey { Survey }
 import ./topo { Topo }
@@ -7,14 +8,16 @@ import ./topo { Topo }
 pub type Study {
   pub readonly sketch: Topo,
   pub readonly survey: Survey,
+  pub readonly ledges: Ledges,
   pub readonly full: Plan,
   pub readonly shortened: Plan,
   pub readonly drawing: Drawing,
 }
   // The plans are for this topo: one with the ropes as they were entered, and one with them cut.
   claim identical(@survey, Survey(@sketch))
-  claim @full == Plan(@sketch, @survey, @full.ropes)
-  claim @shortened == Plan(@sketch, @survey, @shortened.ropes)
+  claim identical(@ledges, Ledges(@sketch, @survey))
+  claim @full == Plan(@sketch, @survey, @ledges, @full.ropes)
+  claim @shortened == Plan(@sketch, @survey, @ledges, @shortened.ropes)
   claim @full.ropes.main == @sketch.gear.rope
     and @full.ropes.second == @sketch.gear.second_rope
     and @full.ropes.reserve == @sketch.gear.reserve
@@ -32,8 +35,9 @@ pub fn Study.new(sketch: Topo) -> Study {
   claim identical(result.sketch, sketch)
 
   survey = Survey(sketch)
-  full = Plan(sketch, survey, sketch.gear.full())
-  shortened = Plan(sketch, survey, sketch.gear.shortened())
+  ledges = Ledges(sketch, survey)
+  full = Plan(sketch, survey, ledges, sketch.gear.full())
+  shortened = Plan(sketch, survey, ledges, sketch.gear.shortened())
   drawing = Drawing(sketch, full.descent.legs(), shortened.descent.legs())
-  Study { sketch, survey, full, shortened, drawing }
+  Study { sketch, survey, ledges, full, shortened, drawing }
 }

@@ -1,97 +1,5 @@
-// Any way up or down the face is a way among the stops that the search is given.
+// Any way up the face is a way among the stops that the search is given.
 part of plans
-
-// The ground is the stop after the last anchor.
-spec fn anchor_number(anchors: [Cell], cell: Cell) -> Int {
-  if cell.row == 0 { anchors.size } else { anchors.find(cell) else anchors.size }
-}
-
-// Whether these are the top and every anchor below it, from the highest to the lowest.
-spec fn lists_every_anchor(anchors: [Cell], sketch: Topo) -> Bool {
-  anchors.size > 0
-    and sketch.route.size > 0
-    and anchors[0] == sketch.route[sketch.route.size - 1]
-    and (every anchor in sketch.anchors {
-      if anchor.row < anchors[0].row { anchors.has(anchor) }
-    })
-    and every j in 0..anchors.size {
-      every i in 0..j { anchors[i].row >= anchors[j].row }
-    }
-}
-
-proof fn stays_below_top(legs: [Leg], i: Int) {
-  require is_unbroken(legs), 0 <= i < legs.size
-  require every leg in legs { leg.to.row < leg.from.row }
-  claim legs[i].to.row < legs[0].from.row
-
-  if i > 0 { stays_below_top(legs, i - 1) }
-}
-
-// Each rappel of a descent leads from a listed anchor to a later stop.
-proof fn rappel_is_a_stage(
-  legs: [Leg],
-  i: Int,
-  anchors: [Cell],
-  sketch: Topo,
-  survey: Survey,
-  ropes: Ropes,
-) {
-  require lists_every_anchor(anchors, sketch), is_descent(legs, sketch, survey, ropes)
-  require 0 <= i < legs.size
-
-  spec from = anchor_number(anchors, legs[i].from)
-  spec to = anchor_number(anchors, legs[i].to)
-  claim 0 <= from < to <= anchors.size and anchors[from] == legs[i].from
-  claim if to < anchors.size {
-    anchors[to] == legs[i].to
-  } else {
-    legs[i].to.row == 0 and legs[i].to.column == legs[i].from.column
-  }
-
-  stays_below_top(legs, i)
-  prove anchors.has(legs[i].from)
-  if i + 1 < legs.size { prove anchors.has(legs[i].to) }
-}
-
-spec fn rappel_stage(leg: Leg, anchors: List<Cell>) -> stages.Stage {
-  stages.Stage {
-    from: anchor_number(anchors, leg.from),
-    to: anchor_number(anchors, leg.to),
-    length: leg.length,
-  }
-}
-
-// So the search, which misses no way, would have found one.
-proof fn descent_is_a_way(
-  legs: List<Leg>,
-  anchors: List<Cell>,
-  sketch: Topo,
-  survey: Survey,
-  ropes: Ropes,
-) {
-  require lists_every_anchor(anchors, sketch), is_descent(legs, sketch, survey, ropes)
-  claim any way: List<stages.Stage> {
-    stages.is_way(
-      way,
-      anchors.size,
-      ropes.rappel_reach(),
-      (from, to) => survey.rappel(anchors[from], landing(anchors, from, to)),
-    )
-  }
-
-  way = legs.map(leg => rappel_stage(leg, anchors))
-  prove stages.leads_to(way, 0, anchors.size)
-  prove every i in 0..legs.size {
-    stages.fits(
-      way[i],
-      anchors.size,
-      ropes.rappel_reach(),
-      (from, to) => survey.rappel(anchors[from], landing(anchors, from, to)),
-    )
-  } by {
-    rappel_is_a_stage(legs, i, anchors, sketch, survey, ropes)
-  }
-}
 
 spec fn stances_among(cells: [Cell], sketch: Topo, top: Cell) -> [Cell] {
   cells.filter(cell => sketch.stances.has(cell) and cell != top)
