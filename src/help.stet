@@ -25,6 +25,13 @@ pub const page = """
     g             set the ropes, the reserve, what a shortened rope loses,
                   and the height of a row
 
+  Walking
+    A descent may walk along ledges, from the top or from where a rappel
+    lands, to an anchor or the ground. It's drawn as ↔ and listed as W.
+    A ledge needs two columns for each row, or more where measurements
+    stretch its rows. Ledges join where they share a cell, or are side by
+    side in one row. A sketch can't show if one is safe without a rope.
+
   The plans
     Tab           list the other plan. Page Up and Page Down scroll it.
                   Rappels are drawn as : for the full rope, and as ¦ where

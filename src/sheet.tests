@@ -1,6 +1,6 @@
 import ./grid
 import ./lengths { Meters }
-import ./samples { at, buttress, ladder, random_face }
+import ./samples { at, buttress, ladder, random_face, random_ledges }
 import ./topo { Topo }
 
 test "the whole sheet" {
@@ -106,7 +106,7 @@ fn under_title(page: [Text], start: Size, is_second: Bool) -> List<Text> {
 }
 
 test "on any face, each plan's legs and totals are under its own title, and labeled" (seed: Int) {
-  study = Study(random_face(seed))
+  study = Study(each(random_face(seed), random_ledges(seed)))
   page = lines(study)
   rule =
     page.find_where(line => line.starts_with("─".repeat(list_width))) else panic("there are plans")
@@ -124,8 +124,15 @@ test "on any face, each plan's legs and totals are under its own title, and labe
       expect listed[2 + i] == remark.text.words().list().join(" ")
     }
 
-    for (letter, legs) in [("P", plan.pitches.legs()), ("R", plan.descent.legs())] {
-      expect listed.count(line => line.starts_with(letter)) == legs.size
+    walks = plan.descent.legs().filter(leg => leg.is_walk())
+    expect listed.has("W is a walk along a ledge.") == not walks.is_empty()
+    for (letter, legs) in [
+      ("P", plan.pitches.legs()),
+      ("R", plan.descent.rappels()),
+      ("W", walks),
+    ] {
+      expect listed.count(line => line.starts_with(letter) and not line.starts_with("W is"))
+        == legs.size
       for i, leg in legs {
         (tag, length) = ("{letter}{i + 1}", written(leg.length.meters, leg.length.is_estimate))
         (from, to) = (study.drawing.name_of(leg.from), study.drawing.name_of(leg.to))
@@ -134,7 +141,8 @@ test "on any face, each plan's legs and totals are under its own title, and labe
       }
 
       total = written(legs.sum(leg => leg.length.meters), legs.any(leg => leg.length.is_estimate))
-      if legs.size > 1 { expect listed.has("in all {total}") }
+      what = if letter == "R" and not walks.is_empty() { "rappels in all" } else { "in all" }
+      if legs.size > 1 and letter != "W" { expect listed.has("{what} {total}") }
     }
   }
 }

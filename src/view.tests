@@ -2,11 +2,12 @@
 import extra/tui { Frame }
 import ./lengths { Distance, number }
 import ./ropes { Gear }
-import ./samples { at, ladder, random_face }
+import ./samples { at, ladder, random_face, random_ledges }
 import ./storage
 import ./topo { Line, Topo }
 
 const up = "\x1b[A"
+const down = "\x1b[B"
 const left = "\x1b[D"
 const right = "\x1b[C"
 const shift_up = "\x1b[1;2A"
@@ -14,6 +15,8 @@ const page_down = "\x1b[6~"
 const clear_field = "\x15"
 const escape = "\x1b"
 
+const walk_note = "W is a walk along a ledge."
+const no_anchor = "None. The top has no anchor."
 const borrowed_note = "That's the length of the climb.\nMeasure the rappel to be sure."
 
 fn render(edit session: ui.Session, edit app: App) -> Frame {
@@ -114,7 +117,7 @@ test "on any face, the screen lists the whole of the plan that's chosen" (
   seed: Int,
   is_shortened: Bool,
 ) {
-  var app = App(random_face(seed)), session = ui.Session.new((80, 50))
+  var app = App(each(random_face(seed), random_ledges(seed))), session = ui.Session.new((80, 50))
   if app.study.sketch.top() is none { return }
   if is_shortened { session.send_keys("\t", uses_alt: false) }
   screen = render(edit session, edit app).text()
@@ -192,6 +195,129 @@ test "a descent that's found doesn't say where a length was borrowed from" {
     "R1 A3 to A2 27.5 m\nR2 A2 to A1 ~20 m\nR3 A1 to ground ~20 m\nin all ~67.5 m"
   )
   expect shortened.ends_with("None. This rappel is too long:\nA3 to A2, 27.5 m\n{borrowed_note}")
+}
+
+// What both plans list below "Down: ", from its second line on.
+fn both_descents(edit app: App) -> List<Text> {
+  (full, shortened) = both_plans(edit app)
+  [full, shortened].map(plan => Text(plan.cut_text("Down: ").1?.cut('\n').1 else ""))
+}
+
+fn both(lines: Str) -> List<Text> { [lines, lines] }
+
+// Draws a ledge from the cursor, and leaves the cursor at its end.
+fn ledge_keys(moves: Str) -> Text { "l{moves}\r\r" }
+
+test "a top with no anchor walks along its ledge to one, until the ledge is erased" {
+  var app = App(Topo.blank())
+  screen = press(edit app, "KKrs{ledge_keys("LLL")}a")
+  walked = both("W1 S1 to A2 ~15 m\nR1 A2 to ground ~20 m\n{walk_note}")
+  expect both_descents(edit app) == walked
+  expect screen.contains("60 m rope: 1 up, 1 down") and screen.contains("○{"↔".repeat(14)}×")
+
+  page = sheet.lines(app.study).join("\n")
+  expect page.contains("○{"↔".repeat(14)}×") and page.contains("↔ walk")
+  expect page.count("┌W1 ~15 m, R1 ~20 m") == 2
+
+  _ = press(edit app, "Hx")
+  expect both_descents(edit app) == both(no_anchor)
+  _ = press(edit app, "u")
+  expect both_descents(edit app) == walked
+}
+
+test "a ledge in two lines is walked if they're side by side, whatever is drawn across it" {
+  var app = App(Topo.blank())
+  _ = press(edit app, "KKrs{ledge_keys(right.repeat(7))}{right}{ledge_keys(right.repeat(7))}a")
+  _ = press(edit app, each("", "H{down}c{up}{up}\r\r"))
+  expect both_descents(edit app) == both("W1 S1 to A2 ~15 m\nR1 A2 to ground ~20 m\n{walk_note}")
+}
+
+test "a ledge isn't walked across a gap, or a step down" {
+  (gap, width) = each((right + right, 6), (right + down, 7))
+  var app = App(Topo.blank())
+  _ = press(edit app, "KKrs{ledge_keys(right.repeat(7))}{gap}{ledge_keys(right.repeat(width))}a")
+  expect both_descents(edit app) == both(no_anchor)
+}
+
+test "the shortened rope may need a walk where the full one doesn't" {
+  var app = App(Topo.blank())
+  _ = press(edit app, "KK{up.repeat(3)}rsaKKrsaJJ{ledge_keys(right.repeat(12))}a{down.repeat(7)}a")
+  expect both_descents(edit app)[0] == "R1 A4 to A2 ~20 m\nR2 A2 to ground ~26 m\nin all ~46 m"
+  screen = press(edit app, "\t")
+  expect screen.contains("50 m rope: 1 up, 3 down") and screen.contains("↔")
+  listed: List<Text> = [
+    "Down: rappels, at most 23 m",
+    "R1  A4 to A2          ~20 m",
+    "W1  A2 to A3          ~12 m",
+    "R2  A3 to A1          ~14 m",
+    "R3  A1 to ground      ~12 m",
+    "    rappels in all    ~46 m",
+    walk_note,
+  ]
+  expect listed_plan(screen).ends_with(listed.map(line => line.words().list().join(" ")).join("\n"))
+  for line in listed { expect screen.contains(line) }
+}
+
+test "a ramp to the ground is walked off, until a measurement shows it to be too steep" {
+  var app = App(Topo.blank())
+  screen = press(edit app, "KKrsa{ledge_keys("LLLLJJ")}")
+  expect screen.count("rope: 1 up, walk off") == 2
+  _ = press(edit app, each("", "g\t60\r"))
+  (full, shortened) = both_plans(edit app)
+  for plan in [full, shortened] {
+    expect plan.ends_with("Down: on foot\nW1 A1 to ground ~29 m\n{walk_note}")
+  }
+
+  screen_now = press(edit app, "g\t{clear_field}\r]m21\rLLJ")
+  expect screen_now.contains("~11 m up. This ledge is too steep to walk.")
+  expect both_descents(edit app) == both("R1 A1 to ground 21 m")
+}
+
+test "a ramp that's a column too narrow is only drawn" {
+  var app = App(Topo.blank())
+  screen = press(edit app, "KKrsa{ledge_keys("LLLLJJ" + left)}KHH{right}")
+  expect screen.contains("~10 m up. This ledge is too steep to walk.")
+  expect both_descents(edit app) == both("R1 A1 to ground ~20 m")
+}
+
+test "a walk may go above the top, and isn't listed where there's no way down" {
+  var app = App(Topo.blank())
+  _ = press(edit app, "KKrs{ledge_keys(right.repeat(8) + up.repeat(3))}a")
+  expect both_descents(edit app) == [
+    "W1 S1 to A2 ~10 m\nR1 A2 to ground ~26 m\n{walk_note}",
+    "None. This rappel is too long:\nA2 to ground, ~26 m",
+  ]
+}
+
+test "a rappel doesn't land on a ledge without an anchor" {
+  var app = App(Topo.blank())
+  _ = press(edit app, "KKKKrsaJJH{ledge_keys("LLLL")}a")
+  expect both_descents(edit app) == both("None. This rappel is too long:\nA2 to ground, ~40 m")
+  expect not sheet.lines(app.study).any(line => line.contains("↔"))
+}
+
+test "a walk goes to the nearest anchor that the ropes reach the ground from" {
+  var app = App(Topo.blank())
+  _ = press(edit app, "KKrs{ledge_keys(right.repeat(16))}a{left.repeat(7)}a")
+  expect both_descents(edit app) == both("W1 S1 to A2 ~9 m\nR1 A2 to ground ~20 m\n{walk_note}")
+  _ = press(edit app, "dJJ\r30\r]]]dJJ\r20\r")
+  expect both_descents(edit app) == both("W1 S1 to A3 ~16 m\nR1 A3 to ground 20 m\n{walk_note}")
+  _ = press(edit app, "g\t60\r")
+  expect both_descents(edit app)
+    == both("W1 S1 to A2 ~9 m\nR1 A2 to ground 30 m\n{walk_note}\nTie both ropes together.")
+}
+
+test "a walk back along a measured traverse has its width" {
+  var app = App(Topo.blank())
+  _ = press(edit app, "KKrs{right.repeat(4)}rsm12\r{ledge_keys("HH")}a")
+  expect both_descents(edit app) == both("W1 S3 to A1 ~18 m\nR1 A1 to ground ~20 m\n{walk_note}")
+}
+
+test "a walk that's longer than the ropes doesn't change how they're rigged" {
+  var app = App(Topo.blank())
+  _ = press(edit app, "KKrs{ledge_keys("L".repeat(20))}ag\t60\r")
+  expect both_descents(edit app)
+    == both("W1 S1 to A2 ~100 m\nR1 A2 to ground ~20 m\n{walk_note}\nDouble either rope.")
 }
 
 test "a length that can't be read changes nothing, and stays to be corrected" {
@@ -292,7 +418,8 @@ test "the preview scrolls, and Esc leaves it without printing" {
 test "? explains the keys" {
   var app = App(Topo.blank())
   expect press(edit app, "?").contains("so do H, J, K and L")
-  expect press(edit app, page_down).contains("Changes are saved")
+  screen = press(edit app, page_down)
+  expect screen.contains("Changes are saved") and screen.contains("It's drawn as ↔")
   expect press(edit app, escape + "KKLJ").contains("Topo") and app.cursor == at(25, 5)
 }
 
@@ -311,6 +438,8 @@ table Action  | keys: Str {
   stance      | "s"
   erase       | "x"
   crack       | "cKL\r\r"
+  ledge       | "lLL\r\r"
+  ramp        | "lHHJ\r\r"
   short_climb | "m0.1\r\x1b"
   long_climb  | "m10000\r\x1b"
   rappel      | "d[\r27.9\r\x1b"
