@@ -2,10 +2,13 @@
 //
 // A walk may go uphill, so the anchors have no one order, as a route's stances do. The search goes
 // in rounds instead, and each finds the places that take one more rappel to reach.
+part proofs/descents
+
 import ./grid { Cell }
-import ./ledges { Ledges }
+import ./ledges { Ledges, chain_is_joined }
 import ./lengths { Length, Meters }
-import ./plans { Leg }
+import ./network { is_trail }
+import ./plans { Leg, is_rappel, is_unbroken, is_walk_along }
 import ./stages
 import ./survey { Survey }
 import ./topo { Topo }
@@ -25,30 +28,94 @@ fn offer(edit best: Map<Cell, Arrival>, stop: Cell, arrival: Arrival) {
   best[stop] = arrival
 }
 
+// Whether these rappels and walks lead from the top to the ground.
+pub spec fn is_way(
+  legs: [Leg],
+  top: Cell,
+  sketch: Topo,
+  survey: Survey,
+  ledges: Ledges,
+  reach: Meters,
+) -> Bool {
+  is_unbroken(legs)
+    and legs[0].from == top
+    and legs[legs.size - 1].to.row == 0
+    and (every i in 1..legs.size { legs[i - 1].trail is none or legs[i].trail is none })
+    and every leg in legs {
+      is_walk_along(leg, sketch, ledges)
+        or (is_rappel(leg, sketch, survey) and leg.length.meters <= reach)
+    }
+}
+
 // Returns none if there's no way within this reach.
 pub fn find(top: Cell, sketch: Topo, survey: Survey, ledges: Ledges, reach: Meters) -> List<Leg>? {
+  require top.row > 0
+  claim if result is some(legs) { is_way(legs, top, sketch, survey, ledges, reach) }
+  claim if result is none and ledges.may_end_at(sketch.anchors) {
+    every legs: List<Leg> { not is_way(legs, top, sketch, survey, ledges, reach) }
+  }
+
   var arrivals = Map<Cell, Arrival>()
   var landings = Map.of_pairs([(top, Arrival { rappel: none, walked: 0, strain: 0 })])
   while not landings.is_empty() {
+    invariant are_sound(arrivals, sketch, survey, reach)
+      and are_sound(landings, sketch, survey, reach)
+    invariant arrivals.has(top) or landings.has(top)
+    invariant not has_ground(arrivals) and has_every_walk(arrivals, ledges)
+    invariant has_every_rappel(arrivals, arrivals, landings, sketch, survey, reach)
+
     round = with_walks(landings, survey, ledges)
-    for stop, arrival in round { arrivals[stop] = arrival }
+    prove are_sound(round, sketch, survey, reach)
+    add_all(edit arrivals, round)
+    prove are_sound(arrivals, sketch, survey, reach)
     if round.keys().filter(stop => stop.is_ground()).min_by(stop => round[stop].rank())
         is some(end) {
-      return legs_to(end, top, arrivals, survey, ledges)
+      return legs_to(end, top, arrivals, sketch, survey, ledges, reach)
     }
 
-    landings = landings_from(round, arrivals, sketch.anchors, survey, reach)
+    landings = landings_from(round, arrivals, sketch, survey, reach)
+  }
+
+  prove every legs: List<Leg> {
+    if ledges.may_end_at(sketch.anchors) { not is_way(legs, top, sketch, survey, ledges, reach) }
+  } by {
+    if is_way(legs, top, sketch, survey, ledges, reach) {
+      leg_is_reached(legs, legs.size - 1, top, arrivals, sketch, survey, ledges, reach)
+    }
   }
 
   none
 }
 
+fn add_all(edit arrivals: Map<Cell, Arrival>, round: Map<Cell, Arrival>) {
+  claim every stop: Cell {
+    arrivals.get(stop) == (round.get(stop) else (old arrivals).get(stop))
+  }
+
+  for stop, arrival in round { arrivals[stop] = arrival }
+}
+
 // These places, and all that are one walk from them.
 fn with_walks(landings: Map<Cell, Arrival>, survey: Survey, ledges: Ledges) -> Map<Cell, Arrival> {
+  claim every stop, _ in landings { result.has(stop) }
+  claim come_from(result, landings, ledges)
+  claim has_ground(result) or has_every_walk(result, ledges)
+
   var round = copy landings
   for start, landed in landings {
+    invariant every stop, _ in landings { round.has(stop) }
+    invariant come_from(round, landings, ledges)
+    invariant has_ground(round)
+      or every from, _ in landings { _rest.has(from) or has_walks_from(from, round, ledges) }
+
     if start.is_ground() { continue }
-    for end, length in ledges.walks_from(start, survey) {
+    walks = ledges.walks_from(start, survey)
+    spec before = round
+    for end, length in walks {
+      invariant every stop, _ in before { round.has(stop) }
+      invariant come_from(round, landings, ledges)
+      invariant every stop, _ in walks { _rest.has(stop) or round.has(stop) }
+
       offer(edit round, end, Arrival { ..landed, walked: landed.walked + length.meters })
     }
   }
@@ -61,15 +128,34 @@ fn with_walks(landings: Map<Cell, Arrival>, survey: Survey, ledges: Ledges) -> M
 fn landings_from(
   round: Map<Cell, Arrival>,
   arrivals: Map<Cell, Arrival>,
-  anchors: Set<Cell>,
+  sketch: Topo,
   survey: Survey,
   reach: Meters,
 ) -> Map<Cell, Arrival> {
-  unreached = anchors.keys().filter(anchor => not arrivals.has(anchor) and not anchor.is_ground())
+  claim are_sound(result, sketch, survey, reach)
+  claim has_every_rappel(round, arrivals, result, sketch, survey, reach)
+
+  unreached =
+    sketch.anchors.keys().filter(anchor => not arrivals.has(anchor) and not anchor.is_ground())
   var landings = Map<Cell, Arrival>()
   for from, before in round {
-    if not anchors.has(from) { continue }
-    for to in unreached { offer_rappel(edit landings, from, to, before, survey, reach) }
+    invariant are_sound(landings, sketch, survey, reach)
+    invariant every stop, _ in round {
+      _rest.has(stop) or has_rappels_from(stop, arrivals, landings, sketch, survey, reach)
+    }
+
+    if not sketch.anchors.has(from) { continue }
+    spec earlier = landings
+    for done, to in unreached {
+      invariant are_sound(landings, sketch, survey, reach)
+      invariant every stop, _ in earlier { landings.has(stop) }
+      invariant every stop in unreached[..done] {
+        if is_in_reach(from, stop, survey, reach) { landings.has(stop) }
+      }
+
+      offer_rappel(edit landings, from, to, before, survey, reach)
+    }
+
     offer_rappel(edit landings, from, from.ground_below(), before, survey, reach)
   }
 
@@ -98,11 +184,22 @@ fn legs_to(
   end: Cell,
   top: Cell,
   arrivals: Map<Cell, Arrival>,
+  sketch: Topo,
   survey: Survey,
   ledges: Ledges,
+  reach: Meters,
 ) -> List<Leg> {
+  proved require end.row == 0, top.row > 0, are_sound(arrivals, sketch, survey, reach)
+  claim is_way(result, top, sketch, survey, ledges, reach)
+
   var legs = List<Leg>(), at = end
   loop {
+    invariant if legs.is_empty() {
+      at == end
+    } else {
+      legs[0].trail is none and is_way(legs, at, sketch, survey, ledges, reach)
+    }
+
     rappel = arrivals[at].rappel
     landing = rappel?.to else top
     if landing != at { legs.insert(0, walk(landing, at, survey, ledges)) }
@@ -113,7 +210,15 @@ fn legs_to(
 }
 
 fn walk(from: Cell, to: Cell, survey: Survey, ledges: Ledges) -> Leg {
-  Leg { from, to, length: ledges.walks_from(from, survey)[to], trail: ledges.trail(from, to) }
+  claim result.from == from and result.to == to and result.length.is_estimate
+  claim result.trail is some(cells) and is_trail(cells, from, to, ledges.network.lines)
+
+  Leg {
+    from,
+    to,
+    length: ledges.walks_from(from, survey)[to],
+    trail: ledges.network.trail(from, to),
+  }
 }
 
 // Returns the rappel that decides how much rope is needed, where there's no way on foot alone. It's

@@ -23,12 +23,20 @@ pub fn Cell.moved(self, right: Int, up: Int) -> Cell {
 // Returns the cells on a straight line, including both ends. Each touches the one before it.
 pub fn cells_between(from: Cell, to: Cell) -> List<Cell> {
   claim result.first() == from and result.last() == to
+  claim has_no_gaps(result)
 
   right = to.column - from.column
   up = to.row - from.row
   steps = max(right.abs(), up.abs())
   var cells: List<Cell> = [from]
   for step in 1..=steps {
+    invariant has_no_gaps(cells) and cells.size == step
+    invariant steps == 0
+      or cells[step - 1].column == from.column + nearest(right * (step - 1), steps)
+    invariant steps == 0 or cells[step - 1].row == from.row + nearest(up * (step - 1), steps)
+
+    proof nearest_moves_by_one(right * (step - 1), right * step, steps)
+    proof nearest_moves_by_one(up * (step - 1), up * step, steps)
     cells.push(Cell {
       column: from.column + nearest(right * step, steps),
       row: from.row + nearest(up * step, steps),
@@ -38,8 +46,21 @@ pub fn cells_between(from: Cell, to: Cell) -> List<Cell> {
   cells
 }
 
+pub spec fn has_no_gaps(cells: [Cell]) -> Bool {
+  every i in 1..cells.size {
+    (cells[i].column - cells[i - 1].column).abs() <= 1
+      and (cells[i].row - cells[i - 1].row).abs() <= 1
+  }
+}
+
 fn nearest(numerator: Int, denominator: Int) -> Int {
   (2 * numerator + denominator).floor_div(2 * denominator)
+}
+
+proof fn nearest_moves_by_one(before: Int, after: Int, steps: Int) {
+  require 0 < steps <= max_coordinate, (after - before).abs() <= steps
+  require before.abs() <= max_coordinate * steps, after.abs() <= max_coordinate * steps
+  claim (nearest(after, steps) - nearest(before, steps)).abs() <= 1
 }
 
 // The straight distance between two cells, in thousandths of a row, rounded up.

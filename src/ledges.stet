@@ -1,64 +1,82 @@
 // Where a team can go on foot, along the ledges that were drawn.
-import ./grid { Cell, cells_between, max_coordinate }
+part proofs/ledges
+
+import ./grid { Cell, cells_between, has_no_gaps, max_coordinate }
 import ./lengths { Length }
-import ./network { Network }
+import ./network { Network, is_chain, is_step }
 import ./survey { Survey }
 import ./topo { Topo }
 
 pub type Ledges {
-  // The cells of each line that can be walked.
-  pub readonly lines: List<List<Cell>>,
-  // By each cell's slot, the first of those lines that passes through it.
+  pub readonly network: Network,
+  // By each cell's slot, the first of the network's lines that passes through it.
   owners: List<Size?>,
   // For each line, a number that it shares with all that it's joined to, directly or not.
   groups: List<Size>,
   // Where a walk may end: the anchors that are on those lines, and their cells on the ground.
-  ends: List<Cell>,
-  network: Network,
+  pub readonly ends: List<Cell>,
 }
+  claim are_owners(@owners, @network.lines) and are_groups(@groups, @network.lines, @owners)
 
-// Whether these cells lead from one to the other, a step at a time along these lines.
-pub spec fn is_trail(cells: [Cell], from: Cell, to: Cell, lines: [List<Cell>]) -> Bool {
-  cells.size > 0
-    and cells[0] == from
-    and cells[cells.size - 1] == to
-    and every i in 1..cells.size { is_step(cells[i - 1], cells[i], lines) }
-}
-
-// Whether two cells follow each other in a line, or are each in one and side by side in a row.
-pub spec fn is_step(from: Cell, to: Cell, lines: [List<Cell>]) -> Bool {
-  follows(from, to, lines)
-    or follows(to, from, lines)
-    or (from.row == to.row
-      and (from.column - to.column).abs() == 1
-      and is_on(from, lines)
-      and is_on(to, lines))
-}
-
-pub spec fn follows(first: Cell, second: Cell, lines: [List<Cell>]) -> Bool {
-  any cells in lines {
-    any i in 1..cells.size { cells[i - 1] == first and cells[i] == second }
+// Whether a walk may end at each of these anchors that's on a ledge, and anywhere on the ground.
+pub spec fn Ledges.may_end_at(self, anchors: Set<Cell>) -> Bool {
+  every cell: Cell {
+    if @are_joined(cell, cell) and (anchors.has(cell) or cell.row == 0) { @ends.has(cell) }
   }
-}
-
-pub spec fn is_on(cell: Cell, lines: [List<Cell>]) -> Bool {
-  any cells in lines { cells.has(cell) }
 }
 
 pub fn Ledges.new(sketch: Topo, survey: Survey) -> Ledges {
-  walkable =
-    sketch.lines.filter(line => line.rock is :ledge and survey.can_walk(line.from, line.to))
-  lines = walkable.map(line => cells_between(line.from, line.to))
+  claim result.network.lines == walkable_lines(sketch, survey)
+  claim result.may_end_at(sketch.anchors)
+
+  lines = walkable_lines(sketch, survey)
   owners = owners_of(lines)
-  ground = List.filled_by(max_coordinate + 1, column => Cell { column, row: 0 })
-  ends = (sketch.anchors.keys() + ground).filter(cell => owner_at(owners, slot(cell)) is not none)
-  Ledges {
-    lines,
-    owners,
-    groups: groups_of(lines, owners),
-    ends,
-    network: network_of(lines, owners, ends + sketch.route.last_items(1), survey),
+  groups = groups_of(lines, owners)
+  ends = ends_of(sketch.anchors, owners)
+  network = network_of(lines, owners, ends + sketch.route.last_items(1), survey)
+  Ledges { network, owners, groups, ends }
+}
+
+// The cells of each ledge that was drawn and can be walked.
+pub fn walkable_lines(sketch: Topo, survey: Survey) -> List<List<Cell>> {
+  claim every cells in result {
+    any line in sketch.lines {
+      line.rock is :ledge
+        and survey.can_walk(line.from, line.to)
+        and cells == cells_between(line.from, line.to)
+    }
   }
+
+  claim every line in sketch.lines {
+    if line.rock is :ledge and survey.can_walk(line.from, line.to) {
+      result.has(cells_between(line.from, line.to))
+    }
+  }
+
+  claim every cells in result { has_no_gaps(cells) }
+
+  var lines = List<List<Cell>>()
+  for line in sketch.lines {
+    if line.rock is :ledge and survey.can_walk(line.from, line.to) {
+      lines.push(cells_between(line.from, line.to))
+    }
+  }
+
+  lines
+}
+
+fn ends_of(anchors: Set<Cell>, owners: [Size?]) -> List<Cell> {
+  claim every cell: Cell {
+    result.has(cell)
+      == ((anchors.has(cell) or cell.row == 0) and owner_at(owners, slot(cell)) is not none)
+  }
+
+  ground = List.filled_by(max_coordinate + 1, column => Cell { column, row: 0 })
+  prove every cell: Cell {
+    if cell.row == 0 { ground[cell.column] == cell }
+  }
+
+  (anchors.keys() + ground).filter(cell => owner_at(owners, slot(cell)) is not none)
 }
 
 // Each row has a spare slot, so that the one after a cell's is never in the next row.
@@ -67,9 +85,16 @@ fn slot(cell: Cell) -> Size { cell.row * (max_coordinate + 2) + cell.column }
 fn owner_at(owners: [Size?], at: Size) -> Size? { try owners.get(at) }
 
 fn owners_of(lines: [List<Cell>]) -> List<Size?> {
+  claim are_owners(result, lines)
+
   var owners = List<Size?>()
   for line, cells in lines {
-    for cell in cells {
+    invariant has_true_owners(owners, lines) and has_every_owner(owners, lines[..line])
+
+    for done, cell in cells {
+      invariant has_true_owners(owners, lines) and has_every_owner(owners, lines[..line])
+      invariant every earlier in cells[..done] { owner_at(owners, slot(earlier)) is not none }
+
       owners.grow_to(slot(cell) + 1, none)
       if owners[slot(cell)] is none { owners[slot(cell)] = line }
     }
@@ -80,9 +105,18 @@ fn owners_of(lines: [List<Cell>]) -> List<Size?> {
 
 // Lines join where they share a cell, or have cells side by side in one row.
 fn groups_of(lines: [List<Cell>], owners: [Size?]) -> List<Size> {
+  claim are_groups(result, lines, owners)
+
   var groups = List.filled_by(lines.size, line => Size(line))
   for line, cells in lines {
-    for cell in cells {
+    invariant groups.size == lines.size
+    invariant every i in 0..line { is_merged(i, lines[i], groups, owners) }
+
+    for done, cell in cells {
+      invariant groups.size == lines.size
+      invariant every i in 0..line { is_merged(i, lines[i], groups, owners) }
+      invariant is_merged(line, cells[..done], groups, owners)
+
       if owner_at(owners, slot(cell)) is some(other) { merge(edit groups, line, other) }
       if owner_at(owners, slot(cell) + 1) is some(other) { merge(edit groups, line, other) }
     }
@@ -92,6 +126,12 @@ fn groups_of(lines: [List<Cell>], owners: [Size?]) -> List<Size> {
 }
 
 fn merge(edit groups: [Size], first: Size, second: Size) {
+  claim first < groups.size and second < groups.size and groups[first] == groups[second]
+  claim every i in 0..groups.size {
+    groups[i]
+      == if (old groups)[i] == (old groups)[second] { (old groups)[first] } else { (old groups)[i] }
+  }
+
   (kept, dropped) = (groups[first], groups[second])
   if kept == dropped { return }
   for edit group in groups {
@@ -99,14 +139,28 @@ fn merge(edit groups: [Size], first: Size, second: Size) {
   }
 }
 
-fn network_of(lines: [List<Cell>], owners: [Size?], stops: [Cell], survey: Survey) -> Network {
+fn network_of(
+  take lines: List<List<Cell>>,
+  owners: [Size?],
+  stops: [Cell],
+  survey: Survey,
+) -> Network {
+  proved require are_owners(owners, lines), every cells in lines { has_no_gaps(cells) }
+  claim result.lines == old lines
+
   var junctions = Set.of(stops), joints = List<List<Cell>>()
   for line, cells in lines {
+    invariant every joint in joints { is_chain(joint, lines) }
+
     for cell in cells {
+      invariant every joint in joints { is_chain(joint, lines) }
+
       if owners[slot(cell)] != line {
         junctions.add(cell)
       } else if owner_at(owners, slot(cell) + 1) is some(other) and other != line {
         beside = Cell { column: cell.column + 1, row: cell.row }
+        prove slot(beside) == slot(cell) + 1
+        prove is_step(cell, beside, lines)
         junctions.extend([cell, beside])
         joints.push([cell, beside])
       }
@@ -130,20 +184,25 @@ pub fn Ledges.leads_to_ground(self, start: Cell) -> Bool {
 
 // The length of the walk from the top or an anchor to each place where it may end.
 pub fn Ledges.walks_from(self, start: Cell, survey: Survey) -> Map<Cell, Length> {
+  claim every end, length in result { @are_joined(start, end) and length.is_estimate }
+  claim (any end, _ in result { end.row == 0 }) or every end in @ends {
+    if end != start and @are_joined(start, end) { result.has(end) }
+  }
+
   var walks = Map<Cell, Length>()
   if @group_at(start) is none { return walks }
 
   ends = @ends.filter(end => end != start and @are_joined(start, end))
   for i, distance in @network.distances(start, ends) {
-    // A walk ends on reaching the ground, which may cut it off from some.
     if distance is some(steps) { walks[ends[i]] = survey.walk(start, ends[i], steps) }
+  }
+
+  if not (ends.all(end => walks.has(end)) or walks.any((end, _) => end.is_ground())) {
+    panic("only reaching the ground cuts a walk off from a ledge that's joined")
   }
 
   walks
 }
-
-// The cells of one of those walks, in order.
-pub fn Ledges.trail(self, from: Cell, to: Cell) -> List<Cell> { @network.trail(from, to) }
 
 pub fn is_too_steep_at(cell: Cell, sketch: Topo, survey: Survey) -> Bool {
   sketch.lines.any(

@@ -63,7 +63,7 @@ test "on any face, the cells that are joined agree with spreading from line to l
   ledges = Ledges(sketch, Survey(sketch))
   drawn = sketch.lines.flat_map(line => cells_between(line.from, line.to))
   for start in sketch.anchors {
-    joined = joined_cells(start, ledges.lines)
+    joined = joined_cells(start, ledges.network.lines)
     for cell in drawn { expect ledges.are_joined(start, cell) == joined.has(cell) }
   }
 }
@@ -145,7 +145,7 @@ test "on any face, each walk and its cells agree with trying every step" (seed: 
   sketch = random_ledges(seed)
   survey = Survey(sketch)
   ledges = Ledges(sketch, survey)
-  steps = all_steps(ledges.lines, survey)
+  steps = all_steps(ledges.network.lines, survey)
   for start in sketch.anchors.keys() + [sketch.top() else return] {
     found = all_distances(start, steps)
     ends =
@@ -154,7 +154,7 @@ test "on any face, each walk and its cells agree with trying every step" (seed: 
     expect Set.of(walks.keys()) == Set.of(ends.keys())
     for end, distance in ends {
       expect walks[end] == survey.walk(start, end, distance)
-      trail = ledges.trail(start, end)
+      trail = ledges.network.trail(start, end)
       expect trail.first() == start and trail.last() == end
       expect not trail[..trail.size - 1].any(cell => cell.is_ground())
       walked = List.filled_by(trail.size - 1, i => steps[(trail[i], trail[i + 1])]).sum()

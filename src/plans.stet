@@ -2,9 +2,10 @@
 part proofs/plans
 
 import ./descents
-import ./grid { Cell }
-import ./ledges { Ledges, is_trail }
+import ./grid { Cell, has_no_gaps }
+import ./ledges { Ledges }
 import ./lengths { Length }
+import ./network { is_on, is_trail, trail_has_no_gaps }
 import ./ropes { Ropes }
 import ./stages
 import ./survey { Survey }
@@ -182,6 +183,7 @@ pub spec fn is_descent(
   is_unbroken(legs)
     and sketch.route.size >= 2
     and legs[0].from == sketch.route[sketch.route.size - 1]
+    and legs[0].from.row > 0
     and legs[legs.size - 1].to.row == 0
     and (every i in 1..legs.size { not (legs[i - 1].is_walk() and legs[i].is_walk()) })
     and every leg in legs {
@@ -206,9 +208,22 @@ pub spec fn is_rappel(leg: Leg, sketch: Topo, survey: Survey) -> Bool {
 // Whether it follows these ledges all the way to an anchor or the ground, and is an estimate.
 pub spec fn is_walk_along(leg: Leg, sketch: Topo, ledges: Ledges) -> Bool {
   leg.trail is some(cells)
-    and is_trail(cells, leg.from, leg.to, ledges.lines)
+    and leg.from != leg.to
+    and is_trail(cells, leg.from, leg.to, ledges.network.lines)
     and (sketch.anchors.has(leg.to) or leg.to.row == 0)
     and leg.length.is_estimate
+}
+
+// Whether each walk leads between its ends by cells that touch, and that are all on these ledges.
+pub spec fn keeps_to_ledges(way: Way, ledges: Ledges) -> Bool {
+  every leg in way.legs() {
+    if leg.trail is some(cells) {
+      cells.first() == leg.from
+        and cells.last() == leg.to
+        and has_no_gaps(cells)
+        and every cell in cells { is_on(cell, ledges.network.lines) }
+    }
+  }
 }
 
 pub fn descent(sketch: Topo, survey: Survey, ledges: Ledges, ropes: Ropes) -> Way {
@@ -226,6 +241,8 @@ pub fn descent(sketch: Topo, survey: Survey, ledges: Ledges, ropes: Ropes) -> Wa
       and ropes.can_rappel(leg.length.meters)
   }
 
+  claim keeps_to_ledges(result, ledges)
+
   // Nobody slides off the end of a single rope.
   claim if ropes.second is none {
     every leg in result.rappels() {
@@ -235,12 +252,21 @@ pub fn descent(sketch: Topo, survey: Survey, ledges: Ledges, ropes: Ropes) -> Wa
 
   // If there's a way down, by any of the anchors and ledges, one is found.
   claim if result is :found(legs) { is_descent(legs, sketch, survey, ledges, ropes) }
-  claim if result is not :found(_) {
+  claim if ledges.may_end_at(sketch.anchors) and result is not :found(_) {
     every legs: List<Leg> { not is_descent(legs, sketch, survey, ledges, ropes) }
   }
 
   top = sketch.top() else return :no_route
+  if top.is_ground() { return :no_route }
   if descents.find(top, sketch, survey, ledges, ropes.rappel_reach()) is some(legs) {
+    prove every leg in legs {
+      if leg.trail is some(cells) {
+        has_no_gaps(cells) and every cell in cells { is_on(cell, ledges.network.lines) }
+      }
+    } by {
+      if leg.trail is some(walked) { trail_has_no_gaps(ledges.network, walked) }
+    }
+
     return :found(legs)
   }
 

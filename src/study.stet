@@ -1,7 +1,7 @@
 // A topo with all that follows from it. Only `new` makes one, so its plans are never out of date.
 import ./drawing { Drawing }
-import ./ledges { Ledges }
-import ./plans { Plan }
+import ./ledges { Ledges, walkable_lines }
+import ./plans { Leg, Plan, is_descent, keeps_to_ledges }
 import ./survey { Survey }
 import ./topo { Topo }
 
@@ -30,6 +30,19 @@ pub type Study {
         <= max(@sketch.gear.rope.units - @sketch.gear.cut.units, 0)
     }
   }
+
+  // If there's a way down by rappels and walks, each plan has one.
+  claim misses_no_descent(@full, @sketch, @survey, @ledges)
+  claim misses_no_descent(@shortened, @sketch, @survey, @ledges)
+
+  // Nobody is sent on foot off the ledges that were drawn and can be walked, or across a gap.
+  claim @ledges.network.lines == walkable_lines(@sketch, @survey)
+  claim keeps_to_ledges(@full.descent, @ledges) and keeps_to_ledges(@shortened.descent, @ledges)
+
+spec fn misses_no_descent(plan: Plan, sketch: Topo, survey: Survey, ledges: Ledges) -> Bool {
+  plan.descent is :found(_)
+    or every legs: List<Leg> { not is_descent(legs, sketch, survey, ledges, plan.ropes) }
+}
 
 pub fn Study.new(sketch: Topo) -> Study {
   claim identical(result.sketch, sketch)
