@@ -104,7 +104,6 @@ fn with_walks(landings: Map<Cell, Arrival>, survey: Survey, ledges: Ledges) -> M
   var round = copy landings
   for start, landed in landings {
     invariant every stop, _ in landings { round.has(stop) }
-    invariant come_from(round, landings, ledges)
     invariant has_ground(round)
       or every from, _ in landings { _rest.has(from) or has_walks_from(from, round, ledges) }
 

@@ -89,12 +89,7 @@ fn owners_of(lines: [List<Cell>]) -> List<Size?> {
 
   var owners = List<Size?>()
   for line, cells in lines {
-    invariant has_true_owners(owners, lines) and has_every_owner(owners, lines[..line])
-
-    for done, cell in cells {
-      invariant has_true_owners(owners, lines) and has_every_owner(owners, lines[..line])
-      invariant every earlier in cells[..done] { owner_at(owners, slot(earlier)) is not none }
-
+    for cell in cells {
       owners.grow_to(slot(cell) + 1, none)
       if owners[slot(cell)] is none { owners[slot(cell)] = line }
     }
@@ -109,11 +104,7 @@ fn groups_of(lines: [List<Cell>], owners: [Size?]) -> List<Size> {
 
   var groups = List.filled_by(lines.size, line => Size(line))
   for line, cells in lines {
-    invariant groups.size == lines.size
-    invariant every i in 0..line { is_merged(i, lines[i], groups, owners) }
-
     for done, cell in cells {
-      invariant groups.size == lines.size
       invariant every i in 0..line { is_merged(i, lines[i], groups, owners) }
       invariant is_merged(line, cells[..done], groups, owners)
 
@@ -153,14 +144,10 @@ fn network_of(
     invariant every joint in joints { is_chain(joint, lines) }
 
     for cell in cells {
-      invariant every joint in joints { is_chain(joint, lines) }
-
       if owners[slot(cell)] != line {
         junctions.add(cell)
       } else if owner_at(owners, slot(cell) + 1) is some(other) and other != line {
         beside = Cell { column: cell.column + 1, row: cell.row }
-        prove slot(beside) == slot(cell) + 1
-        prove is_step(cell, beside, lines)
         junctions.extend([cell, beside])
         joints.push([cell, beside])
       }

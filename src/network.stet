@@ -45,14 +45,6 @@ pub spec fn is_on(cell: Cell, lines: [List<Cell>]) -> Bool {
 pub proof fn trail_has_no_gaps(network: Network, cells: [Cell]) {
   require cells.size > 1, is_chain(cells, network.lines)
   claim has_no_gaps(cells) and every cell in cells { is_on(cell, network.lines) }
-
-  prove every i in 1..cells.size {
-    is_on(cells[i - 1], network.lines) and is_on(cells[i], network.lines)
-  }
-
-  prove every i in 0..cells.size { is_on(cells[i], network.lines) } by {
-    prove is_on(cells[max(i, 1) - 1], network.lines) and is_on(cells[max(i, 1)], network.lines)
-  }
 }
 
 spec fn run_along(links: Map<Cell, List<Link>>, lines: [List<Cell>]) -> Bool {
@@ -76,14 +68,11 @@ pub fn Network.new(
   for cells in lines {
     invariant run_along(links, lines)
 
-    prove is_chain(cells, lines)
     add_line(edit links, cells, survey.steps_on_foot(cells))
   }
 
   // Where a slanting line takes the same step, a level one would cut its corner.
   for cells in joints {
-    invariant run_along(links, lines)
-
     if not links[cells[0]].any(link => links.key_at(link.to) == cells[1]) {
       add_line(edit links, cells, survey.steps_on_foot(cells))
     }
@@ -99,10 +88,6 @@ fn add_line(edit links: Map<Cell, List<Link>>, cells: [Cell], steps: [F64]) {
 
   var previous: Size? = none
   for i, cell in cells {
-    invariant every lines: List<List<Cell>> {
-      if run_along(old links, lines) and is_chain(cells, lines) { run_along(links, lines) }
-    }
-
     if not links.has(cell) { continue }
     if previous is some(start) {
       millimeters = steps[start..i].sum()
