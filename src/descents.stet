@@ -4,6 +4,7 @@
 // in rounds instead, and each finds the places that take one more rappel to reach.
 part proofs/descents
 
+import parallel
 import ./grid { Cell }
 import ./ledges { Ledges, chain_is_joined }
 import ./lengths { Length, Meters }
@@ -101,14 +102,15 @@ fn with_walks(landings: Map<Cell, Arrival>, survey: Survey, ledges: Ledges) -> M
   claim come_from(result, landings, ledges)
   claim has_ground(result) or has_every_walk(result, ledges)
 
+  // A hundred rappels may land on one web of ledges, and each has to search it.
+  starts = landings.keys().filter(start => not start.is_ground())
+  all_walks = parallel.map(starts, start => ledges.walks_from(start, survey))
   var round = copy landings
-  for start, landed in landings {
+  for i, start in starts {
     invariant every stop, _ in landings { round.has(stop) }
-    invariant has_ground(round)
-      or every from, _ in landings { _rest.has(from) or has_walks_from(from, round, ledges) }
+    invariant has_ground(round) or every from in starts[..i] { has_walks_from(from, round, ledges) }
 
-    if start.is_ground() { continue }
-    walks = ledges.walks_from(start, survey)
+    (landed, walks) = (landings[start], all_walks[i])
     spec before = round
     for end, length in walks {
       invariant every stop, _ in before { round.has(stop) }
