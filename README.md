@@ -1,5 +1,5 @@
 # Climbing route topo
-Sketch a rock face in the terminal, enter the lengths you measured, and mark the stances and anchors. As you draw, it divides the climb into pitches and looks for a way down by rappel, once for your ropes and once for ropes that have been shortened. It prints the drawing with both plans:
+Sketch a rock face in the terminal, enter the lengths you measured, and mark the stances and anchors. As you draw, it divides the climb into pitches and looks for a way down by rappels and walks along ledges, once for your ropes and once for ropes that have been shortened. It prints the drawing with both plans:
 
 ```
                          60 m rope              50 m rope
@@ -26,9 +26,10 @@ Sketch a rock face in the terminal, enter the lengths you measured, and mark the
 ▒▒▒▒▒▒▒▒▒•▒▒▒▒▒▒▒▒▒▒▒▒▒  └          └           └          └
 ```
 
-`~` marks an estimate from the sketch. P is a pitch, R a rappel, S a stance and A an anchor. The program knows only what was drawn and measured, so check its plans against the rock. Two limits matter most:
+`~` marks an estimate from the sketch. P is a pitch, R a rappel, W a walk, S a stance and A an anchor. The cells of a walk are drawn as ↔. The program knows only what was drawn and measured, so check its plans against the rock. Three limits matter most:
 - **A borrowed length may be too long.** A rappel that wasn't measured takes the length of the measured climb between its ends, however much that wanders. Where a plan names such a rappel as too long, it says where the length came from, and asks you to measure the rappel.
 - **An anchor under a roof may be out of reach.** A roof doesn't block a rappel, since the sketch can't show how far it juts out.
+- **A sketch can't show whether a ledge is safe without a rope.** A plan may walk any ledge that rises by no more than its width, however narrow, loose or exposed it is. That includes the ledges in older topos.
 
 ## Running it
     stet build
@@ -48,7 +49,7 @@ For a first route, type `KKrsa` three times. Each goes up 20 m, extends the rout
 | `x` `u` `U` | Erase, undo, redo |
 | Tab, `p`, `?`, `q` | The other plan, print, help, quit |
 
-NOTES.md says how lengths are estimated and how a plan is chosen.
+NOTES.md says which ledges can be walked, how lengths are estimated and how a plan is chosen.
 
 ## What's proved
 **Ropes**
@@ -56,11 +57,12 @@ NOTES.md says how lengths are estimated and how a plan is chosen.
 - Both plans are made from the topo that they're kept with: one for the ropes as entered, and one with each rope shortened.
 
 **Plans**
-- A descent starts at the top of the route and ends on the ground. Each rappel starts at an anchor, where the one before it ended.
+- A descent starts at the top of the route and ends on the ground. Each walk or rappel starts where the last ended, each rappel starts at an anchor and lands at another or on the ground, and two walks never follow each other.
+- A walk keeps to the cells of ledges that were drawn and can be walked, and never crosses a gap. It changes lines only where they share a cell, or have cells side by side in one row. Its length is an estimate.
 - The pitches follow the route without a gap, from its start on the ground to its top. Each ends at a stance or the top, and is no longer than the rope less the reserve.
-- If any choice of stances leads up, or any choice of anchors leads down, a way is found.
+- If any choice of stances leads up, or any choice of rappels and walks leads down, a way is found. One part of that is checked on every call: that measuring the walks reaches all the anchors which the ledges join, unless it reaches the ground.
 
-Those hold for the lengths that the program has worked out, and the rappels that it takes to be possible.
+Those hold for the lengths that the program has worked out, the rappels that it takes to be possible, and the ledges that it takes to be gentle enough.
 
 **Lengths**
 - A climb counts as measured only if measured climbs cover all of it, and it's then exactly their sum. A rappel counts as measured only if it has the length that was entered for it, or that of such a climb between its own two ends, in which case it's marked as borrowed.
@@ -76,8 +78,9 @@ The proofs cover calls that return, so they don't rule out a panic. Those of the
 
 ## What's only tested
 - The size of an estimate, how far a rappel may swing, and which cells a leg of the route passes through. That includes that no rappel which is estimated from the drawing is shorter than a straight measurement that it takes in, or swings back across one that's too wide, and that no estimated climb is shorter than a measured rappel that it takes in. It also includes that a measured climb stretches only the rows that it rises or falls through, and that a level traverse adds only width, in its own columns. It's tried on random faces with bends, traverses and anchors off the route.
-- That the best way is picked, and that the right leg is named where there's none. Both plans are compared with trying every way on those faces.
-- That the screen and the sheet show the right plans in the right words, with every estimate labeled. That includes the two lines below a borrowed length, and that an estimate which keeps a climb's length is marked as borrowed.
+- Which ledges are too steep, that a walk takes the shortest way and stops on reaching the ground, and that it hides no straight measurement between its ends. Walks are compared with trying every step, on random faces with ledges.
+- That the best way is picked, that the right leg is named where there's none, and when the top is said to have no anchor. Both plans are compared with trying every way on those faces.
+- That the screen and the sheet show the right plans in the right words, with every estimate labeled. That includes the cells that are drawn as ↔, the two lines below a borrowed length, and that an estimate which keeps a climb's length is marked as borrowed.
 - That a name on the drawing is whole, and nearest to its own mark.
 - Editing and undo, that the ropes and the reserve are stored as they're typed, and which measurements a change keeps.
 - That a saved topo reads back, that the record of the file's contents is right, that the last save notices if the file was written over, and that a topo which can't be saved is printed. The tests have a full disk, crashes, power cuts, two editors on one file, and others who write over it or remove it.
