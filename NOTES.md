@@ -1,7 +1,7 @@
 # Notes
 
 ## Open questions about the spec
-- Should a ramp across stretched rows be stretched sideways too? A slanting rappel is, so for now a walk is as well, which errs on the long side. A ramp of 30 columns, across 10 rows that were measured as 30 m, is ~55 m. With only its rise stretched, it would be ~43 m.
+None.
 
 ## Rules that must always hold
 1. A rappel on one doubled rope is never longer than half the rope, less my reserve. On two ropes tied together, it's never longer than the shorter one, less my reserve.
@@ -13,6 +13,8 @@
 7. My topo isn't lost or written over without my being told.
 8. The rope that I'm told to double is never one that's too short for a rappel of that plan.
 9. I'm sent on foot only along ledges that I drew and that can be walked, and never across a gap.
+10. If I enter the rope or ropes that a plan says it takes, and change nothing else, the full plan has that way up or down.
+11. A plan never asks for more rope than it takes. If they're each a meter shorter, and I have no other rope, that way isn't found.
 
 ## Other rules
 **Ropes**
@@ -39,6 +41,7 @@
 - A walk starts at the route's top or where a rappel landed, and ends at an anchor or at the first cell of the ground that it reaches. It may go uphill, even above the top, and needs no rope. Two walks never follow each other.
 - A walk takes the shortest way along the ledges' lines, and a part of a line counts as its share of that line. Its length is always an estimate, rounded up once.
 - Measurements lengthen a walk as they do an estimated rappel: by the rows that it rises or falls through, and by the width of a measured traverse that it takes in. It's never shorter than the straight distance between its ends, as the measurements show that.
+- A ramp across stretched rows is stretched sideways too, as a slanting rappel is. One of 30 columns, across 10 rows that were measured as 30 m, is ~55 m.
 - Walks are listed in order among the rappels, and numbered by themselves. "rappels in all" needs two or more rappels, and "W is a walk along a ledge." follows. The summary counts only rappels. With none, it ends "walk off", and the heading is "Down: on foot".
 - The cells that either plan walks are drawn as ↔, over the rock and under the route, marks and names. So a walk doesn't show where the route runs along it.
 
@@ -51,6 +54,10 @@
 - A rappel goes down, and at most a column sideways for each row, unless it was measured as a rappel. That's half its drop, and the limit holds in meters too, where measurements show the columns to be wider. One to the ground lands straight below its anchor, and the ground is level.
 - Where there's no way, the plan names the pitch or rappel that decides how much rope it would take, with walks allowed, and offers no part of a way.
 - If that's a rappel with a measured climb's length, as it is or rounded up, two lines follow it: "That's the length of the climb." and "Measure the rappel to be sure." They don't follow one that was itself measured, or estimated from the drawing, or stretched beyond the climb's length, or one in a descent that's found.
+- Where a pitch is named as too long, that part ends "It takes a lead rope of 63 m." That's its length plus the reserve.
+- Where a rappel is, that part ends "It takes one rope of 66 m," and "or two of 33 m tied together." The second figure is its length plus the reserve, and the first is twice that.
+- Each figure is worked out exactly and then rounded up to a whole meter, and is given even if it's too much to enter. It's the same with one rope or two. The shortened plan adds nothing for what's lost, so it says how much has to be left.
+- If the pitch or rappel is an estimate, so are its figures, by rule 3: "It takes a lead rope of ~72 m."
 
 **The drawing and its file**
 - The grid is 1,000 cells each way. There's one route, which starts on the ground and can't pass through a cell twice. Two slanting legs may cross between cells.
