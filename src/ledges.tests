@@ -1,4 +1,4 @@
-import ./samples { at, ledge, random_ledges }
+import ./samples { at, ladder, ledge, random_ledges }
 import ./topo { Line, Measurement }
 
 fn ledges_of(lines: List<Line>) -> Ledges {
@@ -92,6 +92,15 @@ test "a ramp that's drawn over again is no shorter" {
   again = ledge(at(40, 25), at(0, 10))
   ends = [at(0, 10), at(0, 70)]
   expect walks_along([again, out, back, out], ends) == walks_along([out, back], ends)
+}
+
+test "a ramp across stretched rows is stretched sideways too" {
+  var sketch = ladder([5, 15])
+  sketch.measure_climb(at(10, 15), 30)
+  sketch.lines = [ledge(at(10, 15), at(40, 5))]
+  sketch.toggle_anchor(at(40, 5))
+  survey = Survey(sketch)
+  expect Ledges(sketch, survey).walks_from(at(10, 15), survey)[at(40, 5)].label() == "~55 m"
 }
 
 test "a walk ends at the first cell of the ground" {
