@@ -35,6 +35,11 @@ pub fn Length.plus(self, other: Length) -> Length {
   Length { meters: @meters + other.meters, is_estimate: @is_estimate or other.is_estimate }
 }
 
+// To a whole meter.
+pub fn Length.rounded_up(self) -> Length {
+  Length { ..self, meters: Meters.units(@meters.units.ceil_div(10) * 10) }
+}
+
 pub fn Length.label(self) -> Text {
   claim if @is_estimate { result.starts_with("~") }
 

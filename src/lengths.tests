@@ -10,6 +10,11 @@ test "a sum with an estimate in it is an estimate" {
   expect Length.measured(27.5).plus(Length.measured(2.5)).label() == "30 m"
 }
 
+test "rounding up leaves a whole meter as it is, and an estimate an estimate" {
+  expect Length.measured(each(32.1, 32.9, 33)).rounded_up().label() == "33 m"
+  expect Length.estimated(30_000).plus(Length.measured(0.1)).rounded_up().label() == "~31 m"
+}
+
 test "lengths are read in meters, to a tenth" {
   expect parse_distance(each("27.5", " 27.5 m ", "27.5m")) == 27.5
   expect parse_distance(each("", "0", "-3", "27.55", "10000.1", "30 ft", "1e99")) is none

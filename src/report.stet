@@ -2,9 +2,9 @@
 import ./drawing { Drawing }
 import ./grid { Cell }
 import ./ledges
-import ./lengths { Length, Meters, with_unit }
+import ./lengths { Allowance, Length, Meters, with_unit }
 import ./plans { Leg, Plan, Rigging, Way }
-import ./ropes { Ropes }
+import ./ropes { Ropes, one_strand }
 import ./study { Study }
 
 pub const estimate_note = "~ marks an estimate from the sketch"
@@ -60,9 +60,9 @@ pub fn describe(plan: Plan, drawing: Drawing) -> List<Remark> {
     }
   }
 
-  var remarks = describe_way(plan.pitches, :up, plan.ropes.lead_reach(), drawing)
+  var remarks = describe_way(plan.pitches, :up, plan.ropes, drawing)
   remarks.push(Remark { text: "", tone: :plain })
-  remarks += describe_way(plan.descent, :down, plan.ropes.rappel_reach(), drawing)
+  remarks += describe_way(plan.descent, :down, plan.ropes, drawing)
   if plan.rigging() is some(rigging) {
     remarks.push(Remark { text: advice(rigging), tone: :heading })
   }
@@ -78,7 +78,12 @@ fn advice(rigging: Rigging) -> Text {
   }
 }
 
-fn describe_way(way: Way, direction: Direction, reach: Meters, drawing: Drawing) -> List<Remark> {
+fn describe_way(way: Way, direction: Direction, ropes: Ropes, drawing: Drawing) -> List<Remark> {
+  reach = match direction {
+    :up => ropes.lead_reach()
+    :down => ropes.rappel_reach()
+  }
+
   limit = if reach > 0 { "at most {with_unit(reach)}" } else { "no rope to spare" }
   means = if is_on_foot(way) { "on foot" } else { "{direction.plural}, {limit}" }
   heading = Remark { text: "{direction.title}: {means}", tone: :heading }
@@ -87,6 +92,7 @@ fn describe_way(way: Way, direction: Direction, reach: Meters, drawing: Drawing)
     :no_route => ["There's no route yet."]
     :no_top_anchor => ["None. The top has no anchor."]
     :too_long(leg) => describe_too_long(leg, direction, drawing)
+      + rope_it_takes(leg.length, direction, ropes.reserve)
   }
 
   [heading] + troubles.map(text => Remark { text, tone: :warning })
@@ -102,6 +108,13 @@ fn describe_too_long(leg: Leg, direction: Direction, drawing: Drawing) -> List<T
   }
 
   lines
+}
+
+fn rope_it_takes(leg: Length, direction: Direction, reserve: Allowance) -> List<Text> {
+  match direction {
+    :up => ["It takes a lead rope of {one_strand(leg, reserve).label()}."]
+    :down => []
+  }
 }
 
 fn list_legs(legs: [Leg], direction: Direction, drawing: Drawing) -> List<Remark> {

@@ -1,3 +1,4 @@
+import ./ropes { usual_gear }
 import ./samples { at, ladder, ledge }
 import ./topo { Line, Topo }
 
@@ -29,6 +30,7 @@ test "where there's no way, it says what's in the way, and lists no legs" {
     "Up: pitches, at most 58 m",
     "None. This pitch is too long:",
     "A1 to A2, ~70 m",
+    "It takes a lead rope of ~72 m.",
     "",
     "Down: rappels, at most 28 m",
     "None. This rappel is too long:",
@@ -44,6 +46,7 @@ test "a borrowed length is pointed out below the rappel, and not below the pitch
     "Up: pitches, at most 58 m",
     "None. This pitch is too long:",
     "ground to A1, 70.5 m",
+    "It takes a lead rope of 73 m.",
     "",
     "Down: rappels, at most 28 m",
     "None. This rappel is too long:",
@@ -129,7 +132,7 @@ fn descent_report(letters: Str) -> List<Text> {
   })
 
   drawing = Drawing(ladder([1, 2, 3, 4]), [], [])
-  describe_way(:found(legs), :down, 23, drawing).map(remark => remark.text)
+  describe_way(:found(legs), :down, usual_gear.shortened(), drawing).map(remark => remark.text)
 }
 
 test "walks are numbered by themselves, and the total is of two or more rappels alone" {

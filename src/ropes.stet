@@ -1,5 +1,5 @@
 // The ropes that a team carries, and how far they reach.
-import ./lengths { Allowance, Distance, Meters }
+import ./lengths { Allowance, Distance, Length, Meters }
 
 // What the user has entered. `cut` is how much each rope loses in the second plan.
 pub data Gear { rope: Distance, second_rope: Distance?, reserve: Allowance, cut: Allowance }
@@ -62,3 +62,8 @@ fn half(rope: Meters) -> Meters { rope.div(2, :down) }
 
 // The longest pitch.
 pub fn Ropes.lead_reach(self) -> Meters { @main - @reserve }
+
+// The rope that a pitch takes, or each of the two that are tied together for a rappel.
+pub fn one_strand(leg: Length, reserve: Allowance) -> Length {
+  leg.plus(Length.measured(reserve)).rounded_up()
+}

@@ -38,11 +38,11 @@ fn both_plans(edit app: App) -> (Text, Text) {
   (full, shortened)
 }
 
-// The plan starts on the sixth line of the panel on the right, and the last four lines are below
-// it.
+// The plan is in the panel on the right, from below its rule to the last four lines.
 fn listed_plan(screen: Str) -> Text {
   rows = screen.lines()
-  inside = rows[5..rows.size - 4].map(row => {
+  note = rows.find_where(row => row.contains(report.estimate_note)) else panic("there's a plan")
+  inside = rows[note + 2..rows.size - 4].map(row => {
     parts = row.split_text("│").list()
     Text(parts[parts.size - 2].words().list().join(" "))
   })
@@ -318,6 +318,24 @@ test "a walk that's longer than the ropes doesn't change how they're rigged" {
   _ = press(edit app, "KKrs{ledge_keys("L".repeat(20))}ag\t60\r")
   expect both_descents(edit app)
     == both("W1 S1 to A2 ~100 m\nR1 A2 to ground ~20 m\n{walk_note}\nDouble either rope.")
+}
+
+// What both plans list below "Up: ", from its second line on.
+fn both_ascents(edit app: App) -> List<Text> {
+  (full, shortened) = both_plans(edit app)
+  [full, shortened].map(plan => Text(plan.cut_text("\n\nDown: ").0.cut('\n').1 else ""))
+}
+
+test "a pitch that's too long says what lead rope it takes, whatever the second rope" {
+  var app = App(Topo.blank())
+  _ = press(edit app, "KKrsm61\r" + each("", "g\t70\r"))
+  expect both_ascents(edit app)
+    == both("None. This pitch is too long:\nground to S1, 61 m\nIt takes a lead rope of 63 m.")
+  expect both_descents(edit app) == both(no_anchor)
+  expect sheet.lines(app.study).join("\n").count("It takes a lead rope of 63 m.") == 2
+
+  _ = press(edit app, "g{clear_field}63\r")
+  expect both_ascents(edit app)[0] == "P1 ground to S1 61 m"
 }
 
 test "a length that can't be read changes nothing, and stays to be corrected" {
