@@ -4,7 +4,7 @@ import ./grid { Cell }
 import ./ledges
 import ./lengths { Allowance, Length, Meters, with_unit }
 import ./plans { Leg, Plan, Rigging, Way }
-import ./ropes { Ropes, one_strand }
+import ./ropes { Ropes, both_strands, one_strand }
 import ./study { Study }
 
 pub const estimate_note = "~ marks an estimate from the sketch"
@@ -113,7 +113,10 @@ fn describe_too_long(leg: Leg, direction: Direction, drawing: Drawing) -> List<T
 fn rope_it_takes(leg: Length, direction: Direction, reserve: Allowance) -> List<Text> {
   match direction {
     :up => ["It takes a lead rope of {one_strand(leg, reserve).label()}."]
-    :down => []
+    :down => [
+      "It takes one rope of {both_strands(leg, reserve).label()},",
+      "or two of {one_strand(leg, reserve).label()} tied together.",
+    ]
   }
 }
 

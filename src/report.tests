@@ -35,6 +35,8 @@ test "where there's no way, it says what's in the way, and lists no legs" {
     "Down: rappels, at most 28 m",
     "None. This rappel is too long:",
     "A2 to A1, ~70 m",
+    "It takes one rope of ~144 m,",
+    "or two of ~72 m tied together.",
   ]
 }
 
@@ -53,6 +55,8 @@ test "a borrowed length is pointed out below the rappel, and not below the pitch
     "A1 to ground, ~71 m",
     "That's the length of the climb.",
     "Measure the rappel to be sure.",
+    "It takes one rope of ~146 m,",
+    "or two of ~73 m tied together.",
   ]
 }
 
@@ -63,7 +67,8 @@ test "a rappel that's stretched beyond the climb's length isn't said to have it"
   sketch.toggle_anchor(at(10, 10))
   sketch.toggle_anchor(at(40, 10))
   sketch.measure_rappel(at(40, 10), at(40, 0), 35)
-  expect full_report(sketch).last() == "A3 to ground, ~40 m"
+  expect full_report(sketch).last_items(3)
+    == ["A3 to ground, ~40 m", "It takes one rope of ~84 m,", "or two of ~42 m tied together."]
 }
 
 test "with two ropes, it says how to rig them" {

@@ -67,3 +67,10 @@ pub fn Ropes.lead_reach(self) -> Meters { @main - @reserve }
 pub fn one_strand(leg: Length, reserve: Allowance) -> Length {
   leg.plus(Length.measured(reserve)).rounded_up()
 }
+
+// The rope that a rappel takes when it's doubled. This may be less than twice `one_strand`, since
+// it's rounded only once.
+pub fn both_strands(rappel: Length, reserve: Allowance) -> Length {
+  strand = rappel.plus(Length.measured(reserve))
+  strand.plus(strand).rounded_up()
+}

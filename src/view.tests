@@ -19,6 +19,11 @@ const walk_note = "W is a walk along a ledge."
 const no_anchor = "None. The top has no anchor."
 const borrowed_note = "That's the length of the climb.\nMeasure the rappel to be sure."
 
+// The last two lines below a rappel that's too long.
+fn takes(one: Str, two: Str) -> Text {
+  "It takes one rope of {one} m,\nor two of {two} m tied together."
+}
+
 fn render(edit session: ui.Session, edit app: App) -> Frame {
   session.render((edit provider) => with ui.View = edit provider { show(edit app) })
 }
@@ -146,7 +151,9 @@ test "measuring a level traverse doesn't lengthen the pitch above it" {
   expect screen.contains("~46 m up. The climb from A2 to A3 is ~26 m.")
   (full, shortened) = both_plans(edit app)
   expect full.ends_with("R1 A3 to A2 ~26 m\nR2 A2 to ground ~20 m\nin all ~46 m")
-  expect shortened.ends_with("None. This rappel is too long:\nA3 to A2, ~26 m")
+  expect shortened.ends_with(
+    "None. This rappel is too long:\nA3 to A2, ~26 m\n{takes("~56", "~28")}"
+  )
 }
 
 test "a level traverse still limits the swing back across it" {
@@ -155,7 +162,9 @@ test "a level traverse still limits the swing back across it" {
   expect app.study.survey.rappel(at(24, 15), at(20, 10)) is none
   (full, shortened) = both_plans(edit app)
   for plan in [full, shortened] {
-    expect plan.ends_with("None. This rappel is too long:\nA3 to ground, ~30 m")
+    expect plan.ends_with(
+      "None. This rappel is too long:\nA3 to ground, ~30 m\n{takes("~64", "~32")}"
+    )
   }
 }
 
@@ -165,7 +174,9 @@ test "the level part of a measured climb doesn't lengthen the pitch above it" {
   expect screen.contains("~56 m up. The climb from A1 to A2 is ~26 m.")
   (full, shortened) = both_plans(edit app)
   for plan in [full, shortened] {
-    expect plan.ends_with("None. This rappel is too long:\nA1 to ground, ~45 m\n{borrowed_note}")
+    expect plan.ends_with(
+      "None. This rappel is too long:\nA1 to ground, ~45 m\n{borrowed_note}\n{takes("~94", "~47")}"
+    )
   }
 }
 
@@ -175,7 +186,9 @@ test "a rappel that's too long says that its length is the climb's, until it's m
   _ = press(edit app, "KKrsa{out}r{back}rsam34\r")
   (full, shortened) = both_plans(edit app)
   for plan in [full, shortened] {
-    expect plan.ends_with("None. This rappel is too long:\nA2 to A1, 34 m\n{borrowed_note}")
+    expect plan.ends_with(
+      "None. This rappel is too long:\nA2 to A1, 34 m\n{borrowed_note}\n{takes("72", "36")}"
+    )
   }
 
   page = sheet.lines(app.study).join("\n")
@@ -184,7 +197,9 @@ test "a rappel that's too long says that its length is the climb's, until it's m
   _ = press(edit app, "d[\r25\r")
   (full_now, shortened_now) = both_plans(edit app)
   expect full_now.ends_with("R1 A2 to A1 25 m\nR2 A1 to ground ~20 m\nin all ~45 m")
-  expect shortened_now.ends_with("None. This rappel is too long:\nA2 to A1, 25 m")
+  expect shortened_now.ends_with(
+    "None. This rappel is too long:\nA2 to A1, 25 m\n{takes("54", "27")}"
+  )
 }
 
 test "a descent that's found doesn't say where a length was borrowed from" {
@@ -194,7 +209,9 @@ test "a descent that's found doesn't say where a length was borrowed from" {
   expect full.ends_with(
     "R1 A3 to A2 27.5 m\nR2 A2 to A1 ~20 m\nR3 A1 to ground ~20 m\nin all ~67.5 m"
   )
-  expect shortened.ends_with("None. This rappel is too long:\nA3 to A2, 27.5 m\n{borrowed_note}")
+  expect shortened.ends_with(
+    "None. This rappel is too long:\nA3 to A2, 27.5 m\n{borrowed_note}\n{takes("59", "30")}"
+  )
 }
 
 // What both plans list below "Down: ", from its second line on.
@@ -285,14 +302,15 @@ test "a walk may go above the top, and isn't listed where there's no way down" {
   _ = press(edit app, "KKrs{ledge_keys(right.repeat(8) + up.repeat(3))}a")
   expect both_descents(edit app) == [
     "W1 S1 to A2 ~10 m\nR1 A2 to ground ~26 m\n{walk_note}",
-    "None. This rappel is too long:\nA2 to ground, ~26 m",
+    "None. This rappel is too long:\nA2 to ground, ~26 m\n{takes("~56", "~28")}",
   ]
 }
 
 test "a rappel doesn't land on a ledge without an anchor" {
   var app = App(Topo.blank())
   _ = press(edit app, "KKKKrsaJJH{ledge_keys("LLLL")}a")
-  expect both_descents(edit app) == both("None. This rappel is too long:\nA2 to ground, ~40 m")
+  expect both_descents(edit app)
+    == both("None. This rappel is too long:\nA2 to ground, ~40 m\n{takes("~84", "~42")}")
   expect not sheet.lines(app.study).any(line => line.contains("↔"))
 }
 
@@ -336,6 +354,67 @@ test "a pitch that's too long says what lead rope it takes, whatever the second 
 
   _ = press(edit app, "g{clear_field}63\r")
   expect both_ascents(edit app)[0] == "P1 ground to S1 61 m"
+}
+
+test "a rappel that's too long says what ropes it takes, until the plan has them" {
+  var app = App(Topo.blank())
+  _ = press(edit app, "KKrsam31\r" + each("", "g{clear_field}65\r"))
+  too_long =
+    "None. This rappel is too long:\nA1 to ground, 31 m\n{borrowed_note}\n{takes("66", "33")}"
+  expect both_ascents(edit app) == both("P1 ground to A1 31 m")
+  expect both_descents(edit app) == both(too_long)
+  page = sheet.lines(app.study).join("\n")
+  for line in too_long.lines() { expect page.count(line) == 2 }
+
+  _ = press(edit app, "g{clear_field}66\r")
+  expect both_descents(edit app) == ["R1 A1 to ground 31 m", too_long]
+  _ = press(edit app, "g{clear_field}33\t33\r")
+  expect both_descents(edit app) == ["R1 A1 to ground 31 m\nTie both ropes together.", too_long]
+}
+
+test "the reserve counts on both strands, and each figure is rounded up by itself" {
+  (reserve, one, two) = each(("2", "65", "33"), ("0", "61", "31"), ("5", "71", "36"))
+  var app = App(Topo.blank())
+  _ = press(edit app, "KKrsam40\rd[\r30.2\rg\t\t{clear_field}{reserve}\r")
+  expect both_descents(edit app)
+    == both("None. This rappel is too long:\nA1 to ground, 30.2 m\n{takes(one, two)}")
+}
+
+test "the shortened plan says how much rope has to be left, and adds nothing for what's lost" {
+  var app = App(Topo.blank())
+  screen = press(edit app, "KKrsam20\rKKrsam20\rKKrsam27.5\r")
+  expect screen.contains("50 m rope: 2 up, no way down")
+  expect both_descents(edit app) == [
+    "R1 A3 to A2 27.5 m\nR2 A2 to A1 20 m\nR3 A1 to ground 20 m\nin all 67.5 m",
+    "None. This rappel is too long:\nA3 to A2, 27.5 m\n{borrowed_note}\n{takes("59", "30")}",
+  ]
+}
+
+test "with two ropes and no way up or down, each part ends with the rope that it takes" {
+  var app = App(Topo.blank())
+  _ = press(edit app, "g\t60\rKKrsam70.5\r")
+  expect both_ascents(edit app)
+    == both("None. This pitch is too long:\nground to A1, 70.5 m\nIt takes a lead rope of 73 m.")
+  expect both_descents(edit app) == both(
+    "None. This rappel is too long:\nA1 to ground, 70.5 m\n{borrowed_note}\n{takes("145", "73")}"
+  )
+}
+
+test "the rope is for the shortest rappel that a walk leads to" {
+  var app = App(Topo.blank())
+  _ = press(edit app, "KKrsm35\r{ledge_keys(right.repeat(16))}a{left.repeat(7)}a")
+  _ = press(edit app, "dJJ\r35\r]]]dJJ\r31\r")
+  expect both_descents(edit app)
+    == both("None. This rappel is too long:\nA3 to ground, 31 m\n{takes("66", "33")}")
+  _ = press(edit app, "g{clear_field}66\r")
+  expect both_descents(edit app)[0] == "W1 S1 to A3 ~16 m\nR1 A3 to ground 31 m\n{walk_note}"
+}
+
+test "a rope is given even if it's too long to enter" {
+  var app = App(Topo.blank())
+  _ = press(edit app, "KKrsam10000\rg\t\t{clear_field}10000\r")
+  for lines in both_ascents(edit app) { expect lines.ends_with("It takes a lead rope of 20000 m.") }
+  for lines in both_descents(edit app) { expect lines.ends_with(takes("40000", "20000")) }
 }
 
 test "a length that can't be read changes nothing, and stays to be corrected" {
