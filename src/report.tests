@@ -1,5 +1,5 @@
-import ./ropes { usual_gear }
-import ./samples { at, ladder, ledge }
+import ./ropes { Gear, usual_gear }
+import ./samples { at, ladder, ledge, random_face, random_ledges }
 import ./topo { Line, Topo }
 
 fn full_report(sketch: Topo) -> List<Text> {
@@ -69,6 +69,55 @@ test "a rappel that's stretched beyond the climb's length isn't said to have it"
   sketch.measure_rappel(at(40, 10), at(40, 0), 35)
   expect full_report(sketch).last_items(3)
     == ["A3 to ground, ~40 m", "It takes one rope of ~84 m,", "or two of ~42 m tied together."]
+}
+
+// Reads a rope from the one line that has it between these words. That line has to be a warning,
+// and to label the rope as an estimate just if the leg is one.
+fn rope_between(before: Str, after: Str, remarks: [Remark], leg: Leg) -> Allowance {
+  [remark] = remarks.filter(remark => remark.text.starts_with(before)) else panic("it's said once")
+  expect remark.tone == :warning
+  label = if leg.length.is_estimate { "~" } else { "" }
+  figure = remark.text.strip_prefix(before + label)?.strip_suffix(after) else panic("it's labeled")
+  Meters.units(10 * (figure.parse_digits(10) else panic("it's in whole meters")))
+}
+
+fn replanned(sketch: Topo, rope: Meters, second_rope: Meters?) -> Plan {
+  gear = Gear { ..sketch.gear, rope, second_rope }
+  Study(Topo { ..sketch, gear }).full
+}
+
+test "on any face, the rope that it takes gives a way, and a meter less doesn't" (seed: Int) {
+  // Ropes this short leave most faces with no way.
+  var sketch = each(random_face(seed), random_ledges(seed))
+  sketch.gear.rope = each(sketch.gear.rope, 5)
+  (study, second) = (Study(sketch), sketch.gear.second_rope)
+  for plan in [study.full, study.shortened] {
+    remarks = describe(plan, study.drawing)
+    expect remarks.count(remark => remark.text.starts_with("It takes"))
+      == [plan.pitches, plan.descent].count(way => way is :too_long(_))
+
+    if plan.pitches is :too_long(pitch) {
+      lead = rope_between("It takes a lead rope of ", " m.", remarks, pitch)
+      expect replanned(sketch, lead, second).pitches is :found(_)
+      if lead > 1 {
+        expect replanned(sketch, lead - 1, none).pitches is :too_long(_)
+      }
+    }
+
+    if plan.descent is :too_long(rappel) {
+      one = rope_between("It takes one rope of ", " m,", remarks, rappel)
+      expect replanned(sketch, one, second).descent is :found(_)
+      if one > 1 {
+        expect replanned(sketch, one - 1, none).descent is :too_long(_)
+      }
+
+      two = rope_between("or two of ", " m tied together.", remarks, rappel)
+      expect replanned(sketch, two, two).descent is :found(_)
+      if two > 1 {
+        expect replanned(sketch, two - 1, two - 1).descent is :too_long(_)
+      }
+    }
+  }
 }
 
 test "with two ropes, it says how to rig them" {

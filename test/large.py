@@ -19,13 +19,19 @@ topo = {
     "climbs": [{"from": cell(500, row - 1), "to": cell(500, row), "meters": 7} for row in rows],
     "rappels": [],
 }
-with open("large.topo", "w") as file:
-    json.dump(topo, file)
 
-sheet = subprocess.run(
-    [os.environ["PROGRAM"], "large.topo", "--print"],
-    check=True, capture_output=True, encoding="utf-8", timeout=60,
-).stdout
+
+def printed():
+    with open("large.topo", "w") as file:
+        json.dump(topo, file)
+
+    return subprocess.run(
+        [os.environ["PROGRAM"], "large.topo", "--print"],
+        check=True, capture_output=True, encoding="utf-8", timeout=60,
+    ).stdout
+
+
+sheet = printed()
 
 # Each row is 7 m, so the full rope rappels four rows at a time, and the shortened one three.
 rappels = [int(meters) for meters in re.findall(r"R\d+ +A\d+ to \w+ +(\d+) m", sheet)]
@@ -34,3 +40,12 @@ assert sum(rappels) == 2 * 999 * 7 and max(rappels) == 28
 
 # They lead eight rows at a time, and six.
 assert len(re.findall(r"P\d+ +\w+ to A\d+ +\d+ m", sheet)) == 125 + 167
+
+# With no way up or down, both plans ask for enough rope for one row and the reserve. The rappel that
+# they name is off the route, so it's an estimate.
+topo["gear"]["rope"] = 8
+sheet = printed()
+assert sheet.count("It takes a lead rope of 9 m.") == 2
+assert sheet.count("A1 to ground, ~7 m") == 2
+assert sheet.count("It takes one rope of ~18 m,") == 2
+assert sheet.count("or two of ~9 m tied together.") == 2
