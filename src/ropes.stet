@@ -65,12 +65,47 @@ pub fn Ropes.lead_reach(self) -> Meters { @main - @reserve }
 
 // The rope that a pitch takes, or each of the two that are tied together for a rappel.
 pub fn one_strand(leg: Length, reserve: Allowance) -> Length {
+  claim is_rounded_up(result, leg.meters.units + reserve.units)
+  claim result.is_estimate == leg.is_estimate
+
   leg.plus(Length.measured(reserve)).rounded_up()
 }
 
 // The rope that a rappel takes when it's doubled. This may be less than twice `one_strand`, since
 // it's rounded only once.
 pub fn both_strands(rappel: Length, reserve: Allowance) -> Length {
+  claim is_rounded_up(result, 2 * (rappel.meters.units + reserve.units))
+  claim result.is_estimate == rappel.is_estimate
+
   strand = rappel.plus(Length.measured(reserve))
   strand.plus(strand).rounded_up()
+}
+
+spec fn is_rounded_up(rope: Length, tenths: Int) -> Bool {
+  rope.meters.units % 10 == 0 and rope.meters.units - 10 < tenths <= rope.meters.units
+}
+
+// A team that packs what it's told can lead the pitch or make the rappel, whatever else it carries.
+pub proof fn what_it_takes_is_enough(leg: Length, ropes: Ropes) {
+  spec one = one_strand(leg, ropes.reserve).meters
+  spec both = both_strands(leg, ropes.reserve).meters
+  claim if ropes.main >= one { leg.meters <= ropes.lead_reach() }
+  claim if ropes.main >= both or (ropes.second is some(second) and second >= both) {
+    leg.meters <= ropes.rappel_reach()
+  }
+
+  claim if ropes.second is some(second) and min(ropes.main, second) >= one {
+    leg.meters <= ropes.rappel_reach()
+  }
+}
+
+// With ropes that are each a meter shorter, and no other, it can't.
+pub proof fn a_meter_less_is_too_short(leg: Length, ropes: Ropes) {
+  spec one = one_strand(leg, ropes.reserve).meters
+  spec both = both_strands(leg, ropes.reserve).meters
+  claim if ropes.main + 1 <= one { leg.meters > ropes.lead_reach() }
+  claim if ropes.second is none and ropes.main + 1 <= both { leg.meters > ropes.rappel_reach() }
+  claim if ropes.second is some(second) and max(ropes.main, second) + 1 <= one {
+    leg.meters > ropes.rappel_reach()
+  }
 }
