@@ -31,6 +31,15 @@ Sketch a rock face in the terminal, enter the lengths you measured, and mark the
 - **An anchor under a roof may be out of reach.** A roof doesn't block a rappel, since the sketch can't show how far it juts out.
 - **A sketch can't show whether a ledge is safe without a rope.** A plan may walk any ledge that rises by no more than its width, however narrow, loose or exposed it is. That includes the ledges in older topos.
 
+Where a plan has no way, it names the pitch or rappel that's too long, and says how much rope it takes, with your reserve. For a pitch of 61 m and a rappel of 31 m, it says:
+
+    It takes a lead rope of 63 m.
+
+    It takes one rope of 66 m,
+    or two of 33 m tied together.
+
+The figures are rounded up to a whole meter, and have a `~` if the length is an estimate. In the shortened plan, they say how much rope has to be left. Each is for its own way alone, so the ropes for the way down may be too short to lead the way up.
+
 ## Running it
     stet build
     tmp/main wall.topo            # opens the editor, and saves as you go
@@ -54,6 +63,7 @@ NOTES.md says which ledges can be walked, how lengths are estimated and how a pl
 ## What's proved
 **Ropes**
 - No rappel on a single rope is longer than half of it, less the reserve. With two ropes, doubling or tying them as the plan advises leaves the reserve on both strands of every rappel. That's proved of the advice's own words, and "the longer rope" is the same one after both are shortened.
+- The rope that's worked out for a pitch or a rappel is enough for it, with the reserve, and ropes that are each a meter shorter aren't. It's in whole meters, and is an estimate if that leg is. That it's then enough for the whole way, and that no other way takes less, is only tested.
 - Both plans are made from the topo that they're kept with: one for the ropes as entered, and one with each rope shortened.
 
 **Plans**
@@ -80,7 +90,8 @@ The proofs cover calls that return, so they don't rule out a panic. Those of the
 - The size of an estimate, how far a rappel may swing, and which cells a leg of the route passes through. That includes that no rappel which is estimated from the drawing is shorter than a straight measurement that it takes in, or swings back across one that's too wide, and that no estimated climb is shorter than a measured rappel that it takes in. It also includes that a measured climb stretches only the rows that it rises or falls through, and that a level traverse adds only width, in its own columns. It's tried on random faces with bends, traverses and anchors off the route.
 - Which ledges are too steep, that a walk takes the shortest way and stops on reaching the ground, and that it hides no straight measurement between its ends. Walks are compared with trying every step, on random faces with ledges.
 - That the best way is picked, that the right leg is named where there's none, and when the top is said to have no anchor. Both plans are compared with trying every way on those faces.
-- That the screen and the sheet show the right plans in the right words, with every estimate labeled. That includes the cells that are drawn as ↔, the two lines below a borrowed length, and that an estimate which keeps a climb's length is marked as borrowed.
+- That the rope which a plan says it takes gives the full plan that way up or down, and that a meter less doesn't. On those faces, the figures are read from the plan's words, and the plan is made again with them.
+- That the screen and the sheet show the right plans in the right words, with every estimate labeled. That includes the cells that are drawn as ↔, the two lines below a borrowed length, the lines about the rope that it takes, and that an estimate which keeps a climb's length is marked as borrowed.
 - That a name on the drawing is whole, and nearest to its own mark.
 - Editing and undo, that the ropes and the reserve are stored as they're typed, and which measurements a change keeps.
 - That a saved topo reads back, that the record of the file's contents is right, that the last save notices if the file was written over, and that a topo which can't be saved is printed. The tests have a full disk, crashes, power cuts, two editors on one file, and others who write over it or remove it.
