@@ -61,37 +61,42 @@ For a first route, type `KKrsa` three times. Each goes up 20 m, extends the rout
 NOTES.md says which ledges can be walked, how lengths are estimated and how a plan is chosen.
 
 ## What's proved
+The proofs are about the plans and lengths that the program works out. These limits apply to all of them:
+- **The estimates are only tested,** and so is which rappels swing too far and which ledges are too steep. A mistake there could offer a rappel that's too long, miss a way down, or ask for the wrong rope.
+- **What's shown on the screen and the sheet is only tested,** apart from the advice to double or tie two ropes.
+- **A crash isn't ruled out.**
+
 **Ropes**
-- No rappel on a single rope is longer than half of it, less the reserve. With two ropes, doubling or tying them as the plan advises leaves the reserve on both strands of every rappel. That's proved of the advice's own words, and "the longer rope" is the same one after both are shortened.
-- The rope that's worked out for a pitch or a rappel is enough for it, with the reserve, and ropes that are each a meter shorter aren't. It's in whole meters, and is an estimate if that leg is. That it's then enough for the whole way, and that no other way takes less, is only tested.
-- Both plans are made from the topo that they're kept with: one for the ropes as entered, and one with each rope shortened.
+- No rappel on a single rope is longer than half of it, less the reserve.
+- With two ropes, doubling or tying them as the plan advises leaves the reserve on both strands of every rappel. "The longer rope" is the same one after both are shortened.
+- The rope that a pitch or a rappel is said to take is enough for it, with the reserve, and ropes that are each a meter shorter aren't. The figure is in whole meters, and is an estimate if the length is. That it's enough for the whole way, and that no other way takes less, is only tested.
+- Both plans are up to date with the topo. One is for the ropes as entered, and the other has each rope shortened.
 
 **Plans**
 - A descent starts at the top of the route and ends on the ground. Each walk or rappel starts where the last ended, each rappel starts at an anchor and lands at another or on the ground, and two walks never follow each other.
-- A walk keeps to the cells of ledges that were drawn and can be walked, and never crosses a gap. It changes lines only where they share a cell, or have cells side by side in one row. Its length is an estimate.
-- The pitches follow the route without a gap, from its start on the ground to its top. Each ends at a stance or the top, and is no longer than the rope less the reserve.
-- If any choice of stances leads up, or any choice of rappels and walks leads down, a way is found. One part of that is checked on every call: that measuring the walks reaches all the anchors which the ledges join, unless it reaches the ground.
-
-Those hold for the lengths that the program has worked out, the rappels that it takes to be possible, and the ledges that it takes to be gentle enough.
+- A walk keeps to ledges that were drawn and can be walked, and never crosses a gap. It changes ledges only where they share a cell, or have cells side by side in one row. Its length is an estimate.
+- The pitches follow the route without a gap, from its start on the ground to its top. Each ends at a stance or the top, and is no longer than the first rope less the reserve.
+- If any choice of stances leads up, or any choice of rappels and walks leads down, a way is found. One part of that is checked on every call instead: the program panics if it has missed a walk between anchors that ledges join, unless it found a walk to the ground.
 
 **Lengths**
-- A climb counts as measured only if measured climbs cover all of it, and it's then exactly their sum. A rappel counts as measured only if it has the length that was entered for it, or that of such a climb between its own two ends, in which case it's marked as borrowed.
-- A rappel that's marked as borrowed has the length of the measured climb to its anchor, or less than a meter more. A rappel that was itself measured is never marked.
-- No climb is shorter than the measured climbs along it, and a measured rappel keeps its length.
+- A climb counts as measured only if measured climbs cover all of it, and it's then exactly their sum.
+- A rappel counts as measured only if you entered its length, or it borrows that of the measured climb between its two ends. So a rappel with no `~` may never have been measured as a rappel, and a descent that's found doesn't say which were.
+- A borrowed length is that of the measured climb to the rappel's anchor, or less than a meter more.
+- No climb is shorter than the measured climbs along it. A rappel that you measured keeps its length, and never counts as borrowed.
 - An estimate's label begins with `~`, and a sum with an estimate in it is an estimate.
 
 **The file**
-- There's one way to write a file, and it replaces only the contents that the editor has on record as read or written. A save that's needed never succeeds without writing, and after one has failed, a save is owed whatever is changed or undone.
-- However the editor is left, a last save is tried, unless the program is killed or panics first.
-
-The proofs cover calls that return, so they don't rule out a panic. Those of the pitches and the lengths need a route that starts on the ground and passes through no cell twice, and measured climbs that don't overlap. That's checked at run time when a topo is read and after each change, and the check is proved to ensure it.
+- A topo is opened, and a change accepted, only if its route starts on the ground and passes through no cell twice, and its measured climbs don't overlap. The rules for pitches and lengths rely on that.
+- A save replaces only contents that the editor has on record as read or written by itself. Keeping that record is only tested.
+- A save that's due never succeeds without writing. After one has failed, another stays due, whatever you change or undo. Noticing that a change makes one due is only tested.
+- However you leave the editor, a last save is tried, unless the program is killed or crashes first.
 
 ## What's only tested
 - The size of an estimate, how far a rappel may swing, and which cells a leg of the route passes through. That includes that no rappel which is estimated from the drawing is shorter than a straight measurement that it takes in, or swings back across one that's too wide, and that no estimated climb is shorter than a measured rappel that it takes in. It also includes that a measured climb stretches only the rows that it rises or falls through, and that a level traverse adds only width, in its own columns. It's tried on random faces with bends, traverses and anchors off the route.
 - Which ledges are too steep, that a walk takes the shortest way and stops on reaching the ground, and that it hides no straight measurement between its ends. Walks are compared with trying every step, on random faces with ledges.
 - That the best way is picked, that the right leg is named where there's none, and when the top is said to have no anchor. Both plans are compared with trying every way on those faces.
 - That the rope which a plan says it takes gives the full plan that way up or down, and that a meter less doesn't. On those faces, the figures are read from the plan's words, and the plan is made again with them.
-- That the screen and the sheet show the right plans in the right words, with every estimate labeled. That includes the cells that are drawn as ↔, the two lines below a borrowed length, the lines about the rope that it takes, and that an estimate which keeps a climb's length is marked as borrowed.
+- That the screen and the sheet show the right plans in the right words, with every estimate labeled. That includes the cells that are drawn as ↔, the two lines below a borrowed length, the lines about the rope that it takes, and that an estimate which keeps a climb's length counts as borrowed.
 - That a name on the drawing is whole, and nearest to its own mark.
 - Editing and undo, that the ropes and the reserve are stored as they're typed, and which measurements a change keeps.
 - That a saved topo reads back, that the record of the file's contents is right, that the last save notices if the file was written over, and that a topo which can't be saved is printed. The tests have a full disk, crashes, power cuts, two editors on one file, and others who write over it or remove it.
