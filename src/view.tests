@@ -417,6 +417,17 @@ test "a rope is given even if it's too long to enter" {
   for lines in both_descents(edit app) { expect lines.ends_with(takes("40000", "20000")) }
 }
 
+test "a rappel beside a pitch of nine rows isn't a meter longer than the pitch" {
+  for (pitch, descent) in [
+    ("28", Text("W1 S1 to A2 ~10 m\nR1 A2 to ground ~28 m\n{walk_note}")),
+    ("28.1", "None. This rappel is too long:\nA2 to ground, ~29 m\n{takes("~62", "~31")}"),
+  ] {
+    var app = App(Topo.blank())
+    _ = press(edit app, "K{up.repeat(4)}rsm{pitch}\rlLL\r{escape}a")
+    expect both_descents(edit app)[0] == descent
+  }
+}
+
 test "a length that can't be read changes nothing, and stays to be corrected" {
   var app = App(ladder([7]))
   expect press(edit app, "m" + each("", "0", "q", "1,5") + "\r").contains("Enter meters from")
