@@ -544,3 +544,46 @@ test "a walk is widened by as much of a measured traverse as it takes in" {
   expect walk(sketch, at(14, 10), at(24, 10)) == "~10 m"
   expect walk(sketch, at(14, 11), at(4, 11)) == "~10 m"
 }
+
+type WholeMeters = Int where 3 <= it <= 200
+type Pieces = Int where 1 <= it <= 40
+
+// A straight line of equal pieces is measured as a whole, and is drawn too short.
+test "an estimate that comes to a whole meter is that meter, however many rows share it" (
+  meters: WholeMeters,
+  rows: Rise,
+  lean: u8,
+  pieces: Pieces,
+  chosen: (u8, u8),
+) {
+  columns = lean % (rows + 1)
+  line = List.filled_by(pieces + 1, i => at(10 + i * columns, 5 + i * rows))
+  var sketch = Topo { ..Topo.blank(), scale: 0.1, route: [at(10, 0), line[0], line[pieces]] }
+  sketch.stances.add(line[0])
+  if each(true, false) {
+    sketch.measure_climb(line[pieces], Meters(pieces * meters))
+  } else {
+    sketch.anchors.extend([line[0], line[pieces]])
+    sketch.measure_rappel(line[pieces], line[0], Meters(pieces * meters))
+  }
+
+  low = chosen.0 % pieces
+  high = low + 1 + chosen.1 % (pieces - low)
+  (survey, exact) = (Survey(sketch), Meters((high - low) * meters))
+  expect survey.climb(line[low], line[high])?.meters == exact
+  expect survey.rappel(line[high].moved(100, 0), line[low].moved(100, 0))?.meters == exact
+}
+
+// The ramp is a triangle of 3, 4 and 5.
+test "nor is a height or a walk rounded up from a whole meter" (third: WholeMeters, rows: Rise) {
+  var sketch = Topo { ..ladder([3 * rows]), scale: 0.1 }
+  sketch.measure_climb(at(10, 3 * rows), Meters(3 * third))
+  expect Survey(sketch).height_of(at(10, 3 * rows)).meters == Meters(3 * third)
+  expect walk(sketch, at(20, 3 * rows), at(20 + 8 * rows, 0)) == "~{5 * third} m"
+}
+
+test "nor is a part of a slant that comes to a whole meter as it's drawn" {
+  sketch = Topo { ..Topo.blank(), scale: 3, route: [at(10, 0), at(16, 4)] }
+  (path, first) = (sketch.path(), each(0..=4))
+  expect climb(sketch, path[first], path[first + 2]) == "~5 m"
+}
