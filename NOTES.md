@@ -25,7 +25,7 @@ None.
 - With two ropes, a descent ends "Double the longer rope.", or "Double either rope." if they're the same length. Where doubling wouldn't reach, it ends "Tie both ropes together." That goes by the rappels alone, and a descent with none has no advice.
 
 **Lengths**
-- They're in meters, to a tenth, and what's entered is at most 10,000. Estimates are rounded up to a whole meter.
+- They're in meters, to a tenth, and what's entered is at most 10,000. Estimates are rounded up to a whole meter, once, so one that comes to exactly a whole meter stays as it is.
 - A climb is measured from one stance to the next. It counts as measured only if all of it was, so a part of a measured stretch is an estimate.
 - A new measurement replaces the climbs that it overlaps, and the dialog lists them first.
 - A measurement is removed, with a notice, when it loses an end. A climb's ends are two cells of the route, marked or not, so it outlasts its stances, and is then listed with an "unmarked spot". It goes when the route no longer passes through both. A rappel's ends are its anchors, or its anchor and the ground.

@@ -2,7 +2,8 @@
 //
 // Taller rows aren't enough for that. A traverse crosses no row, and only a part of a slanting
 // length is height, so this also keeps the width that the sketch leaves out.
-import ./grid { Cell, Coordinate, max_coordinate }
+import ./grid { Cell, Coordinate, max_coordinate, rows_between }
+import ./lengths { nearest }
 
 // A length that was measured along straight lines, from each of these cells to the next.
 pub data Trace { corners: List<Cell>, millimeters: Int }
@@ -51,16 +52,12 @@ pub fn Extent.new(scale: Int, traces: [Trace]) -> Extent {
   }
 }
 
-// The straight distance as it's drawn. Rounding it up, as `span` does, would shorten the rows.
-fn rows_between(from: Cell, to: Cell) -> F64 {
-  F64(to.row - from.row).hypot(F64(to.column - from.column) / 2)
-}
-
 fn raise(edit sizes: [F64], from: Int, to: Int, least: F64) {
   for i in min(from, to)..max(from, to) { sizes[i] = max(sizes[i], least) }
 }
 
-fn running_totals(sizes: [F64]) -> List<F64> {
+// Each total is of the sizes before its position, so there's one more than there are sizes.
+pub fn running_totals(sizes: [F64]) -> List<F64> {
   var totals: List<F64> = [0.0]
   for i, size in sizes { totals.push(totals[i] + size) }
   totals
@@ -85,8 +82,7 @@ fn running_totals_by_row(rows: Map<Coordinate, List<F64>>) -> List<Frozen<List<F
 // The straight distance between two cells, in millimeters.
 pub fn Extent.between(self, from: Cell, to: Cell) -> Int {
   (up, across) = (@height_between(from, to), @width_between(from, to))
-  (up * up + across * across).sqrt().round().to_int()
-    else panic("the grid and its lengths are bounded")
+  nearest((up * up + across * across).sqrt())
 }
 
 // Whether two cells are no more than half as far apart sideways as in height, to the millimeter.

@@ -63,7 +63,13 @@ proof fn nearest_moves_by_one(before: Int, after: Int, steps: Int) {
   claim (nearest(after, steps) - nearest(before, steps)).abs() <= 1
 }
 
-// The straight distance between two cells, in thousandths of a row, rounded up.
+// The straight distance between two cells as it's drawn, in rows.
+pub fn rows_between(from: Cell, to: Cell) -> F64 {
+  (across, up) = (F64(to.column - from.column) / 2, F64(to.row - from.row))
+  (across * across + up * up).sqrt()
+}
+
+// The same in thousandths of a row, rounded up. That's for comparing, and too coarse for a length.
 pub fn span(from: Cell, to: Cell) -> Int {
   across = (to.column - from.column) * 500
   up = (to.row - from.row) * 1000

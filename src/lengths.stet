@@ -48,6 +48,17 @@ pub fn Length.label(self) -> Text {
 
 pub fn to_millimeters(meters: Meters) -> Int { meters.units * 100 }
 
+// Adding up the shares of a length leaves a few micrometers of noise. This rounds up to a
+// millimeter without them, since they could make an estimate a whole meter longer.
+pub fn from_micrometers(micrometers: Int) -> Int { (micrometers - 10).ceil_div(1000) }
+
+// The same for a length in millimeters.
+pub fn whole_millimeters(exact: F64) -> Int { from_micrometers(nearest(1000 * exact)) }
+
+pub fn nearest(length: F64) -> Int {
+  length.round().to_int() else panic("the grid and its lengths are bounded")
+}
+
 pub fn number(meters: Meters) -> Text { meters.text().without_trailing_zeros() }
 
 pub fn with_unit(meters: Meters) -> Text { "{number(meters)} m" }

@@ -7,17 +7,18 @@
 // level, that's all that it adds.
 part proofs/survey
 
-import ./extent { Extent, Trace }
-import ./grid { Cell, Coordinate, cells_between, max_coordinate, span }
-import ./lengths { Length, Meters, to_millimeters }
+import ./extent { Extent, Trace, running_totals }
+import ./grid { Cell, Coordinate, cells_between, max_coordinate, rows_between }
+import ./lengths { Length, Meters, from_micrometers, nearest, to_millimeters, whole_millimeters }
 import ./topo { Measurement, Topo, are_apart, place }
 
-// The heights and distances here are in millimeters.
+// The heights and distances here are in millimeters. A row's share of a length isn't rounded, since
+// that would add up from row to row.
 pub type Survey {
   // How tall a row is drawn, which is the width of two columns.
   scale: Int,
   // For each row, how far it is above the ground.
-  heights: List<Int>,
+  heights: List<F64>,
   // For each row, whether a measured rappel makes it taller than the measured climbs do.
   is_disputed: List<Bool>,
   // The straight distances: by the sketch and every measurement, and by the measured rappels alone.
@@ -29,14 +30,15 @@ pub type Survey {
 }
 
 // A cell of the route. The ends of measurements that follow each other with no gap share a `run`,
-// so the way between two cells of a run is all measured.
+// so the way between two cells of a run is all measured. `distance` is in micrometers.
 data Waypoint { distance: Int, run: Size? }
 
-// From one cell of the route to the next. `span` is as in grid, and `row` is the lower cell's.
-data Step { span: Int, row: Coordinate, is_level: Bool }
+// From one cell of the route to the next. `span` is its length in rows, and `row` is the lower
+// cell's.
+data Step { span: F64, row: Coordinate, is_level: Bool }
 
 // A measured climb, by the steps that it covers.
-data Stretch { first: Size, end: Size, millimeters: Int }
+data Stretch { first: Size, end: Size, micrometers: Int }
 
 // Whether the route between these cells was all measured, in climbs that add up to this length.
 pub spec fn was_climbed(
@@ -152,18 +154,15 @@ pub fn Survey.new(sketch: Topo) -> Survey {
   stretches = sketch.climbs.map(climb => Stretch {
     first: positions[climb.from],
     end: positions[climb.to],
-    millimeters: to_millimeters(climb.meters),
+    micrometers: 1000 * to_millimeters(climb.meters),
   })
 
   by_climbs = rows_by_climbs(steps, stretches)
   by_rappels = rows_by_rappels(sketch.rappels)
   rows = List.filled_by(
     by_climbs.size,
-    row => max(to_millimeters(sketch.scale), max(by_climbs[row], by_rappels[row])),
+    row => max(F64(to_millimeters(sketch.scale)), max(by_climbs[row], by_rappels[row])),
   )
-
-  var heights: List<Int> = [0]
-  for row, height in rows { heights.push(heights[row] + height) }
 
   along = waypoints_along(steps, stretches, rows)
   prove if are_apart(sketch.climbs, positions) { are_disjoint(stretches) }
@@ -184,8 +183,11 @@ pub fn Survey.new(sketch: Topo) -> Survey {
 
   Survey {
     scale: to_millimeters(sketch.scale),
-    heights,
-    is_disputed: List.filled_by(rows.size, row => by_rappels[row] > by_climbs[row]),
+    heights: running_totals(rows),
+    is_disputed: List.filled_by(
+      rows.size,
+      row => whole_millimeters(by_rappels[row]) > whole_millimeters(by_climbs[row]),
+    ),
     extent: Extent(to_millimeters(sketch.scale), climb_traces(sketch, stretches) + rappel_traces),
     rappelled: Extent(0, rappel_traces),
     start: sketch.route.first(),
@@ -211,10 +213,8 @@ fn steps_along(route: [Cell]) -> List<Step> {
   var steps = List<Step>()
   for bend in 1..route.size {
     cells = cells_between(route[bend - 1], route[bend])
-    (leg_span, count) = (span(route[bend - 1], route[bend]), cells.size - 1)
-    for i in 1..=count {
-      // Rounding each step by itself would add up along the leg.
-      step_span = leg_span * i / count - leg_span * (i - 1) / count
+    step_span = rows_between(route[bend - 1], route[bend]) / F64(cells.size - 1)
+    for i in 1..cells.size {
       (from, to) = (cells[i - 1].row, cells[i].row)
       steps.push(Step { span: step_span, row: min(from, to), is_level: from == to })
     }
@@ -229,17 +229,17 @@ fn climb_traces(sketch: Topo, stretches: [Stretch]) -> List<Trace> {
     passed = path[stretch.first + 1..stretch.end].filter(cell => bends.has(cell))
     Trace {
       corners: [path[stretch.first]] + passed + [path[stretch.end]],
-      millimeters: stretch.millimeters,
+      millimeters: stretch.micrometers / 1000,
     }
   })
 }
 
 // How tall each row has to be for the measured climbs to fit. It's 0 where none passes through.
-fn rows_by_climbs(steps: [Step], stretches: [Stretch]) -> List<Int> {
-  var rows = List.filled(max_coordinate + 1, 0)
+fn rows_by_climbs(steps: [Step], stretches: [Stretch]) -> List<F64> {
+  var rows = List.filled(max_coordinate + 1, 0.0)
   for stretch in stretches {
     covered = steps[stretch.first..stretch.end]
-    height = (stretch.millimeters * 1000).ceil_div(covered.sum(step => step.span))
+    height = F64(stretch.micrometers / 1000) / covered.sum(step => step.span)
     for step in covered {
       if not step.is_level { rows[step.row] = max(rows[step.row], height) }
     }
@@ -249,17 +249,17 @@ fn rows_by_climbs(steps: [Step], stretches: [Stretch]) -> List<Int> {
 }
 
 // The same for the measured rappels.
-fn rows_by_rappels(rappels: [Measurement]) -> List<Int> {
-  var rows = List.filled(max_coordinate + 1, 0)
+fn rows_by_rappels(rappels: [Measurement]) -> List<F64> {
+  var rows = List.filled(max_coordinate + 1, 0.0)
   for rappel in rappels {
-    height = (to_millimeters(rappel.meters) * 1000).ceil_div(span(rappel.from, rappel.to))
+    height = F64(to_millimeters(rappel.meters)) / rows_between(rappel.from, rappel.to)
     for row in rappel.to.row..rappel.from.row { rows[row] = max(rows[row], height) }
   }
 
   rows
 }
 
-fn waypoints_along(steps: [Step], stretches: [Stretch], rows: [Int]) -> List<Waypoint> {
+fn waypoints_along(steps: [Step], stretches: [Stretch], rows: [F64]) -> List<Waypoint> {
   claim result.size == steps.size + 1
   claim if are_disjoint(stretches) {
     every j in 0..result.size {
@@ -267,7 +267,7 @@ fn waypoints_along(steps: [Step], stretches: [Stretch], rows: [Int]) -> List<Way
     }
   }
 
-  var step_lengths = steps.map(step => Size((step.span * rows[step.row]).ceil_div(1000)))
+  var step_lengths = rounded_steps(steps.map(step => 1000 * step.span * rows[step.row]))
   var runs = List<Size?>.filled(steps.size + 1, none)
   in_order = stretches.sorted_by(other => other.first)
   for done, stretch in in_order {
@@ -278,7 +278,7 @@ fn waypoints_along(steps: [Step], stretches: [Stretch], rows: [Int]) -> List<Way
     invariant if are_disjoint(stretches) {
       every earlier in in_order[..done] {
         earlier.end <= steps.size
-          and step_lengths[earlier.first..earlier.end].sum() == earlier.millimeters
+          and step_lengths[earlier.first..earlier.end].sum() == earlier.micrometers
       }
     }
 
@@ -286,17 +286,8 @@ fn waypoints_along(steps: [Step], stretches: [Stretch], rows: [Int]) -> List<Way
     (runs[stretch.first], runs[stretch.end]) = (run, run)
 
     // The measured length is shared among its steps, as the sketch suggests.
-    var length_left = stretch.millimeters
-    var span_left = steps[stretch.first..stretch.end].sum(step => step.span)
-    for i in stretch.first..stretch.end {
-      invariant span_left == steps[i..stretch.end].sum(step => step.span)
-      invariant step_lengths[stretch.first..i].sum() + length_left == stretch.millimeters
-      invariant if i == stretch.end and i > stretch.first { length_left == 0 }
-
-      step_lengths[i] = length_left * steps[i].span / span_left
-      length_left -= step_lengths[i]
-      span_left -= steps[i].span
-    }
+    shares = share_among(steps[stretch.first..stretch.end], stretch.micrometers)
+    step_lengths[stretch.first..stretch.end].copy_from(shares)
   }
 
   var along: List<Waypoint> = [Waypoint { distance: 0, run: runs[0] }]
@@ -319,7 +310,26 @@ fn waypoints_along(steps: [Step], stretches: [Stretch], rows: [Int]) -> List<Way
   along
 }
 
-pub fn Survey.height_of(self, cell: Cell) -> Length { Length.estimated(@heights[cell.row]) }
+fn share_among(steps: [Step], total: Int) -> List<Size> {
+  claim result.size == steps.size and result.sum() == total
+
+  per_row = F64(total) / steps.sum(step => step.span)
+  var shares = rounded_steps(steps[1..].map(step => step.span * per_row))
+  shares.insert(0, total - shares.sum())
+  shares
+}
+
+// Rounds the running total, since rounding each length by itself would add up along the route.
+fn rounded_steps(lengths: [F64]) -> List<Size> {
+  claim result.size == lengths.size
+
+  totals = running_totals(lengths).map(nearest)
+  List.filled_by(lengths.size, i => Size(totals[i + 1] - totals[i]))
+}
+
+pub fn Survey.height_of(self, cell: Cell) -> Length {
+  Length.estimated(whole_millimeters(@heights[cell.row]))
+}
 
 // The length of the route between two cells, if they're both on it.
 pub fn Survey.climb(self, from: Cell, to: Cell) -> Length? {
@@ -327,9 +337,9 @@ pub fn Survey.climb(self, from: Cell, to: Cell) -> Length? {
   distance = (second.distance - first.distance).abs()
   is_measured = first.run is not none and first.run == second.run
   if is_measured {
-    Length.measured(Meters.units(distance / 100))
+    Length.measured(Meters.units(distance / 100_000))
   } else {
-    Length.estimated(max(distance, @rappelled.between(from, to)))
+    Length.estimated(max(from_micrometers(distance), @rappelled.between(from, to)))
   }
 }
 
@@ -341,7 +351,8 @@ pub fn Survey.rappel(self, from: Cell, to: Cell) -> Length? {
   if @rappels.get((from, to)) is some(meters) { return Length.measured(meters) }
   if (from.column - to.column).abs() > drop or not @extent.is_steep(from, to) { return none }
 
-  by_rows = (span(from, to) * (@heights[from.row] - @heights[to.row])).ceil_div(drop * 1000)
+  by_rows =
+    whole_millimeters(rows_between(from, to) * (@heights[from.row] - @heights[to.row]) / F64(drop))
   sketched = max(by_rows, @extent.between(from, to))
   climbed = @measured_climb_to(from, to) else return Length.estimated(sketched)
 
@@ -368,10 +379,7 @@ fn Survey.measured_climb_to(self, anchor: Cell, landing: Cell) -> Length? {
 pub fn Survey.can_walk(self, from: Cell, to: Cell) -> Bool {
   (low, high) = (min(from.row, to.row), max(from.row, to.row))
   width = (to.column - from.column).abs() * @scale / 2
-
-  // Each of the heights' rows was rounded up, which mustn't tip a ledge that's just walkable.
-  @heights[high] - @heights[low] - (high - low) <= width
-    and @extent.height_between(from, to).round() <= F64(width)
+  max(@heights[high] - @heights[low], @extent.height_between(from, to)).round() <= F64(width)
 }
 
 // The length of each step along a ledge's line, from one of its cells to the next. They aren't
@@ -393,7 +401,7 @@ pub fn Survey.steps_on_foot(self, cells: [Cell]) -> List<F64> {
 // The height at a fraction of rows above the ground.
 fn Survey.height_at(self, numerator: Int, denominator: Int) -> F64 {
   (row, rest) = (numerator / denominator, numerator % denominator)
-  F64(@heights[row]) + F64((@heights[row + 1] - @heights[row]) * rest) / F64(denominator)
+  @heights[row] + (@heights[row + 1] - @heights[row]) * F64(rest) / F64(denominator)
 }
 
 // The length of a walk whose steps add up to this much. However it winds, it takes in whatever was
@@ -401,6 +409,5 @@ fn Survey.height_at(self, numerator: Int, denominator: Int) -> F64 {
 pub fn Survey.walk(self, from: Cell, to: Cell, steps: F64) -> Length {
   claim result.is_estimate
 
-  millimeters = steps.round().to_int() else panic("the grid and its lengths are bounded")
-  Length.estimated(max(millimeters, @extent.between(from, to)))
+  Length.estimated(max(nearest(steps), @extent.between(from, to)))
 }

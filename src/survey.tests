@@ -273,7 +273,9 @@ test "measured traverses give the lengths of a true sketch, however narrow they'
   }
 }
 
-fn Survey.row_height(self, row: Coordinate) -> Int { @heights[row + 1] - @heights[row] }
+fn Survey.row_height(self, row: Coordinate) -> Int {
+  whole_millimeters(@heights[row + 1] - @heights[row])
+}
 
 test "on any face, a measured climb stretches only the rows that it rises or falls through" (
   seed: Int,

@@ -20,7 +20,7 @@ spec fn is_run(run: Int, position: Int, stretches: [Stretch]) -> Bool {
 
 spec fn total_between(low: Int, high: Int, stretches: [Stretch]) -> Int {
   stretches.sum(stretch => if low <= stretch.first and stretch.end <= high {
-    stretch.millimeters
+    stretch.micrometers
   } else {
     0
   })
@@ -69,7 +69,7 @@ proof fn steps_add_up(low: Int, high: Int, lengths: [Size], stretches: [Stretch]
 spec fn have_their_lengths(stretches: [Stretch], lengths: [Size]) -> Bool {
   every stretch in stretches {
     stretch.first <= stretch.end <= lengths.size
-      and lengths[stretch.first..stretch.end].sum() == stretch.millimeters
+      and lengths[stretch.first..stretch.end].sum() == stretch.micrometers
   }
 }
 
@@ -100,10 +100,10 @@ spec fn agree_with_climbs(
 ) -> Bool {
   if not (0 <= low <= high < along.size) { return false }
   distance = along[high].distance - along[low].distance
-  distance >= max(100 * climbed_between(low, high, climbs, positions), 0)
+  distance >= max(100_000 * climbed_between(low, high, climbs, positions), 0)
     and if along[low].run is not none and along[low].run == along[high].run {
       is_all_measured(low, high, climbs, positions)
-        and distance == 100 * climbed_between(low, high, climbs, positions)
+        and distance == 100_000 * climbed_between(low, high, climbs, positions)
     } else {
       true
     }
@@ -129,6 +129,6 @@ spec fn are_made_from(
   stretches.size == climbs.size and every i in 0..climbs.size {
     stretches[i].first == place(climbs[i].from, positions)
       and stretches[i].end == place(climbs[i].to, positions)
-      and stretches[i].millimeters == 100 * climbs[i].meters.units
+      and stretches[i].micrometers == 100_000 * climbs[i].meters.units
   }
 }
