@@ -428,6 +428,16 @@ test "a rappel beside a pitch of nine rows isn't a meter longer than the pitch" 
   }
 }
 
+test "measuring a traverse five rows below a rappel leaves the descent as it was" {
+  var app = App(Topo.blank())
+  _ = press(edit app, "KrsaKaJ{right.repeat(4)}rsK{up}{up}rsLL{up}{up}rsm20\rHHK{up}rsa")
+  descent = "R1 A6 to A3 ~24 m\nR2 A3 to ground ~20 m\nin all ~44 m"
+  expect both_descents(edit app)[0] == descent
+  _ = press(edit app, "JJJm15\r")
+  expect both_descents(edit app)[0] == descent
+  expect both_ascents(edit app)[0] == "P1 ground to S4 ~39 m\nP2 S4 to A6 ~36 m\nin all ~75 m"
+}
+
 test "a length that can't be read changes nothing, and stays to be corrected" {
   var app = App(ladder([7]))
   expect press(edit app, "m" + each("", "0", "q", "1,5") + "\r").contains("Enter meters from")
