@@ -28,3 +28,39 @@ test "two traverses add up if one carries on from the other, and not if it comes
   expect Extent(0, [there, onward]).between(at(0, 1), at(4, 2)) == 40_000
   expect Extent(0, [there, back]).between(at(0, 1), at(4, 2)) == 30_000
 }
+
+// With so few cells, lines often cross, touch or just miss each other.
+type Near = Int where 0 <= it <= 8
+data Stroke { from: (Near, Near), to: (Near, Near), millimeters: Millimeters }
+
+// Whether more than a point of a line is in the rows and the columns between two cells. This tries
+// a point between each two places where the line meets a row or a column.
+fn passes_between(trace: Trace, a: Cell, b: Cell) -> Bool {
+  (from, to) = (trace.corners[0], trace.corners[1])
+  (across, up) = (to.column - from.column, to.row - from.row)
+  parts = 2 * max(across.abs(), 1) * max(up.abs(), 1)
+  for part in 1..parts by 2 {
+    (column, row) = (from.column * parts + across * part, from.row * parts + up * part)
+    is_in_columns = min(a.column, b.column) * parts <= column <= max(a.column, b.column) * parts
+    if is_in_columns and min(a.row, b.row) * parts <= row <= max(a.row, b.row) * parts {
+      return true
+    }
+  }
+
+  false
+}
+
+test "the width between two cells comes from the lines that pass between them, and no others" (
+  strokes: [Stroke; 6],
+) {
+  traces = strokes.filter(stroke => stroke.from != stroke.to).map(stroke => Trace {
+    corners: [at(stroke.from.0, stroke.from.1), at(stroke.to.0, stroke.to.1)],
+    millimeters: stroke.millimeters,
+  })
+
+  extent = Extent(2000, traces)
+  for (from, to) in [(at(2, 6), at(5, 2)), (at(4, 8), at(3, 5)), (at(0, 4), at(7, 3))] {
+    crossed = Extent(2000, traces.filter(trace => passes_between(trace, from, to)))
+    expect extent.width_between(from, to).round() == crossed.width_between(from, to).round()
+  }
+}

@@ -293,7 +293,7 @@ test "on any face, a measured climb stretches only the rows that it rises or fal
   }
 }
 
-test "on any face, measuring a level traverse changes nothing beyond its ends" (
+test "on any face, measuring a level traverse changes nothing that doesn't cross it" (
   seed: Int,
   meters: Distance,
 ) {
@@ -320,9 +320,10 @@ test "on any face, measuring a level traverse changes nothing beyond its ends" (
   for from in spots {
     for to in spots + [from.ground_below()] {
       is_aside = max(from.column, to.column) <= left or min(from.column, to.column) >= right
+      is_missed = is_aside or not (to.row <= end.row <= from.row)
 
       // A rappel may take the length of a climb that the traverse is part of.
-      if is_aside and after.measured_climb_to(from, to) == before.measured_climb_to(from, to) {
+      if is_missed and after.measured_climb_to(from, to) == before.measured_climb_to(from, to) {
         expect after.rappel(from, to) == before.rappel(from, to)
       }
     }
