@@ -32,7 +32,7 @@ None.
 - A rappel has the length that was measured for it. Failing that, it has the length of the climb between its ends, if all of that was measured. One that lands on the ground beside the route's start has the length of the climb from there, but as an estimate. Either is stretched, as an estimate, if measured rappels show those rows to be taller, or its ends to be further apart. Any other rappel is estimated along a straight line.
 - Where a measurement shows that the rows it rises or falls through are drawn too short, every estimate across those rows is stretched to match. No other row is, and rows that are drawn too long aren't shrunk. A level part of the route that wasn't measured is estimated at the scale of the row above it.
 - A measured level traverse, or the level part of a measured climb, adds width alone, between its own columns. It lengthens the rappels that cross it, and limits their swing. It doesn't lengthen the route beyond its ends, even on the same row.
-- A measured traverse or slant that's drawn too narrow widens the estimated rappels that cross it. So a rappel that's estimated along a straight line is never shorter than a measured rappel, or a measured straight climb, whose rows and columns all lie between its ends. An estimated climb is never shorter than such a rappel, or than the measured climbs along it.
+- A measured traverse or slant that's drawn too narrow widens the estimated rappels that cross it, and limits their swing. A rappel crosses it only if more than a point of it lies within both the rappel's rows and its columns. So a rappel that's estimated along a straight line is never shorter than a measured rappel, or a measured straight climb, whose rows and columns all lie between its ends. An estimated climb is never shorter than such a rappel, or than the measured climbs along it.
 
 **Ledges and walks**
 - A ledge line, from one pin to the next, can be walked either way if its rise in meters is no more than its width as drawn. That's two columns for each row, or more where measurements stretch its rows.

@@ -349,11 +349,12 @@ pub fn Survey.rappel(self, from: Cell, to: Cell) -> Length? {
   drop = from.row - to.row
   if drop <= 0 { return none }
   if @rappels.get((from, to)) is some(meters) { return Length.measured(meters) }
-  if (from.column - to.column).abs() > drop or not @extent.is_steep(from, to) { return none }
+  if (from.column - to.column).abs() > drop { return none }
 
+  straight = try @extent.steep_between(from, to)
   by_rows =
     whole_millimeters(rows_between(from, to) * (@heights[from.row] - @heights[to.row]) / F64(drop))
-  sketched = max(by_rows, @extent.between(from, to))
+  sketched = max(by_rows, straight)
   climbed = @measured_climb_to(from, to) else return Length.estimated(sketched)
 
   // The way down is no longer than the way up, unless a rappel that was measured says otherwise, as
