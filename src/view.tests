@@ -438,6 +438,14 @@ test "measuring a traverse five rows below a rappel leaves the descent as it was
   expect both_ascents(edit app)[0] == "P1 ground to S4 ~39 m\nP2 S4 to A6 ~36 m\nin all ~75 m"
 }
 
+test "the ropes dialog doesn't take the ~ from the totals beside it" {
+  var app = App(Topo.blank())
+  screen = press(edit app, "KKrsam27.5\rKKrsaKKrsag")
+  expect screen.count("67.5") == screen.count("~67.5 m")
+  expect screen.contains("│27.5 m") and screen.count("│ ~20 m") == 2
+  expect press(edit app, escape).count("~67.5 m") == 2
+}
+
 test "a length that can't be read changes nothing, and stays to be corrected" {
   var app = App(ladder([7]))
   expect press(edit app, "m" + each("", "0", "q", "1,5") + "\r").contains("Enter meters from")
