@@ -446,6 +446,101 @@ test "the ropes dialog doesn't take the ~ from the totals beside it" {
   expect press(edit app, escape).count("~67.5 m") == 2
 }
 
+// No part of one of its lengths is another, or the number in a name. Only the full plan has a way
+// down.
+fn long_face() -> Topo {
+  var sketch = Topo { ..ladder([6, 12, 18]), scale: 77.7 }
+  sketch.gear = Gear { rope: 987.6, second_rope: 876.5, reserve: 45.6, cut: 456.7 }
+  sketch.measure_climb(at(10, 18), 567.8)
+  sketch
+}
+
+// What can be open: the editor, both plans, scrolled or not, each dialog, a notice, and the
+// preview.
+const showings: List<Text> = [
+  "",
+  "\t",
+  page_down,
+  "g",
+  "\tg",
+  page_down + "g",
+  "m",
+  "\tm654.9",
+  "d[\r",
+  "mx\r",
+  "p",
+  "p" + right,
+]
+
+// Each run of digits, with its point and its ~.
+fn numbers_in(screen: Str) -> List<Text> {
+  spaced = screen.char_list().map(c => if c is '~' | '.' | '0'..='9' { "{c}" } else { " " })
+  spaced.join("")
+    .words()
+    .map(word => Text(word.trim_chars(".")))
+    .filter(word => not word.is_empty())
+}
+
+fn screen_after(take app: App, keys: Str, size: (Int, Int)) -> Text {
+  var session = ui.Session.new(size)
+  session.send_keys("]]]" + keys, uses_alt: false)
+  render(edit session, edit app).text()
+}
+
+test "on any size of screen, a length is whole, with its ~, or isn't shown" {
+  (app, keys, rows) = (App(long_face()), each(showings), each(3, 6, 11, 24))
+  whole = Set.of(numbers_in(screen_after(app, keys, (200, 80))) + ["1", "2", "3"])
+  for columns in 1..=130 {
+    shown = numbers_in(screen_after(app, keys, (columns, rows)))
+    expect shown.filter(one => not whole.has(one)) == []
+  }
+}
+
+// The columns where each length starts and ends in a row of the screen.
+fn lengths_in(row: [Char]) -> List<(Size, Size)> {
+  var found = List<(Size, Size)>()
+  for unit in 2..row.size {
+    if not (row[unit - 2].is_digit() and row[unit - 1] == ' ' and row[unit] == 'm') { continue }
+    gap = row[..unit - 1].find_last_where(c => c is not ('~' | '.' | '0'..='9')) else -1
+    found.push((gap + 1, unit + 1))
+  }
+
+  found
+}
+
+// The dialog is 50 columns wide, and in the middle.
+fn expect_only_reached_hidden(closed: [List<Char>], open: [List<Char>], columns: Int) {
+  edge = (max(columns, 50) - 50) / 2
+  top = open.find_last_where(row => row[edge] == '╭') else panic("there's a dialog")
+  bottom = top + (open[top..].find_where(row => row[edge] == '╰') else panic("it has a border"))
+  for y, row in closed {
+    for (first, end) in lengths_in(row) {
+      is_reached = top <= y <= bottom and first < edge + 50 and end > edge
+      for x in first..end {
+        if is_reached and edge <= x < edge + 50 { continue }
+        expect open[y][x] == if is_reached { ' ' } else { row[x] }
+      }
+    }
+  }
+}
+
+fn cells_of(frame: Frame) -> List<List<Char>> {
+  frame.text().lines().map(line => line.pad_end(frame.columns).char_list())
+}
+
+test "a dialog hides the lengths that it reaches, and leaves the others" {
+  (keys, dialog, rows) = (each("", "\t", page_down), each("g", "m"), each(5, 9, 14, 24))
+  var app = App(long_face())
+  app.save_failure = each(none, "the disk is full")
+  for columns in 30..=130 {
+    var session = ui.Session.new((columns, rows)), shown = copy app
+    session.send_keys("]]]" + keys, uses_alt: false)
+    closed = cells_of(render(edit session, edit shown))
+    session.send_keys(dialog, uses_alt: false)
+    expect_only_reached_hidden(closed, cells_of(render(edit session, edit shown)), columns)
+  }
+}
+
 test "a length that can't be read changes nothing, and stays to be corrected" {
   var app = App(ladder([7]))
   expect press(edit app, "m" + each("", "0", "q", "1,5") + "\r").contains("Enter meters from")
