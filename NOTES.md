@@ -6,7 +6,7 @@ None.
 ## Rules that must always hold
 1. A rappel on one doubled rope is never longer than half the rope, less my reserve. On two ropes tied together, it's never longer than the shorter one, less my reserve.
 2. A descent never leaves me hanging. It starts at the top, each walk or rappel starts where the last ended, each rappel starts at an anchor, and it ends on the ground.
-3. A length that comes from the sketch is always labeled as an estimate.
+3. A length that comes from the sketch is always labeled as an estimate. On the screen, no estimate loses its ~, and no length loses a digit.
 4. The pitches take me from the ground to the top, stop only at stances, and each fits my rope.
 5. If there's a way up for my ropes, or a way down by rappels and walks, I'm shown one.
 6. A sketch that's drawn too short or too narrow never hides a length that I measured.
@@ -58,6 +58,9 @@ None.
 - Where a rappel is, that part ends "It takes one rope of 66 m," and "or two of 33 m tied together." The second figure is its length plus the reserve, and the first is twice that.
 - Each figure is worked out exactly and then rounded up to a whole meter, and is given even if it's too much to enter. It's the same with one rope or two. The shortened plan adds nothing for what's lost, so it says how much has to be left.
 - If the pitch or rappel is an estimate, so are its figures, by rule 3: "It takes a lead rope of ~72 m."
+
+**The screen**
+- A length that a dialog or the edge of the screen would cut is left out, with its ~. The others beside a dialog stay. On a narrow screen, a field's title gives way to its length.
 
 **The drawing and its file**
 - The grid is 1,000 cells each way. There's one route, which starts on the ground and can't pass through a cell twice. Two slanting legs may cross between cells.

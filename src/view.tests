@@ -488,11 +488,22 @@ fn screen_after(take app: App, keys: Str, size: (Int, Int)) -> Text {
 }
 
 test "on any size of screen, a length is whole, with its ~, or isn't shown" {
-  (app, keys, rows) = (App(long_face()), each(showings), each(3, 6, 11, 24))
+  (app, keys, rows) = (App(long_face()), each(showings), each(3, 4, 6, 11, 24))
   whole = Set.of(numbers_in(screen_after(app, keys, (200, 80))) + ["1", "2", "3"])
   for columns in 1..=130 {
     shown = numbers_in(screen_after(app, keys, (columns, rows)))
     expect shown.filter(one => not whole.has(one)) == []
+  }
+}
+
+test "nor is a length cut just after the screen changes its size" (sizes: [(u8, u8); 8]) {
+  keys = page_down + each("g", "m")
+  var app = App(long_face()), session = ui.Session.new((80, 12))
+  whole = Set.of(numbers_in(screen_after(app, keys, (200, 80))) + ["1", "2", "3"])
+  session.send_keys("]]]" + keys, uses_alt: false)
+  for (columns, rows) in sizes {
+    session.resize((columns % 131, rows % 31))
+    expect numbers_in(render(edit session, edit app).text()).filter(one => not whole.has(one)) == []
   }
 }
 
