@@ -552,6 +552,50 @@ test "a dialog hides the lengths that it reaches, and leaves the others" {
   }
 }
 
+fn no_way_down(leg: Str, one: Str, two: Str) -> Text {
+  "None. This rappel is too long:\n{leg}\n{takes(one, two)}"
+}
+
+test "the rest of a measured rappel is as long as the difference" {
+  var app = App(Topo.blank())
+  _ = press(edit app, "KKrsaKKrsadJJJJ\r55\rKKKKd[\r20\r")
+  expect both_ascents(edit app)[0] == "P1 ground to A2 ~55 m"
+  expect both_descents(edit app) == both(no_way_down("A1 to ground, ~35 m", "~74", "~37"))
+  _ = press(edit app, "]dJJJJ\r48\r")
+  expect both_descents(edit app)[0] == "R1 A2 to A1 20 m\nR2 A1 to ground ~28 m\nin all ~48 m"
+}
+
+test "a pitch is as long as a measured rappel, less the pitch below it" {
+  var app = App(Topo.blank())
+  _ = press(edit app, "KKrsam8\rKKrsadJJJJ\r58\r")
+  expect both_ascents(edit app) == [
+    "P1 ground to A2 ~58 m",
+    "None. This pitch is too long:\nA1 to A2, ~50 m\nIt takes a lead rope of ~52 m.",
+  ]
+  expect both_descents(edit app) == both(no_way_down("A2 to A1, ~50 m", "~104", "~52"))
+}
+
+test "two stretches share what's left of a measured rappel" {
+  var app = App(Topo.blank())
+  _ = press(edit app, "KKrsaKKrsaKKrsadJJJJJJ\r80\rKKKKKKd[\r20\r")
+  for row in [10, 20] {
+    expect app.study.survey.rappel(at(20, row), at(20, row - 10))?.label() == "~30 m"
+  }
+
+  expect both_descents(edit app)[0].ends_with(", ~30 m\n{takes("~64", "~32")}")
+}
+
+test "a borrowed length is as long as a measured rappel, less the other pitch" {
+  var app = App(Topo.blank())
+  _ = press(edit app, "KKrsam20\rKKrsam20\rdJJJJ\r55\r")
+  expect both_ascents(edit app)[0] == "P1 ground to A2 40 m"
+  for row in [10, 20] {
+    expect app.study.survey.rappel(at(20, row), at(20, row - 10))?.label() == "~35 m"
+  }
+
+  expect both_descents(edit app)[0].ends_with(", ~35 m\n{takes("~74", "~37")}")
+}
+
 test "a length that can't be read changes nothing, and stays to be corrected" {
   var app = App(ladder([7]))
   expect press(edit app, "m" + each("", "0", "q", "1,5") + "\r").contains("Enter meters from")
