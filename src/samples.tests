@@ -109,6 +109,34 @@ pub fn random_ledges(seed: Int) -> Topo {
   sketch
 }
 
+// A ladder that isn't drawn to scale, with true measurements: of some pitches, which may wander,
+// and of rappels that each take in another wholly or not at all.
+pub fn random_ladder(seed: Int) -> Topo {
+  var rng = random.new(seed), rows: List<Coordinate> = [0], heights: List<Meters> = [0]
+  for i in 0..2 + rng.below(5) {
+    rows.push(rows[i] + 1 + rng.below(15))
+    heights.push(heights[i] + random_meters(edit rng, 40))
+  }
+
+  var sketch = ladder(rows[1..]), rappelled = List<(Int, Int)>()
+  for i in 1..rows.size {
+    wandering = if rng.below(2) == 0 { Meters(0) } else { random_meters(edit rng, 20) }
+    if rng.below(3) == 0 {
+      sketch.measure_climb(at(10, rows[i]), heights[i] - heights[i - 1] + wandering)
+    }
+  }
+
+  for _ in 0..5 {
+    low = rng.below(rows.size - 1)
+    high = low + 1 + rng.below(rows.size - 1 - low)
+    if rappelled.any(((a, b)) => a < low < b < high or low < a < high < b) { continue }
+    rappelled.push((low, high))
+    sketch.measure_rappel(at(10, rows[high]), at(10, rows[low]), heights[high] - heights[low])
+  }
+
+  sketch
+}
+
 fn random_gear(edit rng: Rng) -> Gear {
   Gear {
     rope: 20 + random_meters(edit rng, 60),

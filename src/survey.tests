@@ -1,5 +1,5 @@
 import ./lengths { Distance }
-import ./samples { at, ladder, random_face }
+import ./samples { at, ladder, random_face, random_ladder }
 
 fn climb(sketch: Topo, from: Cell, to: Cell) -> Text? { Survey(sketch).climb(from, to)?.label() }
 
@@ -589,4 +589,66 @@ test "nor is a part of a slant that comes to a whole meter as it's drawn" {
   sketch = Topo { ..Topo.blank(), scale: 3, route: [at(10, 0), at(16, 4)] }
   (path, first) = (sketch.path(), each(0..=4))
   expect climb(sketch, path[first], path[first + 2]) == "~5 m"
+}
+
+fn is_same_place(a: Cell, b: Cell) -> Bool { a == b or (a.is_ground() and b.is_ground()) }
+
+// The measured lengths, each from the end that's reached first on the way down. A stretch that was
+// measured both as a climb and as a rappel has the rappel's length.
+fn ways_down(sketch: Topo) -> List<Measurement> {
+  climbs = sketch.climbs.filter(
+    climb => not sketch.rappels.any(
+      known => (known.from == climb.to and is_same_place(known.to, climb.from))
+        or (known.from, known.to) == (climb.from, climb.to)
+    )
+  )
+  sketch.rappels + climbs.map(climb => Measurement { ..climb, from: climb.to, to: climb.from })
+}
+
+// The total of each way to get from one place to another by measured lengths.
+fn measured_totals(from: Cell, to: Cell, ways: [Measurement]) -> List<Meters> {
+  if is_same_place(from, to) { return [0] }
+  ways.filter(way => way.from == from).flat_map(way => {
+    rest = measured_totals(way.to, to, ways.filter(other => other != way))
+    rest.map(total => total + way.meters)
+  })
+}
+
+test "no rappel or pitch is shorter than a measured rappel, less the measured rest" (seed: Int) {
+  sketch = each(random_ladder(seed), random_face(seed))
+  (survey, ways) = (Survey(sketch), ways_down(sketch))
+  spots = Set.of(ways.flat_map(way => [way.from, way.to]) + sketch.route)
+  for whole in sketch.rappels {
+    for from in spots {
+      above = measured_totals(whole.from, from, ways).min() else continue
+      for to in spots {
+        least = whole.meters - above - (measured_totals(to, whole.to, ways).min() else continue)
+        if survey.climb(to, from) is some(pitch) and pitch.is_estimate and from != to {
+          expect pitch.meters >= least
+        }
+
+        landing = if to.is_ground() { from.ground_below() } else { to }
+        if sketch.rappels.any(known => (known.from, known.to) == (from, landing)) { continue }
+        if survey.rappel(from, landing) is some(length) { expect length.meters >= least }
+      }
+    }
+  }
+}
+
+// A team that takes these at their word mustn't run out of rope before it's down.
+test "the rappels or pitches along a measured rappel add up to all of it" (seed: Int, stops: u8) {
+  sketch = random_ladder(seed)
+  survey = Survey(sketch)
+  for whole in sketch.rappels {
+    var from = whole.from, down = Meters(0), up = Meters(0)
+    for i, to in reverse sketch.route {
+      is_passed = (stops >> i) % 2 == 0 and to != whole.to
+      if is_passed or not (whole.to.row <= to.row < from.row) { continue }
+      down += survey.rappel(from, to)?.meters else panic("it's straight down")
+      up += survey.climb(to, from)?.meters else panic("it's on the route")
+      from = to
+    }
+
+    expect down >= whole.meters and up >= whole.meters
+  }
 }
