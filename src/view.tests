@@ -596,6 +596,25 @@ test "a borrowed length is as long as a measured rappel, less the other pitch" {
   expect both_descents(edit app)[0].ends_with(", ~35 m\n{takes("~74", "~37")}")
 }
 
+test "measuring a rappel as the sum of its pitches leaves the descent as it was" {
+  var app = App(Topo.blank())
+  _ = press(edit app, "Krsam27\rKKKrsam27\r" + each("", "dJJJJ\r54\r"))
+  expect both_descents(edit app)[0] == "R1 A2 to A1 27 m\nR2 A1 to ground 27 m\nin all 54 m"
+}
+
+test "pitches that fall a meter short of a measured rappel each gain that meter" {
+  var app = App(Topo.blank())
+  _ = press(edit app, "KKKrsam20\rKKKrsam20\rdJJJJJJ\r41\r")
+  expect both_descents(edit app) == both("R1 A2 to A1 ~21 m\nR2 A1 to ground ~21 m\nin all ~42 m")
+}
+
+test "the difference of two rappels in one line is the estimate, however unevenly it's drawn" {
+  var app = App(Topo.blank())
+  _ = press(edit app, "KrsadJ\r27\rKKK{up.repeat(3)}rsadJJJJ\r54\r")
+  expect both_ascents(edit app)[0] == "P1 ground to A2 ~54 m"
+  expect both_descents(edit app)[0] == "R1 A2 to A1 ~27 m\nR2 A1 to ground 27 m\nin all ~54 m"
+}
+
 test "a length that can't be read changes nothing, and stays to be corrected" {
   var app = App(ladder([7]))
   expect press(edit app, "m" + each("", "0", "q", "1,5") + "\r").contains("Enter meters from")
