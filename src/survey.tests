@@ -652,3 +652,120 @@ test "the rappels or pitches along a measured rappel add up to all of it" (seed:
     expect down >= whole.meters and up >= whole.meters
   }
 }
+
+type PitchLength = Distance where it <= 60
+data Pitch { rise: Rise, meters: PitchLength }
+
+// A straight line of measured pitches that starts a row above the ground. With a lean of 1 or 2,
+// it goes a column sideways for each two rows, or for each row.
+fn measured_line(pitches: [Pitch], lean: Int) -> Topo {
+  var sketch = ladder([1]), top = at(10, 1)
+  for pitch in pitches {
+    top = top.moved(lean * pitch.rise, 2 * pitch.rise)
+    sketch.extend_route(top)
+    sketch.stances.add(top)
+    sketch.anchors.add(top)
+    sketch.measure_climb(top, pitch.meters)
+  }
+
+  sketch
+}
+
+test "measuring rappels as the sums of their pitches changes no rappel along them" (
+  pitches: [Pitch; 4],
+  spans: [(u8, u8); 3],
+) {
+  var sketch = measured_line(pitches, each(0, 1, 2))
+  (before, stops) = (Survey(sketch), copy sketch.route[1..])
+  for (first, count) in spans {
+    low = first % 3
+    high = low + 2 + count % (3 - low)
+    sum = pitches[low..high].sum(pitch => Meters(pitch.meters))
+    sketch.measure_rappel(stops[high], stops[low], sum)
+  }
+
+  after = Survey(sketch)
+  for i, pitch in pitches {
+    expect after.rappel(stops[i + 1], stops[i]) == Length.measured(pitch.meters).borrowed()
+
+    // Nor does it change one from an anchor that's two rows up the pitch.
+    across = (stops[i + 1].column - stops[i].column) / pitch.rise
+    between = stops[i].moved(across, 2)
+    expect after.rappel(between, stops[i]) == before.rappel(between, stops[i])
+  }
+}
+
+test "a rappel down a measured pitch gains what the pitches fall short by, and no more" (
+  pitches: [Pitch; 3],
+  whole: Distance,
+) {
+  var sketch = measured_line(pitches, each(0, 1))
+  stops = copy sketch.route[1..]
+  sum = pitches.sum(pitch => Meters(pitch.meters))
+  meters = each(whole, Distance(sum + 0.1))
+  sketch.measure_rappel(stops[3], stops[0], meters)
+  survey = Survey(sketch)
+  for i, pitch in pitches {
+    expect survey.climb(stops[i], stops[i + 1]) == Length.measured(pitch.meters)
+    expect survey.rappel(stops[i + 1], stops[i])
+      == if meters > sum {
+        Length.estimated(to_millimeters(pitch.meters + meters - sum))
+      } else {
+        Length.measured(pitch.meters).borrowed()
+      }
+  }
+}
+
+test "the one stretch that's left has the difference, and after a climb at least its drawn share" (
+  pitches: [Pitch; 3],
+  is_climb: [Bool; 3],
+  whole: PitchLength,
+) {
+  (open, meters) = (each(0..3), Meters(2 * whole))
+  var rows: List<Coordinate> = [0], rest = Meters(0), has_climb = false
+  for i, pitch in pitches { rows.push(rows[i] + pitch.rise) }
+  var sketch = ladder(rows[1..])
+  stops = copy sketch.route
+  sketch.measure_rappel(stops[3], stops[0], meters)
+  for i, pitch in pitches {
+    if i == open { continue }
+    (rest, has_climb) = (rest + pitch.meters, has_climb or is_climb[i])
+    if is_climb[i] {
+      sketch.measure_climb(stops[i + 1], pitch.meters)
+    } else {
+      sketch.measure_rappel(stops[i + 1], stops[i], pitch.meters)
+    }
+  }
+
+  rise = pitches[open].rise
+  share = if has_climb { (to_millimeters(meters) * rise).ceil_div(rows[3]) } else { 0 }
+  expected = Length.estimated(max(to_millimeters(meters - rest), max(2000 * rise, share)))
+  survey = Survey(sketch)
+  expect survey.rappel(stops[open + 1], stops[open]) == expected
+  expect survey.climb(stops[open], stops[open + 1]) == expected
+}
+
+test "rappels that only partly overlap are each shared as they're drawn" {
+  var sketch = ladder([10, 20, 30, 40])
+  sketch.measure_rappel(at(10, 30), at(10, 10), 50)
+  sketch.measure_rappel(at(10, 20), at(10, 0), 70)
+  for (row, label) in [(10, "~35 m"), (20, "~35 m"), (30, "~25 m"), (40, "~20 m")] {
+    expect rappel(sketch, at(10, row), at(10, row - 10)) == label
+  }
+
+  // So is one that takes in both.
+  sketch.measure_rappel(at(10, 40), at(10, 0), 160)
+  for row in [10, 20, 30, 40] {
+    expect rappel(sketch, at(10, row), at(10, row - 10)) == "~40 m"
+  }
+}
+
+test "a rappel that's measured away from the route doesn't take in its pitches" {
+  var sketch = ladder([10, 20])
+  sketch.measure_climb(at(10, 10), 8)
+  sketch.toggle_anchor(at(50, 20))
+  sketch.measure_rappel(at(50, 20), at(50, 0), 58)
+  for row in [10, 20] {
+    expect rappel(sketch, at(10, row), at(10, row - 10)) == "~29 m"
+  }
+}
