@@ -10,6 +10,7 @@ part proofs/survey
 import ./extent { Extent, Trace, running_totals }
 import ./grid { Cell, Coordinate, cells_between, max_coordinate, rows_between }
 import ./lengths { Length, Meters, from_micrometers, nearest, to_millimeters, whole_millimeters }
+import ./remainders { Remainders }
 import ./topo { Measurement, Topo, are_apart, place }
 
 // The heights and distances here are in millimeters. A row's share of a length isn't rounded, since
@@ -24,6 +25,7 @@ pub type Survey {
   // The straight distances: by the sketch and every measurement, and by the measured rappels alone.
   extent: Extent,
   rappelled: Extent,
+  remainders: Remainders,
   start: Cell?,
   waypoints: Map<Cell, Waypoint>,
   rappels: Map<(Cell, Cell), Meters>,
@@ -190,6 +192,7 @@ pub fn Survey.new(sketch: Topo) -> Survey {
     ),
     extent: Extent(to_millimeters(sketch.scale), climb_traces(sketch, stretches) + rappel_traces),
     rappelled: Extent(0, rappel_traces),
+    remainders: Remainders(sketch),
     start: sketch.route.first(),
     waypoints: by_cell(along, positions),
     rappels: Map.of(sketch.rappels, rappel => ((rappel.from, rappel.to), rappel.meters)),
@@ -336,11 +339,10 @@ pub fn Survey.climb(self, from: Cell, to: Cell) -> Length? {
   (first, second) = (try @waypoints.get(from), try @waypoints.get(to))
   distance = (second.distance - first.distance).abs()
   is_measured = first.run is not none and first.run == second.run
-  if is_measured {
-    Length.measured(Meters.units(distance / 100_000))
-  } else {
-    Length.estimated(max(from_micrometers(distance), @rappelled.between(from, to)))
-  }
+  if is_measured { return Length.measured(Meters.units(distance / 100_000)) }
+
+  left = max(@remainders.between(from, to), @remainders.between(to, from))
+  Length.estimated(max(from_micrometers(distance), max(left, @rappelled.between(from, to))))
 }
 
 // The length of a rappel, or none if it doesn't go down, or swings too far to the side, whether as
@@ -354,7 +356,8 @@ pub fn Survey.rappel(self, from: Cell, to: Cell) -> Length? {
   straight = try @extent.steep_between(from, to)
   by_rows =
     whole_millimeters(rows_between(from, to) * (@heights[from.row] - @heights[to.row]) / F64(drop))
-  sketched = max(by_rows, straight)
+  left = @remainders.between(from, to)
+  sketched = max(by_rows, max(straight, left))
   climbed = @measured_climb_to(from, to) else return Length.estimated(sketched)
 
   // The way down is no longer than the way up, unless a rappel that was measured says otherwise, as
@@ -363,6 +366,7 @@ pub fn Survey.rappel(self, from: Cell, to: Cell) -> Length? {
   is_disputed =
     @is_disputed[to.row..from.row].has(true) or @rappelled.between(from, to) > millimeters
   if is_disputed and sketched > millimeters { return Length.estimated(sketched) }
+  if left > millimeters { return Length.estimated(left) }
 
   // Beside the route's start, only the sketch says that the ground is no lower.
   is_beside_start = to.is_ground() and @start != to

@@ -293,6 +293,12 @@ test "on any face, a measured climb stretches only the rows that it rises or fal
   }
 }
 
+fn at_least(length: Length?, millimeters: Int) -> Length? {
+  known = try length
+  if millimeters > to_millimeters(known.meters) { Length.estimated(millimeters) } else { known }
+}
+
+// The exception is where the traverse helps to make up the rest of a measured rappel.
 test "on any face, measuring a level traverse changes nothing that doesn't cross it" (
   seed: Int,
   meters: Distance,
@@ -311,7 +317,11 @@ test "on any face, measuring a level traverse changes nothing that doesn't cross
   positions = sketch.positions()
   for rest in [path[..=positions[start]], path[positions[end]..]] {
     for cell in rest[1..] {
-      expect after.climb(rest[0], cell) == before.climb(rest[0], cell)
+      remainder =
+        max(after.remainders.between(rest[0], cell), after.remainders.between(cell, rest[0]))
+      earlier = before.climb(rest[0], cell)
+      expect after.climb(rest[0], cell)
+        == if earlier?.is_estimate == true { at_least(earlier, remainder) } else { earlier }
     }
   }
 
@@ -324,7 +334,9 @@ test "on any face, measuring a level traverse changes nothing that doesn't cross
 
       // A rappel may take the length of a climb that the traverse is part of.
       if is_missed and after.measured_climb_to(from, to) == before.measured_climb_to(from, to) {
-        expect after.rappel(from, to) == before.rappel(from, to)
+        is_measured = before.rappels.has((from, to))
+        remainder = if is_measured { 0 } else { after.remainders.between(from, to) }
+        expect after.rappel(from, to) == at_least(before.rappel(from, to), remainder)
       }
     }
   }

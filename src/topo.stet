@@ -202,6 +202,16 @@ pub fn Topo.erase(edit self, cell: Cell) {
 
 pub fn Topo.measurement_count(self) -> Int { @climbs.size + @rappels.size }
 
+// The measured climbs, but for those with a measured rappel between the same ends. That says more
+// about the way down.
+pub fn Topo.unrappelled_climbs(self) -> List<Measurement> {
+  rappelled = Set.of(@rappels.map(rappel => (rappel.from, rappel.to)))
+  @climbs.filter(climb => {
+    foot = if climb.from.is_ground() { climb.to.ground_below() } else { climb.from }
+    not (rappelled.has((climb.to, foot)) or rappelled.has((climb.from, climb.to)))
+  })
+}
+
 // Returns the stops on each side of this cell of the route. For a stop, that's the stretch that
 // leads to it.
 pub fn Topo.section_at(self, cell: Cell) -> (Cell, Cell) {
