@@ -4,6 +4,8 @@
 // length is height, so this also keeps the width that the sketch leaves out.
 import ./grid { Cell, max_coordinate, rows_between }
 import ./lengths { nearest }
+import ./splits { Split }
+import ./totals { running_totals }
 import ./widths { NarrowLine, Widths }
 
 // A length that was measured along straight lines, from each of these cells to the next.
@@ -18,23 +20,23 @@ pub type Extent {
 }
 
 // `scale` is how tall a row is where nothing shows it to be taller.
-pub fn Extent.new(scale: Int, traces: [Trace]) -> Extent {
+pub fn Extent.new(scale: Int, traces: [Trace], rappels: [Split] = []) -> Extent {
   column_width = F64(scale) / 2
   var rows = List.filled(max_coordinate, F64(scale))
   var narrow = List<NarrowLine>()
   for trace in traces {
     legs = List.filled_by(trace.corners.size - 1, i => (trace.corners[i], trace.corners[i + 1]))
     height = F64(trace.millimeters) / legs.sum(((from, to)) => rows_between(from, to))
-    missing = max(height / 2 - column_width, 0.0)
     for (from, to) in legs {
       for row in min(from.row, to.row)..max(from.row, to.row) { rows[row] = max(rows[row], height) }
-      (left, right) = if from.column < to.column { (from, to) } else { (to, from) }
-      narrow.push(NarrowLine {
-        left,
-        right,
-        missing: List.filled(right.column - left.column, missing),
-      })
+      widths = List.filled((to.column - from.column).abs(), height / 2)
+      narrow.push(narrow_line(from, to, widths, column_width))
     }
+  }
+
+  for rappel in rappels {
+    rappel.raise(edit rows)
+    narrow.push(narrow_line(rappel.from, rappel.to, rappel.column_widths(), column_width))
   }
 
   Extent {
@@ -45,11 +47,9 @@ pub fn Extent.new(scale: Int, traces: [Trace]) -> Extent {
   }
 }
 
-// Each total is of the sizes before its position, so there's one more than there are sizes.
-pub fn running_totals(sizes: [F64]) -> List<F64> {
-  var totals: List<F64> = [0.0]
-  for i, size in sizes { totals.push(totals[i] + size) }
-  totals
+fn narrow_line(from: Cell, to: Cell, widths: [F64], drawn: F64) -> NarrowLine {
+  (left, right) = if from.column < to.column { (from, to) } else { (to, from) }
+  NarrowLine { left, right, missing: widths.map(width => max(width - drawn, 0.0)) }
 }
 
 // The straight distance between two cells, in millimeters.

@@ -7,11 +7,13 @@
 // level, that's all that it adds.
 part proofs/survey
 
-import ./extent { Extent, Trace, running_totals }
+import ./extent { Extent, Trace }
 import ./grid { Cell, Coordinate, cells_between, max_coordinate, rows_between }
 import ./lengths { Length, Meters, from_micrometers, nearest, to_millimeters, whole_millimeters }
 import ./remainders { Remainders }
+import ./splits { Split, split_rappels }
 import ./topo { Measurement, Topo, are_apart, place }
+import ./totals { running_totals, total_at }
 
 // The heights and distances here are in millimeters. A row's share of a length isn't rounded, since
 // that would add up from row to row.
@@ -160,7 +162,8 @@ pub fn Survey.new(sketch: Topo) -> Survey {
   })
 
   by_climbs = rows_by_climbs(steps, stretches)
-  by_rappels = rows_by_rappels(sketch.rappels)
+  splits = split_rappels(sketch)
+  by_rappels = rows_by_rappels(splits)
   rows = List.filled_by(
     by_climbs.size,
     row => max(F64(to_millimeters(sketch.scale)), max(by_climbs[row], by_rappels[row])),
@@ -178,11 +181,6 @@ pub fn Survey.new(sketch: Topo) -> Survey {
     stretches_are_climbs(i, j, along, stretches, sketch.climbs, positions)
   }
 
-  rappel_traces = sketch.rappels.map(rappel => Trace {
-    corners: [rappel.from, rappel.to],
-    millimeters: to_millimeters(rappel.meters),
-  })
-
   Survey {
     scale: to_millimeters(sketch.scale),
     heights: running_totals(rows),
@@ -190,8 +188,8 @@ pub fn Survey.new(sketch: Topo) -> Survey {
       rows.size,
       row => whole_millimeters(by_rappels[row]) > whole_millimeters(by_climbs[row]),
     ),
-    extent: Extent(to_millimeters(sketch.scale), climb_traces(sketch, stretches) + rappel_traces),
-    rappelled: Extent(0, rappel_traces),
+    extent: Extent(to_millimeters(sketch.scale), climb_traces(sketch, stretches), splits),
+    rappelled: Extent(0, [], splits),
     remainders: Remainders(sketch),
     start: sketch.route.first(),
     waypoints: by_cell(along, positions),
@@ -252,13 +250,9 @@ fn rows_by_climbs(steps: [Step], stretches: [Stretch]) -> List<F64> {
 }
 
 // The same for the measured rappels.
-fn rows_by_rappels(rappels: [Measurement]) -> List<F64> {
+fn rows_by_rappels(splits: [Split]) -> List<F64> {
   var rows = List.filled(max_coordinate + 1, 0.0)
-  for rappel in rappels {
-    height = F64(to_millimeters(rappel.meters)) / rows_between(rappel.from, rappel.to)
-    for row in rappel.to.row..rappel.from.row { rows[row] = max(rows[row], height) }
-  }
-
+  for split in splits { split.raise(edit rows) }
   rows
 }
 
@@ -395,18 +389,13 @@ pub fn Survey.steps_on_foot(self, cells: [Cell]) -> List<F64> {
 
   // As on a slanting rappel, a row that's stretched stretches the whole of the line across it.
   slant = if up == 0 { 0.0 } else { F64(up).hypot(F64(count) / 2) / F64(up.abs()) }
-  levels = List.filled_by(cells.size, i => @height_at(first * count + up * i, max(count, 1)))
+  levels =
+    List.filled_by(cells.size, i => total_at(@heights, first * count + up * i, max(count, 1)))
   List.filled_by(count, i => {
     rise = (levels[i + 1] - levels[i]).abs()
     width = @extent.level_width_between(cells[i], cells[i + 1])
     max(rise * slant, (rise * rise + width * width).sqrt())
   })
-}
-
-// The height at a fraction of rows above the ground.
-fn Survey.height_at(self, numerator: Int, denominator: Int) -> F64 {
-  (row, rest) = (numerator / denominator, numerator % denominator)
-  @heights[row] + (@heights[row + 1] - @heights[row]) * F64(rest) / F64(denominator)
 }
 
 // The length of a walk whose steps add up to this much. However it winds, it takes in whatever was

@@ -277,6 +277,7 @@ fn Survey.row_height(self, row: Coordinate) -> Int {
   whole_millimeters(@heights[row + 1] - @heights[row])
 }
 
+// The exception is the rest of a measured rappel that takes it in.
 test "on any face, a measured climb stretches only the rows that it rises or falls through" (
   seed: Int,
 ) {
@@ -285,7 +286,11 @@ test "on any face, a measured climb stretches only the rows that it rises or fal
   for known in sketch.climbs {
     passed = path[positions[known.from]..=positions[known.to]]
     without = Survey(Topo { ..sketch, climbs: sketch.climbs.filter(other => other != known) })
+    around = sketch.rappels.filter(
+      whole => [known.from, known.to].all(end => whole.to.row <= end.row <= whole.from.row)
+    )
     for row in 0..=max_coordinate {
+      if around.any(whole => whole.to.row <= row < whole.from.row) { continue }
       if passed.all(cell => cell.row <= row) or passed.all(cell => cell.row > row) {
         expect survey.row_height(row) == without.row_height(row)
       }
@@ -779,5 +784,15 @@ test "a rappel that's measured away from the route doesn't take in its pitches" 
   sketch.measure_rappel(at(50, 20), at(50, 0), 58)
   for row in [10, 20] {
     expect rappel(sketch, at(10, row), at(10, row - 10)) == "~29 m"
+  }
+}
+
+test "on any face, the rows and the columns of a measured rappel add up to its length" (seed: Int) {
+  sketch = each(random_face(seed), random_ladder(seed))
+  splits = split_rappels(sketch)
+  expect splits.size == sketch.rappels.size
+  for known in sketch.rappels {
+    own = splits.filter(split => (split.from, split.to) == (known.from, known.to))
+    expect Extent(0, [], own).between(known.from, known.to) == to_millimeters(known.meters)
   }
 }

@@ -17,6 +17,8 @@ pub fn Window.holds(self, other: Window) -> Bool {
   @left <= other.left and other.right <= @right and @low <= other.low and other.high <= @high
 }
 
+pub fn Window.has(self, cell: Cell) -> Bool { @holds(Window(cell, cell)) }
+
 fn Window.joined(self, other: Window) -> Window {
   Window {
     left: min(@left, other.left),
@@ -81,9 +83,5 @@ test "a total is that of the items one by one" (items: List<(Cell, u8)>, from: C
   window = Window(from, to)
   tally = Tally(items.map(((cell, amount)) => (Window(cell, cell), F64(amount))))
   expect tally.total(window, 0, items.size, F64.infinity(), _ => 0.5)
-    == items.sum(((cell, amount)) => if window.holds(Window(cell, cell)) {
-      F64(amount)
-    } else {
-      0.5
-    })
+    == items.sum(((cell, amount)) => if window.has(cell) { F64(amount) } else { 0.5 })
 }
