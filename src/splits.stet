@@ -15,6 +15,8 @@ pub data Split {
   to: Cell,
   // In millimeters.
   heights: List<F64>,
+  // Whether the row is in a measured part, of a rappel that runs along the route.
+  is_pitched: List<Bool>,
 }
 
 // A measured rappel, or a measured climb that isn't level.
@@ -58,7 +60,12 @@ pub fn split_rappels(sketch: Topo) -> List<Split> {
     if whole.is_rappel {
       [from, to] = whole.ends
       steepness = F64(whole.rows()) / rows_between(from, to)
-      splits.push(Split { from, to, heights: shared.map(share => share * steepness) })
+      splits.push(Split {
+        from,
+        to,
+        heights: shared.map(share => share * steepness),
+        is_pitched: whole.rows_in(parts.chosen, all).map(is_part => is_part and whole.is_by_route),
+      })
     }
 
     shares.push(shared)
@@ -105,21 +112,23 @@ fn parts_of(whole: Known, shorter: [Known]) -> Parts {
   best = best_cover(whole, inside, shorter)
 
   // One that has rows outside that cover only partly overlaps it, so neither can settle the split.
-  var is_open = List.filled(whole.rows(), true), is_unsettled = List.filled(whole.rows(), false)
-  for i in best {
-    is_open[whole.first_row(shorter[i])..whole.end_row(shorter[i])].fill(false)
-  }
-
-  for i in inside {
-    (first, end) = (whole.first_row(shorter[i]), whole.end_row(shorter[i]))
-    if is_open[first..end].has(true) { is_unsettled[first..end].fill(true) }
-  }
-
+  is_covered = whole.rows_in(best, shorter)
+  unsettled = inside.filter(
+    i => is_covered[whole.first_row(shorter[i])..whole.end_row(shorter[i])].has(false)
+  )
+  is_unsettled = whole.rows_in(unsettled, shorter)
   chosen = best.filter(
     i => not is_unsettled[whole.first_row(shorter[i])..whole.end_row(shorter[i])].has(true)
   )
-  is_exact = not is_unsettled.has(true) and chosen.all(i => whole.is_plumb_with(shorter[i]))
+  is_exact = unsettled.is_empty() and chosen.all(i => whole.is_plumb_with(shorter[i]))
   Parts { chosen, is_exact }
+}
+
+// For each of its rows, whether one of these parts has it.
+fn Known.rows_in(self, parts: [Size], all: [Known]) -> List<Bool> {
+  var rows = List.filled(@rows(), false)
+  for i in parts { rows[@first_row(all[i])..@end_row(all[i])].fill(true) }
+  rows
 }
 
 // Where a part starts and ends among these rows.

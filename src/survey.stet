@@ -7,6 +7,7 @@
 // level, that's all that it adds.
 part proofs/survey
 
+import ./disputes { Disputes }
 import ./extent { Extent, Trace }
 import ./grid { Cell, Coordinate, cells_between, max_coordinate, rows_between }
 import ./lengths { Length, Meters, from_micrometers, nearest, to_millimeters, whole_millimeters }
@@ -22,8 +23,7 @@ pub type Survey {
   scale: Int,
   // For each row, how far it is above the ground.
   heights: List<F64>,
-  // For each row, whether a measured rappel makes it taller than the measured climbs do.
-  is_disputed: List<Bool>,
+  disputes: Disputes,
   // The straight distances: by the sketch and every measurement, and by the measured rappels alone.
   extent: Extent,
   rappelled: Extent,
@@ -184,10 +184,7 @@ pub fn Survey.new(sketch: Topo) -> Survey {
   Survey {
     scale: to_millimeters(sketch.scale),
     heights: running_totals(rows),
-    is_disputed: List.filled_by(
-      rows.size,
-      row => whole_millimeters(by_rappels[row]) > whole_millimeters(by_climbs[row]),
-    ),
+    disputes: Disputes(splits, by_climbs),
     extent: Extent(to_millimeters(sketch.scale), climb_traces(sketch, stretches), splits),
     rappelled: Extent(0, [], splits),
     remainders: Remainders(sketch),
@@ -357,10 +354,14 @@ pub fn Survey.rappel(self, from: Cell, to: Cell) -> Length? {
   // The way down is no longer than the way up, unless a rappel that was measured says otherwise, as
   // where the ground falls away from the route's start.
   millimeters = to_millimeters(climbed.meters)
-  is_disputed =
-    @is_disputed[to.row..from.row].has(true) or @rappelled.between(from, to) > millimeters
+  is_disputed = @disputes.has_taller_row(from, to)
+    or (@disputes.has_shared_row(from, to)
+      and @rappelled.between(from, to) > max(millimeters, left))
   if is_disputed and sketched > millimeters { return Length.estimated(sketched) }
-  if left > millimeters { return Length.estimated(left) }
+
+  // A measured rappel that takes it in adds only what the measured lengths fall short by.
+  least = max(left, nearest(@rappelled.height_between(from, to)))
+  if least > millimeters { return Length.estimated(least) }
 
   // Beside the route's start, only the sketch says that the ground is no lower.
   is_beside_start = to.is_ground() and @start != to

@@ -199,6 +199,15 @@ test "on any face, no climb hides a measurement that it takes in" (seed: Int) {
   }
 }
 
+// Whether a rappel down a measured climb has just what a measured rappel around it leaves for it.
+fn has_shortfall(length: Length, from: Cell, to: Cell, survey: Survey) -> Bool {
+  left =
+    max(survey.remainders.between(from, to), nearest(survey.rappelled.height_between(from, to)))
+  survey.measured_climb_to(from, to) is some(climbed)
+    and left > to_millimeters(climbed.meters)
+    and length == Length.estimated(left)
+}
+
 // No random measurement is over 40 m, and at this scale a column is wider than that.
 test "on any face, measurements that the sketch has room for stretch no rappel" (seed: Int) {
   sketch = Topo { ..random_face(seed), scale: 100 }
@@ -206,7 +215,9 @@ test "on any face, measurements that the sketch has room for stretch no rappel" 
   for from in sketch.anchors {
     for to in sketch.anchors.keys() + [from.ground_below()] {
       if measured.rappel(from, to) is some(length) and length.is_estimate {
-        expect length == bare.rappel(from, to) or is_borrowed(length, from, to, sketch, measured)
+        expect length == bare.rappel(from, to)
+          or is_borrowed(length, from, to, sketch, measured)
+          or has_shortfall(length, from, to, measured)
       }
     }
   }
@@ -795,4 +806,62 @@ test "on any face, the rows and the columns of a measured rappel add up to its l
     own = splits.filter(split => (split.from, split.to) == (known.from, known.to))
     expect Extent(0, [], own).between(known.from, known.to) == to_millimeters(known.meters)
   }
+}
+
+test "pitches that wander keep their lengths under a rappel that's no longer than they are" (
+  pitches: [Pitch; 2],
+  whole: PitchLength,
+) {
+  rows: List<Coordinate> = [0, 2 * pitches[0].rise, 2 * (pitches[0].rise + pitches[1].rise)]
+  var sketch = ladder(rows[1..])
+  sketch.route.insert(1, at(11, 1))
+  for i, pitch in pitches { sketch.measure_climb(at(10, rows[i + 1]), pitch.meters) }
+  sum = pitches.sum(pitch => Meters(pitch.meters))
+  sketch.measure_rappel(at(10, rows[2]), at(10, 0), each(sum, min(Meters(whole), sum)))
+  for i, pitch in pitches {
+    expect rappel(sketch, at(10, rows[i + 1]), at(10, rows[i])) == lengths.with_unit(pitch.meters)
+  }
+}
+
+test "so do pitches along a slant whose stance is a part of a column off its line" {
+  var sketch = ladder([1])
+  sketch.extend_route(at(13, 21))
+  sketch.stances.extend([at(10, 1), at(12, 12)])
+  sketch.anchors.extend([at(12, 12), at(13, 21)])
+  sketch.measure_climb(at(12, 12), 20)
+  sketch.measure_climb(at(13, 21), 27)
+  sketch.measure_rappel(at(13, 21), at(10, 1), 47)
+  expect rappel(sketch, at(13, 21), at(12, 12)) == "27 m"
+  expect rappel(sketch, at(12, 12), at(10, 1)) == "20 m"
+}
+
+test "a rappel from above a measured one has what its pitches fall short by" {
+  var sketch = ladder([10, 20, 30])
+  for row in [10, 20, 30] { sketch.measure_climb(at(10, row), 20) }
+  sketch.measure_rappel(at(10, 20), at(10, 0), 55)
+  expect rappel(sketch, at(10, 30), at(10, 0)) == "~75 m"
+  expect rappel(sketch, at(10, 30), at(10, 20)) == "20 m"
+}
+
+test "pitches with an unmeasured traverse between them share what they fall short by" {
+  var sketch = ladder([10])
+  for stop in [at(14, 10), at(14, 20)] {
+    sketch.extend_route(stop)
+    sketch.stances.add(stop)
+    sketch.anchors.add(stop)
+  }
+
+  for top in [at(10, 10), at(14, 20)] { sketch.measure_climb(top, 20) }
+  sketch.measure_rappel(at(14, 20), at(14, 0), 54)
+  expect rappel(sketch, at(14, 20), at(14, 10)) == "~27 m"
+  expect rappel(sketch, at(10, 10), at(10, 0)) == "~27 m"
+}
+
+test "where the ground falls away, the rest is the rappel that was measured, and not the climb" {
+  var sketch = ladder([10, 20])
+  sketch.measure_climb(at(10, 10), 22)
+  sketch.measure_climb(at(10, 20), 27)
+  sketch.measure_rappel(at(10, 10), at(10, 0), 28)
+  sketch.measure_rappel(at(10, 20), at(10, 0), 55)
+  expect rappel(sketch, at(10, 20), at(10, 10)) == "27 m"
 }
