@@ -61,6 +61,6 @@ test "the width between two cells comes from the lines that pass between them, a
   extent = Extent(2000, traces)
   for (from, to) in [(at(2, 6), at(5, 2)), (at(4, 8), at(3, 5)), (at(0, 4), at(7, 3))] {
     crossed = Extent(2000, traces.filter(trace => passes_between(trace, from, to)))
-    expect extent.width_between(from, to).round() == crossed.width_between(from, to).round()
+    expect (extent.width_between(from, to) - crossed.width_between(from, to)).abs() < 0.001
   }
 }
