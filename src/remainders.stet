@@ -74,3 +74,9 @@ fn has_more(first: (Int, Cell), second: (Int, Cell)) -> Bool { first.0 > second.
 pub fn Remainders.between(self, from: Cell, to: Cell) -> Int {
   @least.get(place(from))?.get(place(to)) else 0
 }
+
+// The same for a stretch of the route. A way down goes back along it, or on if it climbs down.
+pub fn Remainders.for_pitch(self, earlier: Cell, later: Cell) -> Int {
+  back = @between(later, earlier)
+  if later.row > earlier.row { back } else { max(back, @between(earlier, later)) }
+}

@@ -332,7 +332,12 @@ pub fn Survey.climb(self, from: Cell, to: Cell) -> Length? {
   is_measured = first.run is not none and first.run == second.run
   if is_measured { return Length.measured(Meters.units(distance / 100_000)) }
 
-  left = max(@remainders.between(from, to), @remainders.between(to, from))
+  left = if first.distance < second.distance {
+    @remainders.for_pitch(from, to)
+  } else {
+    @remainders.for_pitch(to, from)
+  }
+
   Length.estimated(max(from_micrometers(distance), max(left, @rappelled.between(from, to))))
 }
 

@@ -333,8 +333,7 @@ test "on any face, measuring a level traverse changes nothing that doesn't cross
   positions = sketch.positions()
   for rest in [path[..=positions[start]], path[positions[end]..]] {
     for cell in rest[1..] {
-      remainder =
-        max(after.remainders.between(rest[0], cell), after.remainders.between(cell, rest[0]))
+      remainder = after.remainders.for_pitch(rest[0], cell)
       earlier = before.climb(rest[0], cell)
       expect after.climb(rest[0], cell)
         == if earlier?.is_estimate == true { at_least(earlier, remainder) } else { earlier }
@@ -642,16 +641,23 @@ fn measured_totals(from: Cell, to: Cell, ways: [Measurement]) -> List<Meters> {
   })
 }
 
+// Whether a way down could follow the route from one of its cells to the other.
+fn leads_down(from: Cell, to: Cell, positions: Map<Cell, Size>) -> Bool {
+  from != to and (positions[to] < positions[from] or to.row <= from.row)
+}
+
 test "no rappel or pitch is shorter than a measured rappel, less the measured rest" (seed: Int) {
   sketch = each(random_ladder(seed), random_face(seed))
-  (survey, ways) = (Survey(sketch), ways_down(sketch))
+  (survey, ways, positions) = (Survey(sketch), ways_down(sketch), sketch.positions())
   spots = Set.of(ways.flat_map(way => [way.from, way.to]) + sketch.route)
   for whole in sketch.rappels {
     for from in spots {
       above = measured_totals(whole.from, from, ways).min() else continue
       for to in spots {
         least = whole.meters - above - (measured_totals(to, whole.to, ways).min() else continue)
-        if survey.climb(to, from) is some(pitch) and pitch.is_estimate and from != to {
+        if survey.climb(to, from) is some(pitch)
+            and pitch.is_estimate
+            and leads_down(from, to, positions) {
           expect pitch.meters >= least
         }
 
@@ -864,4 +870,13 @@ test "where the ground falls away, the rest is the rappel that was measured, and
   sketch.measure_rappel(at(10, 10), at(10, 0), 28)
   sketch.measure_rappel(at(10, 20), at(10, 0), 55)
   expect rappel(sketch, at(10, 20), at(10, 10)) == "27 m"
+}
+
+test "a pitch that's beyond the ends of a measured rappel gets none of it" {
+  var sketch = ladder([10, 20, 30])
+  sketch.measure_rappel(at(10, 20), at(10, 10), 90)
+  sketch.measure_rappel(at(10, 20), at(10, 0), 30)
+  sketch.measure_rappel(at(10, 30), at(10, 10), 30)
+  expect climb(sketch, at(10, 0), at(10, 10)) == "~20 m"
+  expect climb(sketch, at(10, 20), at(10, 30)) == "~20 m"
 }

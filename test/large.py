@@ -49,3 +49,21 @@ assert sheet.count("It takes a lead rope of 9 m.") == 2
 assert sheet.count("A1 to ground, ~7 m") == 2
 assert sheet.count("It takes one rope of ~18 m,") == 2
 assert sheet.count("or two of ~9 m tied together.") == 2
+
+# With a rappel measured from the top to each stance, a meter longer than its pitches, each of them
+# gains that meter, and no more.
+topo["rappels"] = [
+    {"from": cell(500, 999), "to": cell(500, row), "meters": 7 * (999 - row) + 1} for row in range(998)
+]
+topo["anchors"] = topo["stances"]
+sheet = printed()
+assert len(re.findall(r"A\d+ to \w+, ~8 m", sheet)) == 2, sheet[-2000:]
+
+# Each pitch of a diagonal is drawn too narrow, so a long rappel down it crosses hundreds of them.
+diagonal = [cell(row, row) for row in range(1000)]
+topo["route"], topo["stances"], topo["anchors"] = diagonal, diagonal[1:], diagonal[1:]
+topo["climbs"] = [{"from": a, "to": b, "meters": 7} for a, b in zip(diagonal, diagonal[1:])]
+topo["rappels"], topo["lines"] = [], []
+topo["gear"]["rope"] = 60
+rappels = re.findall(r"R\d+ +A\d+ to \w+ +~?(\d+) m", printed())
+assert len(rappels) == 250 + 333, len(rappels)
