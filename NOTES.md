@@ -1,7 +1,8 @@
 # Notes
 
 ## Open questions about the spec
-None.
+- **Which length counts as the rest, where a stretch was measured both as a climb and as a rappel?** The program takes the rappel, even if it's longer, as where the ground falls away. With a first pitch of 22 m, a rappel down it of 28 m, and 55 m from the top, it leaves 27 m for the upper rappel. Rule 12 could be read as asking for 33 m.
+- **Rules 12 and 13 clash where a rappel was measured as shorter than its pitch.** With two pitches of 20 m, the upper rappel as 15 m and the whole as 40 m, the lower rappel becomes ~25 m. Rule 12 wins, since it's the safer.
 
 ## Rules that must always hold
 1. A rappel on one doubled rope is never longer than half the rope, less my reserve. On two ropes tied together, it's never longer than the shorter one, less my reserve.
@@ -15,6 +16,8 @@ None.
 9. I'm sent on foot only along ledges that I drew and that can be walked, and never across a gap.
 10. If I enter the rope or ropes that a plan says it takes, and change nothing else, the full plan has that way up or down.
 11. A plan never asks for more rope than it takes. If they're each a meter shorter, and I have no other rope, that way isn't found.
+12. A rappel or a pitch that I didn't measure is never shorter than a measured rappel, less the measured lengths that make up the rest of it.
+13. Measuring a rappel as exactly the sum of the measured pitches straight along it never lengthens a rappel down one of them.
 
 ## Other rules
 **Ropes**
@@ -29,10 +32,17 @@ None.
 - A climb is measured from one stance to the next. It counts as measured only if all of it was, so a part of a measured stretch is an estimate.
 - A new measurement replaces the climbs that it overlaps, and the dialog lists them first.
 - A measurement is removed, with a notice, when it loses an end. A climb's ends are two cells of the route, marked or not, so it outlasts its stances, and is then listed with an "unmarked spot". It goes when the route no longer passes through both. A rappel's ends are its anchors, or its anchor and the ground.
-- A rappel has the length that was measured for it. Failing that, it has the length of the climb between its ends, if all of that was measured. One that lands on the ground beside the route's start has the length of the climb from there, but as an estimate. Either is stretched, as an estimate, if measured rappels show those rows to be taller, or its ends to be further apart. Any other rappel is estimated along a straight line.
+- A rappel has the length that was measured for it. Failing that, it has the length of the climb between its ends, if all of that was measured. One that lands on the ground beside the route's start has the length of the climb from there, but as an estimate. Either is stretched, as an estimate, if measured rappels that don't take it in show those rows to be taller, or its ends to be further apart. Any other rappel is estimated along a straight line.
 - Where a measurement shows that the rows it rises or falls through are drawn too short, every estimate across those rows is stretched to match. No other row is, and rows that are drawn too long aren't shrunk. A level part of the route that wasn't measured is estimated at the scale of the row above it.
-- A measured level traverse, or the level part of a measured climb, adds width alone, between its own columns. It lengthens the rappels that cross it, and limits their swing. It doesn't lengthen the route beyond its ends, even on the same row.
+- A measured level traverse, or the level part of a measured climb, adds width alone, between its own columns. It lengthens the rappels that cross it, and limits their swing. It doesn't lengthen the route beyond its ends, even on the same row, except by rule 12.
 - A measured traverse or slant that's drawn too narrow widens the estimated rappels that cross it, and limits their swing. A rappel crosses it only if more than a point of it lies within both the rappel's rows and its columns. So a rappel that's estimated along a straight line is never shorter than a measured rappel, or a measured straight climb, whose rows and columns all lie between its ends. An estimated climb is never shorter than such a rappel, or than the measured climbs along it.
+
+**Measurements inside a measured rappel**
+- A measured rappel takes in a measurement of fewer rows, all among its own, if that has an end in its columns, or both are by the route. A rappel is by the route if it has an end on it, or a stance or a bend in its rows and columns.
+- For rule 12, the rest is any chain of measured lengths down from the rappel's anchor, and any down to its landing. The shortest counts, and all of the ground is one place. A stretch that gains by it is an estimate, and no longer counts as borrowed.
+- The rows that nothing inside it measures share the difference as they're drawn, and every estimate across them is stretched to match. Where the rest is all rappels in the same vertical line, that's their length, unless they're drawn longer. Otherwise they also get at least their drawn share of the whole rappel.
+- It doesn't stretch a measured stretch inside it, unless those cover all of its rows and fall short. Then a rappel down one of them gains the whole shortfall, and other estimates across their rows gain a share of it. Where the measured lengths don't join, as across a traverse that wasn't measured, each gains only its share. A level traverse covers no rows.
+- Measurements inside it that only partly overlap each other count as unmeasured when its rows are shared out, unless others cover those rows. Rule 12 still holds for them.
 
 **Ledges and walks**
 - A ledge line, from one pin to the next, can be walked either way if its rise in meters is no more than its width as drawn. That's two columns for each row, or more where measurements stretch its rows.

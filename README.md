@@ -26,10 +26,13 @@ Sketch a rock face in the terminal, enter the lengths you measured, and mark the
 ▒▒▒▒▒▒▒▒▒•▒▒▒▒▒▒▒▒▒▒▒▒▒  └          └           └          └
 ```
 
-`~` marks an estimate from the sketch. P is a pitch, R a rappel, W a walk, S a stance and A an anchor. The cells of a walk are drawn as ↔. The program knows only what was drawn and measured, so check its plans against the rock. Three limits matter most:
+`~` marks an estimate from the sketch. P is a pitch, R a rappel, W a walk, S a stance and A an anchor. The cells of a walk are drawn as ↔. The program knows only what was drawn and measured, so check its plans against the rock. Four limits matter most:
 - **A borrowed length may be too long.** A rappel that wasn't measured takes the length of the measured climb between its ends, however much that wanders. Where a plan names such a rappel as too long, it says where the length came from, and asks you to measure the rappel.
+- **Measurements that only partly overlap can't settle how a length is split.** If you measure from A3 to A1, and from A2 to the ground, each is shared out as it's drawn. So any of the three stretches may be longer than its estimate. Measure one of them to settle it.
 - **An anchor under a roof may be out of reach.** A roof doesn't block a rappel, since the sketch can't show how far it juts out.
 - **A sketch can't show whether a ledge is safe without a rope.** A plan may walk any ledge that rises by no more than its width, however narrow, loose or exposed it is. That includes the ledges in older topos.
+
+A measured rappel also sets the least that its parts can be. If the top is 55 m above the ground and 20 m above the next anchor, the rappel from there is ~35 m, however short it's drawn.
 
 Where a plan has no way, it names the pitch or rappel that's too long, and says how much rope it takes, with your reserve. For a pitch of 61 m and a rappel of 31 m, it says:
 
@@ -92,11 +95,13 @@ The proofs are about the plans and lengths that the program works out. These lim
 - However you leave the editor, a last save is tried, unless the program is killed or crashes first.
 
 ## What's only tested
-- The size of an estimate, how far a rappel may swing, and which cells a leg of the route passes through. That includes that no rappel which is estimated from the drawing is shorter than a straight measurement that it takes in, or swings back across one that's too wide, and that no estimated climb is shorter than a measured rappel that it takes in. It also includes that a measured climb stretches only the rows that it rises or falls through, and that a level traverse adds only width, in its own columns. It's tried on random faces with bends, traverses and anchors off the route.
+- The size of an estimate, how far a rappel may swing, and which cells a leg of the route passes through. That includes that no rappel which is estimated from the drawing is shorter than a straight measurement that it takes in, or swings back across one that's too wide, and that no estimated climb is shorter than a measured rappel that it takes in. It also includes that a measured climb stretches only the rows that it rises or falls through, or the rest of a measured rappel around it, that a traverse or a slant widens only the rappels that cross it, and that a whole meter isn't rounded up to the next. It's tried on random faces with bends, traverses and anchors off the route.
+- That no unmeasured rappel or pitch is shorter than a measured rappel less the measured rest, which is compared with trying every chain of measurements. On random straight routes with no partial overlaps, the parts of a measured rappel add up to all of it, and one that agrees with its pitches lengthens no rappel down them.
 - Which ledges are too steep, that a walk takes the shortest way and stops on reaching the ground, and that it hides no straight measurement between its ends. Walks are compared with trying every step, on random faces with ledges.
 - That the best way is picked, that the right leg is named where there's none, and when the top is said to have no anchor. Both plans are compared with trying every way on those faces.
 - That the rope which a plan says it takes gives the full plan that way up or down, and that a meter less doesn't. On those faces, the figures are read from the plan's words, and the plan is made again with them.
 - That the screen and the sheet show the right plans in the right words, with every estimate labeled. That includes the cells that are drawn as ↔, the two lines below a borrowed length, the lines about the rope that it takes, and that an estimate which keeps a climb's length counts as borrowed.
+- That no dialog or edge of the screen cuts a length or takes its ~, on screens of up to 130 columns.
 - That a name on the drawing is whole, and nearest to its own mark.
 - Editing and undo, that the ropes and the reserve are stored as they're typed, and which measurements a change keeps.
 - That a saved topo reads back, that the record of the file's contents is right, that the last save notices if the file was written over, and that a topo which can't be saved is printed. The tests have a full disk, crashes, power cuts, two editors on one file, and others who write over it or remove it.

@@ -1,15 +1,17 @@
 // Where the measured rappels cast doubt on a length that a rappel borrows from the route.
 //
-// One doesn't for a shorter measured stretch that it takes in. It only adds what's left of it.
+// A measured rappel casts none on a shorter measured stretch that it takes in. What it adds to that
+// is in src/remainders.stet.
 import ./grid { Cell, max_coordinate }
 import ./lengths { whole_millimeters }
 import ./splits { Split }
 
-// For each row, the highest that a rappel down to it can start from without passing one such row.
+// Each list has, for a landing's row, the highest row that a rappel to it can start from without
+// passing a row of that kind.
 pub type Disputes {
   // Rows that a measured rappel makes taller than the measured climbs do.
   below_taller: List<Int>,
-  // Rows that one passes at all.
+  // Rows that a measured rappel passes at all.
   below_passed: List<Int>,
 }
 
@@ -37,6 +39,7 @@ fn highest_starts(splits: [Split], counts: fn(Int, F64) -> Bool) -> List<Int> {
         if not split.is_pitched[landing - low] { nearest_open = landing }
       }
 
+      // Up to this row, a rappel to the landing is inside this one, and has fewer rows.
       taken_in = if landing < low { 0 } else if landing == low { high - 1 } else { high }
       starts[landing] = min(starts[landing], max(nearest, min(taken_in, nearest_open)))
     }

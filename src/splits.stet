@@ -100,7 +100,7 @@ fn Known.new(measured: Measurement, is_rappel: Bool, is_by_route: Bool) -> Known
 }
 
 // The measurements that a length is split by, as positions in the list of all. `is_exact` says that
-// they're all that was measured inside it, and are rappels in its own vertical line.
+// they're all rappels in its own vertical line, and that none was left out for a partial overlap.
 data Parts { chosen: List<Size>, is_exact: Bool }
 
 fn parts_of(whole: Known, shorter: [Known]) -> Parts {

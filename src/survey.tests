@@ -880,3 +880,11 @@ test "a pitch that's beyond the ends of a measured rappel gets none of it" {
   expect climb(sketch, at(10, 0), at(10, 10)) == "~20 m"
   expect climb(sketch, at(10, 20), at(10, 30)) == "~20 m"
 }
+
+test "a rappel that's shorter than its pitch leaves more for the rest, though the pitches add up" {
+  var sketch = ladder([10, 20])
+  for row in [10, 20] { sketch.measure_climb(at(10, row), 20) }
+  sketch.measure_rappel(at(10, 20), at(10, 10), 15)
+  sketch.measure_rappel(at(10, 20), at(10, 0), 40)
+  expect rappel(sketch, at(10, 10), at(10, 0)) == "~25 m"
+}
