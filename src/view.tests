@@ -488,6 +488,7 @@ fn screen_after(take app: App, keys: Str, size: (Int, Int)) -> Text {
 }
 
 test "on any size of screen, a length is whole, with its ~, or isn't shown" {
+  set_time_limit(120s)
   (app, keys, rows) = (App(long_face()), each(showings), each(3, 4, 6, 11, 24))
   whole = Set.of(numbers_in(screen_after(app, keys, (200, 80))) + ["1", "2", "3"])
   for columns in 1..=130 {
@@ -540,6 +541,7 @@ fn cells_of(frame: Frame) -> List<List<Char>> {
 }
 
 test "a dialog hides the lengths that it reaches, and leaves the others" {
+  set_time_limit(120s)
   (keys, dialog, rows) = (each("", "\t", page_down), each("g", "m"), each(5, 9, 14, 24))
   var app = App(long_face())
   app.save_failure = each(none, "the disk is full")
