@@ -26,11 +26,14 @@ Sketch a rock face in the terminal, enter the lengths you measured, and mark the
 ▒▒▒▒▒▒▒▒▒•▒▒▒▒▒▒▒▒▒▒▒▒▒  └          └           └          └
 ```
 
-`~` marks an estimate from the sketch. P is a pitch, R a rappel, W a walk, S a stance and A an anchor. The cells of a walk are drawn as ↔. The program knows only what was drawn and measured, so check its plans against the rock. Four limits matter most:
+`~` marks an estimate from the sketch. P is a pitch, R a rappel, W a walk, S a stance and A an anchor. The cells of a walk are drawn as ↔. The program knows only what was drawn and measured, so check its plans against the rock. These limits matter most:
 - **A borrowed length may be too long.** A rappel that wasn't measured takes the length of the measured climb between its ends, however much that wanders. Where a plan names such a rappel as too long, it says where the length came from, and asks you to measure the rappel.
 - **Measurements that only partly overlap can't settle how a length is split.** If you measure from A3 to A1, and from A2 to the ground, each is shared out as it's drawn. So any of the three stretches may be longer than its estimate. Measure one of them to settle it.
 - **An anchor under a roof may be out of reach.** A roof doesn't block a rappel, since the sketch can't show how far it juts out.
 - **A sketch can't show whether a ledge is safe without a rope.** A plan may walk any ledge that rises by no more than its width, however narrow, loose or exposed it is. That includes the ledges in older topos.
+- **A measurement can be lost.** Measuring part of a measured pitch replaces the whole, and removing an anchor removes its measured rappels.
+- **A measured climb keeps its length after a new bend,** so measure it again.
+- **Rows that are drawn too long aren't shrunk,** so a height may exceed a measured rappel.
 
 A measured rappel also sets the least that its parts can be. If the top is 55 m above the ground and 20 m above the next anchor, the rappel from there is ~35 m, however short it's drawn.
 
