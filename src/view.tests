@@ -1,59 +1,14 @@
-// A Session runs the view with no terminal.
 import extra/tui { Frame }
 import ./lengths { Distance, number }
 import ./ropes { Gear }
 import ./samples { at, ladder, random_face, random_ledges }
+import ./screens {
+  borrowed_note, both, both_ascents, both_descents, both_plans, clear_field, down, escape,
+  ledge_keys, left, listed_plan, no_anchor, no_way_down, no_way_down_climb, page_down, press,
+  render, right, shift_up, takes, up, walk_note,
+}
 import ./storage
 import ./topo { Line, Topo }
-
-const up = "\x1b[A"
-const down = "\x1b[B"
-const left = "\x1b[D"
-const right = "\x1b[C"
-const shift_up = "\x1b[1;2A"
-const page_down = "\x1b[6~"
-const clear_field = "\x15"
-const escape = "\x1b"
-
-const walk_note = "W is a walk along a ledge."
-const no_anchor = "None. The top has no anchor."
-const borrowed_note = "That's the length of the climb.\nMeasure the rappel to be sure."
-
-// The last two lines below a rappel that's too long.
-fn takes(one: Str, two: Str) -> Text {
-  "It takes one rope of {one} m,\nor two of {two} m tied together."
-}
-
-fn render(edit session: ui.Session, edit app: App) -> Frame {
-  session.render((edit provider) => with ui.View = edit provider { show(edit app) })
-}
-
-// Returns the text on the screen after these keys are typed.
-fn press(edit app: App, keys: Str) -> Text {
-  var session = ui.Session.new((80, 24))
-  session.send_keys(keys, uses_alt: false)
-  render(edit session, edit app).text()
-}
-
-// The full plan and the shortened one as the screen shows them, with one space between words.
-fn both_plans(edit app: App) -> (Text, Text) {
-  full = listed_plan(press(edit app, ""))
-  shortened = listed_plan(press(edit app, "\t"))
-  _ = press(edit app, "\t")
-  (full, shortened)
-}
-
-// The plan is in the panel on the right, from below its rule to the last four lines.
-fn listed_plan(screen: Str) -> Text {
-  rows = screen.lines()
-  note = rows.find_where(row => row.contains(report.estimate_note)) else panic("there's a plan")
-  inside = rows[note + 2..rows.size - 4].map(row => {
-    parts = row.split_text("│").list()
-    Text(parts[parts.size - 2].words().list().join(" "))
-  })
-
-  Text(inside.join("\n").trim_end())
-}
 
 test "the arrows move the cursor, and the face scrolls to follow it" {
   var app = App(Topo.blank()), session = ui.Session.new((80, 24))
@@ -151,9 +106,7 @@ test "measuring a level traverse doesn't lengthen the pitch above it" {
   expect screen.contains("~46 m up. The climb from A2 to A3 is ~26 m.")
   (full, shortened) = both_plans(edit app)
   expect full.ends_with("R1 A3 to A2 ~26 m\nR2 A2 to ground ~20 m\nin all ~46 m")
-  expect shortened.ends_with(
-    "None. This rappel is too long:\nA3 to A2, ~26 m\n{takes("~56", "~28")}"
-  )
+  expect shortened.ends_with(no_way_down("A3 to A2, ~26 m", "~56", "~28"))
 }
 
 test "a level traverse still limits the swing back across it" {
@@ -162,9 +115,7 @@ test "a level traverse still limits the swing back across it" {
   expect app.study.survey.rappel(at(24, 15), at(20, 10)) is none
   (full, shortened) = both_plans(edit app)
   for plan in [full, shortened] {
-    expect plan.ends_with(
-      "None. This rappel is too long:\nA3 to ground, ~30 m\n{takes("~64", "~32")}"
-    )
+    expect plan.ends_with(no_way_down("A3 to ground, ~30 m", "~64", "~32"))
   }
 }
 
@@ -174,9 +125,7 @@ test "the level part of a measured climb doesn't lengthen the pitch above it" {
   expect screen.contains("~56 m up. The climb from A1 to A2 is ~26 m.")
   (full, shortened) = both_plans(edit app)
   for plan in [full, shortened] {
-    expect plan.ends_with(
-      "None. This rappel is too long:\nA1 to ground, ~45 m\n{borrowed_note}\n{takes("~94", "~47")}"
-    )
+    expect plan.ends_with(no_way_down_climb("A1 to ground, ~45 m", "~94", "~47"))
   }
 }
 
@@ -186,9 +135,7 @@ test "a rappel that's too long says that its length is the climb's, until it's m
   _ = press(edit app, "KKrsa{out}r{back}rsam34\r")
   (full, shortened) = both_plans(edit app)
   for plan in [full, shortened] {
-    expect plan.ends_with(
-      "None. This rappel is too long:\nA2 to A1, 34 m\n{borrowed_note}\n{takes("72", "36")}"
-    )
+    expect plan.ends_with(no_way_down_climb("A2 to A1, 34 m", "72", "36"))
   }
 
   page = sheet.lines(app.study).join("\n")
@@ -197,9 +144,7 @@ test "a rappel that's too long says that its length is the climb's, until it's m
   _ = press(edit app, "d[\r25\r")
   (full_now, shortened_now) = both_plans(edit app)
   expect full_now.ends_with("R1 A2 to A1 25 m\nR2 A1 to ground ~20 m\nin all ~45 m")
-  expect shortened_now.ends_with(
-    "None. This rappel is too long:\nA2 to A1, 25 m\n{takes("54", "27")}"
-  )
+  expect shortened_now.ends_with(no_way_down("A2 to A1, 25 m", "54", "27"))
 }
 
 test "a descent that's found doesn't say where a length was borrowed from" {
@@ -209,21 +154,8 @@ test "a descent that's found doesn't say where a length was borrowed from" {
   expect full.ends_with(
     "R1 A3 to A2 27.5 m\nR2 A2 to A1 ~20 m\nR3 A1 to ground ~20 m\nin all ~67.5 m"
   )
-  expect shortened.ends_with(
-    "None. This rappel is too long:\nA3 to A2, 27.5 m\n{borrowed_note}\n{takes("59", "30")}"
-  )
+  expect shortened.ends_with(no_way_down_climb("A3 to A2, 27.5 m", "59", "30"))
 }
-
-// What both plans list below "Down: ", from its second line on.
-fn both_descents(edit app: App) -> List<Text> {
-  (full, shortened) = both_plans(edit app)
-  [full, shortened].map(plan => Text(plan.cut_text("Down: ").1?.cut('\n').1 else ""))
-}
-
-fn both(lines: Str) -> List<Text> { [lines, lines] }
-
-// Draws a ledge from the cursor, and leaves the cursor at its end.
-fn ledge_keys(moves: Str) -> Text { "l{moves}\r\r" }
 
 test "a top with no anchor walks along its ledge to one, until the ledge is erased" {
   var app = App(Topo.blank())
@@ -302,15 +234,14 @@ test "a walk may go above the top, and isn't listed where there's no way down" {
   _ = press(edit app, "KKrs{ledge_keys(right.repeat(8) + up.repeat(3))}a")
   expect both_descents(edit app) == [
     "W1 S1 to A2 ~10 m\nR1 A2 to ground ~26 m\n{walk_note}",
-    "None. This rappel is too long:\nA2 to ground, ~26 m\n{takes("~56", "~28")}",
+    no_way_down("A2 to ground, ~26 m", "~56", "~28"),
   ]
 }
 
 test "a rappel doesn't land on a ledge without an anchor" {
   var app = App(Topo.blank())
   _ = press(edit app, "KKKKrsaJJH{ledge_keys("LLLL")}a")
-  expect both_descents(edit app)
-    == both("None. This rappel is too long:\nA2 to ground, ~40 m\n{takes("~84", "~42")}")
+  expect both_descents(edit app) == both(no_way_down("A2 to ground, ~40 m", "~84", "~42"))
   expect not sheet.lines(app.study).any(line => line.contains("↔"))
 }
 
@@ -338,12 +269,6 @@ test "a walk that's longer than the ropes doesn't change how they're rigged" {
     == both("W1 S1 to A2 ~100 m\nR1 A2 to ground ~20 m\n{walk_note}\nDouble either rope.")
 }
 
-// What both plans list below "Up: ", from its second line on.
-fn both_ascents(edit app: App) -> List<Text> {
-  (full, shortened) = both_plans(edit app)
-  [full, shortened].map(plan => Text(plan.cut_text("\n\nDown: ").0.cut('\n').1 else ""))
-}
-
 test "a pitch that's too long says what lead rope it takes, whatever the second rope" {
   var app = App(Topo.blank())
   _ = press(edit app, "KKrsm61\r" + each("", "g\t70\r"))
@@ -359,8 +284,7 @@ test "a pitch that's too long says what lead rope it takes, whatever the second 
 test "a rappel that's too long says what ropes it takes, until the plan has them" {
   var app = App(Topo.blank())
   _ = press(edit app, "KKrsam31\r" + each("", "g{clear_field}65\r"))
-  too_long =
-    "None. This rappel is too long:\nA1 to ground, 31 m\n{borrowed_note}\n{takes("66", "33")}"
+  too_long = no_way_down_climb("A1 to ground, 31 m", "66", "33")
   expect both_ascents(edit app) == both("P1 ground to A1 31 m")
   expect both_descents(edit app) == both(too_long)
   page = sheet.lines(app.study).join("\n")
@@ -376,8 +300,7 @@ test "the reserve counts on both strands, and each figure is rounded up by itsel
   (reserve, one, two) = each(("2", "65", "33"), ("0", "61", "31"), ("5", "71", "36"))
   var app = App(Topo.blank())
   _ = press(edit app, "KKrsam40\rd[\r30.2\rg\t\t{clear_field}{reserve}\r")
-  expect both_descents(edit app)
-    == both("None. This rappel is too long:\nA1 to ground, 30.2 m\n{takes(one, two)}")
+  expect both_descents(edit app) == both(no_way_down("A1 to ground, 30.2 m", one, two))
 }
 
 test "the shortened plan says how much rope has to be left, and adds nothing for what's lost" {
@@ -386,7 +309,7 @@ test "the shortened plan says how much rope has to be left, and adds nothing for
   expect screen.contains("50 m rope: 2 up, no way down")
   expect both_descents(edit app) == [
     "R1 A3 to A2 27.5 m\nR2 A2 to A1 20 m\nR3 A1 to ground 20 m\nin all 67.5 m",
-    "None. This rappel is too long:\nA3 to A2, 27.5 m\n{borrowed_note}\n{takes("59", "30")}",
+    no_way_down_climb("A3 to A2, 27.5 m", "59", "30"),
   ]
 }
 
@@ -395,17 +318,14 @@ test "with two ropes and no way up or down, each part ends with the rope that it
   _ = press(edit app, "g\t60\rKKrsam70.5\r")
   expect both_ascents(edit app)
     == both("None. This pitch is too long:\nground to A1, 70.5 m\nIt takes a lead rope of 73 m.")
-  expect both_descents(edit app) == both(
-    "None. This rappel is too long:\nA1 to ground, 70.5 m\n{borrowed_note}\n{takes("145", "73")}"
-  )
+  expect both_descents(edit app) == both(no_way_down_climb("A1 to ground, 70.5 m", "145", "73"))
 }
 
 test "the rope is for the shortest rappel that a walk leads to" {
   var app = App(Topo.blank())
   _ = press(edit app, "KKrsm35\r{ledge_keys(right.repeat(16))}a{left.repeat(7)}a")
   _ = press(edit app, "dJJ\r35\r]]]dJJ\r31\r")
-  expect both_descents(edit app)
-    == both("None. This rappel is too long:\nA3 to ground, 31 m\n{takes("66", "33")}")
+  expect both_descents(edit app) == both(no_way_down("A3 to ground, 31 m", "66", "33"))
   _ = press(edit app, "g{clear_field}66\r")
   expect both_descents(edit app)[0] == "W1 S1 to A3 ~16 m\nR1 A3 to ground 31 m\n{walk_note}"
 }
@@ -420,7 +340,7 @@ test "a rope is given even if it's too long to enter" {
 test "a rappel beside a pitch of nine rows isn't a meter longer than the pitch" {
   for (pitch, descent) in [
     ("28", Text("W1 S1 to A2 ~10 m\nR1 A2 to ground ~28 m\n{walk_note}")),
-    ("28.1", "None. This rappel is too long:\nA2 to ground, ~29 m\n{takes("~62", "~31")}"),
+    ("28.1", no_way_down("A2 to ground, ~29 m", "~62", "~31")),
   ] {
     var app = App(Topo.blank())
     _ = press(edit app, "K{up.repeat(4)}rsm{pitch}\rlLL\r{escape}a")
@@ -552,10 +472,6 @@ test "a dialog hides the lengths that it reaches, and leaves the others" {
     session.send_keys(dialog, uses_alt: false)
     expect_only_reached_hidden(closed, cells_of(render(edit session, edit shown)), columns)
   }
-}
-
-fn no_way_down(leg: Str, one: Str, two: Str) -> Text {
-  "None. This rappel is too long:\n{leg}\n{takes(one, two)}"
 }
 
 test "the rest of a measured rappel is as long as the difference" {
