@@ -678,3 +678,71 @@ test "whatever is typed, the topo can be read back, and undone to the start" (
   while not app.past.is_empty() { app.undo() }
   expect app.study.sketch == Topo.blank()
 }
+
+test "what's left of a measured rappel is shared as its rows are drawn" {
+  var app = App(Topo.blank())
+  _ = press(edit app, "KrsaKKKrsaKKrsadJJJJJJ\r80\rKKKKKKd[\r20\r")
+  expect both_ascents(edit app)[0]
+    == "P1 ground to A1 ~15 m\nP2 A1 to A2 ~45 m\nP3 A2 to A3 ~20 m\nin all ~80 m"
+  expect both_descents(edit app)[0] == no_way_down("A2 to A1, ~45 m", "~94", "~47")
+}
+
+test "forgetting a part of a measured rappel shares the whole evenly again, until that's undone" {
+  var app = App(Topo.blank())
+  screen = press(edit app, "KKrsaKKrsadJJJJ\r55\rKKKKd[\r20\r]d[\r")
+  expect screen.contains("This replaces 20 m, from A2 to A1.")
+  _ = press(edit app, "d[\r\x04")
+  expect both_descents(edit app)[0] == "R1 A2 to A1 ~28 m\nR2 A1 to ground ~28 m\nin all ~56 m"
+  _ = press(edit app, "u")
+  expect both_descents(edit app)[0] == no_way_down("A1 to ground, ~35 m", "~74", "~37")
+}
+
+test "a ramp beside the rest of a measured rappel needs a column for each meter of that" {
+  ramp = "KKrsaKKrsadJJJJ\r55\rKKKKd[\r20\rlLLLLLLLJJ"
+  var wide = App(Topo.blank()), narrow = App(Topo.blank())
+  _ = press(edit wide, "{ramp}\r\r")
+  expect both_descents(edit wide)[0] == "R1 A2 to A1 20 m\nW1 A1 to ground ~69 m\n{walk_note}"
+
+  screen = press(edit narrow, "{ramp}{left}\r\r")
+  expect screen.contains("On the ground. This ledge is too steep to walk.")
+  expect both_descents(edit narrow)[0] == no_way_down("A1 to ground, ~35 m", "~74", "~37")
+}
+
+test "a measured rappel keeps its length where a part of it was measured as longer" {
+  var app = App(Topo.blank())
+  _ = press(edit app, "KKrsaKKrsadJJJJ\r25\rKKKKd[\r27\r")
+  expect both_descents(edit app)
+    == ["R1 A2 to ground 25 m", no_way_down("A2 to ground, 25 m", "54", "27")]
+}
+
+test "rows that are drawn too long aren't shrunk, so a height may exceed a measured rappel" {
+  var app = App(Topo.blank())
+  screen = press(edit app, "KKrsam8\rKKrsadJJJJ\r58\r]]")
+  expect screen.contains("~70 m up. The climb from A1 to A2 is ~50 m.")
+  expect both_ascents(edit app)[0] == "P1 ground to A2 ~58 m"
+}
+
+test "a measured climb keeps its length after a new bend" {
+  var app = App(Topo.blank())
+  _ = press(edit app, "KKrsam20\rJLLb")
+  expect app.study.sketch.route.size == 3
+  expect both_ascents(edit app)[0] == "P1 ground to A1 20 m"
+  expect both_descents(edit app)[0] == "R1 A1 to ground 20 m"
+}
+
+test "an anchor that's removed and put back has lost its measured rappel" {
+  var app = App(Topo.blank())
+  _ = press(edit app, "KKrsadJJ\r35\r]aa")
+  expect both_descents(edit app)[0] == "R1 A1 to ground ~20 m"
+}
+
+test "the preview leaves out a length at its right edge, and all but the unit at its left" {
+  var app = App(Topo.blank()), session = ui.Session.new((29, 24))
+  session.send_keys("KKrsam27.5\rKKrsaKKrsap", uses_alt: false)
+  screen = render(edit session, edit app).text()
+  row = screen.lines().find_where(line => line.contains("A1")) else panic("A1 is shown")
+  expect screen.lines()[row] == " ◉A1   ├P1 27.5 m  ├R3     …"
+
+  session.send_keys(right.repeat(3), uses_alt: false)
+  expect render(edit session, edit app).text().lines()[row] == " m  ├R3 27.5 m  ├P1 27.5 m"
+}
