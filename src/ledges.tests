@@ -1,5 +1,6 @@
+import ./models { straight_climbs, takes_in }
 import ./samples { at, ladder, ledge, random_ledges }
-import ./topo { Line, Measurement }
+import ./topo { Line }
 
 fn ledges_of(lines: List<Line>) -> Ledges {
   sketch = Topo { ..Topo.blank(), lines }
@@ -172,27 +173,14 @@ test "on any face, each walk and its cells agree with trying every step" (seed: 
   }
 }
 
-// Whether a measurement's rows and columns all lie between two cells.
-fn is_between(known: Measurement, a: Cell, b: Cell) -> Bool {
-  [known.from, known.to].all(
-    cell => min(a.row, b.row) <= cell.row <= max(a.row, b.row)
-      and min(a.column, b.column) <= cell.column <= max(a.column, b.column)
-  )
-}
-
 test "on any face, no walk hides a straight measurement that it takes in" (seed: Int) {
   sketch = random_ledges(seed)
-  (survey, positions) = (Survey(sketch), sketch.positions())
-  ledges = Ledges(sketch, survey)
-  straight = sketch.climbs.filter(
-    climb => not sketch.route.any(
-      bend => positions[climb.from] < positions[bend] < positions[climb.to]
-    )
-  )
+  survey = Survey(sketch)
+  (ledges, straight) = (Ledges(sketch, survey), straight_climbs(sketch))
   for start in sketch.anchors {
     for end, length in ledges.walks_from(start, survey) {
       for known in sketch.rappels + straight {
-        if is_between(known, start, end) { expect length.meters >= known.meters }
+        if takes_in((start, end), (known.from, known.to)) { expect length.meters >= known.meters }
       }
     }
   }

@@ -1,4 +1,5 @@
 import ./lengths { Distance }
+import ./models { leads_down, remainder, straight_climbs, takes_in, ways_down }
 import ./samples { at, ladder, random_face, random_ladder }
 
 fn climb(sketch: Topo, from: Cell, to: Cell) -> Text? { Survey(sketch).climb(from, to)?.label() }
@@ -128,25 +129,6 @@ test "the sketch never hides a measurement" (drawn: List<Section>, scale: Distan
   }
 }
 
-// Whether one pair of cells reaches at least as high, as low, and as far to each side as another.
-fn takes_in(outer: (Cell, Cell), inner: (Cell, Cell)) -> Bool {
-  (a, b) = outer
-  [inner.0, inner.1].all(
-    cell => min(a.row, b.row) <= cell.row <= max(a.row, b.row)
-      and min(a.column, b.column) <= cell.column <= max(a.column, b.column)
-  )
-}
-
-// The measured climbs that are drawn with no bend, so that they're straight lines on the rock.
-fn straight_climbs(sketch: Topo) -> List<topo.Measurement> {
-  positions = sketch.positions()
-  sketch.climbs.filter(
-    climb => not sketch.route.any(
-      bend => positions[climb.from] < positions[bend] < positions[climb.to]
-    )
-  )
-}
-
 // Whether a rappel goes to the ground, and has the length of the measured climb from the start.
 fn is_borrowed(length: Length, from: Cell, to: Cell, sketch: Topo, survey: Survey) -> Bool {
   climbed = survey.climb(sketch.route[0], from) else return false
@@ -199,12 +181,19 @@ test "on any face, no climb hides a measurement that it takes in" (seed: Int) {
   }
 }
 
+// The climb up to a rappel's anchor, from its landing or the route's start, if it was all measured.
+fn measured_climb(from: Cell, to: Cell, sketch: Topo, survey: Survey) -> Meters? {
+  climbed = try survey.climb(if to.is_ground() { sketch.route[0] } else { to }, from)
+  if climbed.is_estimate { none } else { climbed.meters }
+}
+
 // Whether a rappel down a measured climb has just what a measured rappel around it leaves for it.
-fn has_shortfall(length: Length, from: Cell, to: Cell, survey: Survey) -> Bool {
-  left =
-    max(survey.remainders.between(from, to), nearest(survey.rappelled.height_between(from, to)))
-  survey.measured_climb_to(from, to) is some(climbed)
-    and left > to_millimeters(climbed.meters)
+// Where the measured lengths don't join, that's the share of its rows.
+fn has_shortfall(length: Length, from: Cell, to: Cell, sketch: Topo, survey: Survey) -> Bool {
+  share = nearest(Extent(0, [], split_rappels(sketch)).height_between(from, to))
+  left = max(to_millimeters(remainder(from, to, sketch.rappels, ways_down(sketch))), share)
+  measured_climb(from, to, sketch, survey) is some(climbed)
+    and left > to_millimeters(climbed)
     and length == Length.estimated(left)
 }
 
@@ -217,7 +206,7 @@ test "on any face, measurements that the sketch has room for stretch no rappel" 
       if measured.rappel(from, to) is some(length) and length.is_estimate {
         expect length == bare.rappel(from, to)
           or is_borrowed(length, from, to, sketch, measured)
-          or has_shortfall(length, from, to, measured)
+          or has_shortfall(length, from, to, sketch, measured)
       }
     }
   }
@@ -309,9 +298,9 @@ test "on any face, a measured climb stretches only the rows that it rises or fal
   }
 }
 
-fn at_least(length: Length?, millimeters: Int) -> Length? {
+fn at_least(length: Length?, least: Meters) -> Length? {
   known = try length
-  if millimeters > to_millimeters(known.meters) { Length.estimated(millimeters) } else { known }
+  if least > known.meters { Length.estimated(to_millimeters(least)) } else { known }
 }
 
 // The exception is where the traverse helps to make up the rest of a measured rappel.
@@ -330,13 +319,19 @@ test "on any face, measuring a level traverse changes nothing that doesn't cross
   sketch.measure_climb(end, meters)
   after = Survey(sketch)
 
-  positions = sketch.positions()
+  (positions, ways) = (sketch.positions(), ways_down(sketch))
   for rest in [path[..=positions[start]], path[positions[end]..]] {
     for cell in rest[1..] {
-      remainder = after.remainders.for_pitch(rest[0], cell)
+      var least = Meters(0)
+      for (from, to) in [(cell, rest[0]), (rest[0], cell)] {
+        if leads_down(from, to, positions) {
+          least = max(least, remainder(from, to, sketch.rappels, ways))
+        }
+      }
+
       earlier = before.climb(rest[0], cell)
       expect after.climb(rest[0], cell)
-        == if earlier?.is_estimate == true { at_least(earlier, remainder) } else { earlier }
+        == if earlier?.is_estimate == true { at_least(earlier, least) } else { earlier }
     }
   }
 
@@ -348,10 +343,11 @@ test "on any face, measuring a level traverse changes nothing that doesn't cross
       is_missed = is_aside or not (to.row <= end.row <= from.row)
 
       // A rappel may take the length of a climb that the traverse is part of.
-      if is_missed and after.measured_climb_to(from, to) == before.measured_climb_to(from, to) {
-        is_measured = before.rappels.has((from, to))
-        remainder = if is_measured { 0 } else { after.remainders.between(from, to) }
-        expect after.rappel(from, to) == at_least(before.rappel(from, to), remainder)
+      if is_missed
+          and measured_climb(from, to, sketch, after) == measured_climb(from, to, sketch, before) {
+        is_measured = sketch.rappels.any(known => (known.from, known.to) == (from, to))
+        least = if is_measured { Meters(0) } else { remainder(from, to, sketch.rappels, ways) }
+        expect after.rappel(from, to) == at_least(before.rappel(from, to), least)
       }
     }
   }
@@ -618,53 +614,22 @@ test "nor is a part of a slant that comes to a whole meter as it's drawn" {
   expect climb(sketch, path[first], path[first + 2]) == "~5 m"
 }
 
-fn is_same_place(a: Cell, b: Cell) -> Bool { a == b or (a.is_ground() and b.is_ground()) }
-
-// The measured lengths, each from the end that's reached first on the way down. A stretch that was
-// measured both as a climb and as a rappel has the rappel's length.
-fn ways_down(sketch: Topo) -> List<Measurement> {
-  climbs = sketch.climbs.filter(
-    climb => not sketch.rappels.any(
-      known => (known.from == climb.to and is_same_place(known.to, climb.from))
-        or (known.from, known.to) == (climb.from, climb.to)
-    )
-  )
-  sketch.rappels + climbs.map(climb => Measurement { ..climb, from: climb.to, to: climb.from })
-}
-
-// The total of each way to get from one place to another by measured lengths.
-fn measured_totals(from: Cell, to: Cell, ways: [Measurement]) -> List<Meters> {
-  if is_same_place(from, to) { return [0] }
-  ways.filter(way => way.from == from).flat_map(way => {
-    rest = measured_totals(way.to, to, ways.filter(other => other != way))
-    rest.map(total => total + way.meters)
-  })
-}
-
-// Whether a way down could follow the route from one of its cells to the other.
-fn leads_down(from: Cell, to: Cell, positions: Map<Cell, Size>) -> Bool {
-  from != to and (positions[to] < positions[from] or to.row <= from.row)
-}
-
 test "no rappel or pitch is shorter than a measured rappel, less the measured rest" (seed: Int) {
   sketch = each(random_ladder(seed), random_face(seed))
   (survey, ways, positions) = (Survey(sketch), ways_down(sketch), sketch.positions())
   spots = Set.of(ways.flat_map(way => [way.from, way.to]) + sketch.route)
-  for whole in sketch.rappels {
-    for from in spots {
-      above = measured_totals(whole.from, from, ways).min() else continue
-      for to in spots {
-        least = whole.meters - above - (measured_totals(to, whole.to, ways).min() else continue)
-        if survey.climb(to, from) is some(pitch)
-            and pitch.is_estimate
-            and leads_down(from, to, positions) {
-          expect pitch.meters >= least
-        }
-
-        landing = if to.is_ground() { from.ground_below() } else { to }
-        if sketch.rappels.any(known => (known.from, known.to) == (from, landing)) { continue }
-        if survey.rappel(from, landing) is some(length) { expect length.meters >= least }
+  for from in spots {
+    for to in spots {
+      least = remainder(from, to, sketch.rappels, ways)
+      if survey.climb(to, from) is some(pitch)
+          and pitch.is_estimate
+          and leads_down(from, to, positions) {
+        expect pitch.meters >= least
       }
+
+      landing = if to.is_ground() { from.ground_below() } else { to }
+      if sketch.rappels.any(known => (known.from, known.to) == (from, landing)) { continue }
+      if survey.rappel(from, landing) is some(length) { expect length.meters >= least }
     }
   }
 }
