@@ -36,7 +36,7 @@ fn highest_starts(splits: [Split], counts: fn(Int, F64) -> Bool) -> List<Int> {
     for landing in reverse 0..high {
       if landing >= low and counts(landing, split.heights[landing - low]) {
         nearest = landing
-        if not split.is_pitched[landing - low] { nearest_open = landing }
+        if not split.is_measured_on_route[landing - low] { nearest_open = landing }
       }
 
       // Up to this row, a rappel to the landing is inside this one, and has fewer rows.

@@ -3,7 +3,7 @@
 // Taller rows aren't enough for that. A traverse crosses no row, and only a part of a slanting
 // length is height, so this also keeps the width that the sketch leaves out.
 import ./grid { Cell, max_coordinate, rows_between }
-import ./lengths { nearest }
+import ./lengths { rounded }
 import ./splits { Split }
 import ./totals { running_totals }
 import ./widths { NarrowLine, Widths }
@@ -64,7 +64,7 @@ pub fn Extent.steep_between(self, from: Cell, to: Cell) -> Int? {
   if (2 * across - up).round() <= 0 { diagonal(up, across) } else { none }
 }
 
-fn diagonal(up: F64, across: F64) -> Int { nearest((up * up + across * across).sqrt()) }
+fn diagonal(up: F64, across: F64) -> Int { rounded((up * up + across * across).sqrt()) }
 
 pub fn Extent.height_between(self, from: Cell, to: Cell) -> F64 {
   (@heights[to.row] - @heights[from.row]).abs()

@@ -32,14 +32,15 @@ pub fn cells_between(from: Cell, to: Cell) -> List<Cell> {
   for step in 1..=steps {
     invariant has_no_gaps(cells) and cells.size == step
     invariant steps == 0
-      or cells[step - 1].column == from.column + nearest(right * (step - 1), steps)
-    invariant steps == 0 or cells[step - 1].row == from.row + nearest(up * (step - 1), steps)
+      or cells[step - 1].column == from.column + rounded_quotient(right * (step - 1), steps)
+    invariant steps == 0
+      or cells[step - 1].row == from.row + rounded_quotient(up * (step - 1), steps)
 
-    proof nearest_moves_by_one(right * (step - 1), right * step, steps)
-    proof nearest_moves_by_one(up * (step - 1), up * step, steps)
+    proof quotient_moves_by_one(right * (step - 1), right * step, steps)
+    proof quotient_moves_by_one(up * (step - 1), up * step, steps)
     cells.push(Cell {
-      column: from.column + nearest(right * step, steps),
-      row: from.row + nearest(up * step, steps),
+      column: from.column + rounded_quotient(right * step, steps),
+      row: from.row + rounded_quotient(up * step, steps),
     })
   }
 
@@ -53,14 +54,15 @@ pub spec fn has_no_gaps(cells: [Cell]) -> Bool {
   }
 }
 
-fn nearest(numerator: Int, denominator: Int) -> Int {
+// A half is rounded up.
+fn rounded_quotient(numerator: Int, denominator: Int) -> Int {
   (2 * numerator + denominator).floor_div(2 * denominator)
 }
 
-proof fn nearest_moves_by_one(before: Int, after: Int, steps: Int) {
+proof fn quotient_moves_by_one(before: Int, after: Int, steps: Int) {
   require 0 < steps <= max_coordinate, (after - before).abs() <= steps
   require before.abs() <= max_coordinate * steps, after.abs() <= max_coordinate * steps
-  claim (nearest(after, steps) - nearest(before, steps)).abs() <= 1
+  claim (rounded_quotient(after, steps) - rounded_quotient(before, steps)).abs() <= 1
 }
 
 // The straight distance between two cells as it's drawn, in rows.
@@ -69,16 +71,7 @@ pub fn rows_between(from: Cell, to: Cell) -> F64 {
   (across * across + up * up).sqrt()
 }
 
-// The same in thousandths of a row, rounded up. That's for comparing, and too coarse for a length.
-pub fn span(from: Cell, to: Cell) -> Int {
-  across = (to.column - from.column) * 500
-  up = (to.row - from.row) * 1000
-  square = across * across + up * up
-  root = square.isqrt()
-  if root * root < square { root + 1 } else { root }
-}
-
-expect span(Cell { column: 0, row: 0 }, Cell { column: 6, row: 4 }) == 5000
+expect rows_between(Cell { column: 0, row: 0 }, Cell { column: 6, row: 4 }) == 5
 
 test "a line has no gaps" (from: Cell, to: Cell) {
   cells = cells_between(from, to)

@@ -53,9 +53,9 @@ pub fn to_millimeters(meters: Meters) -> Int { meters.units * 100 }
 pub fn from_micrometers(micrometers: Int) -> Int { (micrometers - 10).ceil_div(1000) }
 
 // The same for a length in millimeters.
-pub fn whole_millimeters(exact: F64) -> Int { from_micrometers(nearest(1000 * exact)) }
+pub fn whole_millimeters(exact: F64) -> Int { from_micrometers(rounded(1000 * exact)) }
 
-pub fn nearest(length: F64) -> Int {
+pub fn rounded(length: F64) -> Int {
   length.round().to_int() else panic("the grid and its lengths are bounded")
 }
 

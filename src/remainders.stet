@@ -21,14 +21,15 @@ pub fn Remainders.new(sketch: Topo) -> Remainders {
     + climbs.filter(climb => climb.to.row <= climb.from.row)
   var down = Links(), up = Links()
   for way in ways_down {
-    (from, to, length) = (way.from, place(way.to), to_millimeters(way.meters))
+    (from, to, length) = (way.from, with_ground_merged(way.to), to_millimeters(way.meters))
     down.get_or_insert(from, []).push((to, length))
     up.get_or_insert(to, []).push((from, length))
   }
 
   var by_landing = Map<Cell, Map<Cell, Int>>()
   for rappel in sketch.rappels {
-    by_landing.get_or_insert(place(rappel.to), Map())[rappel.from] = to_millimeters(rappel.meters)
+    by_landing.get_or_insert(with_ground_merged(rappel.to), Map())[rappel.from] =
+      to_millimeters(rappel.meters)
   }
 
   // The rest is taken off the upper ends first, and then off the lower ones.
@@ -41,7 +42,7 @@ pub fn Remainders.new(sketch: Topo) -> Remainders {
 }
 
 // The ground is level, so all of it is one place.
-fn place(cell: Cell) -> Cell {
+fn with_ground_merged(cell: Cell) -> Cell {
   if cell.is_ground() { Cell { column: 0, row: 0 } } else { cell }
 }
 
@@ -72,7 +73,7 @@ fn has_more(first: (Int, Cell), second: (Int, Cell)) -> Bool { first.0 > second.
 
 // In millimeters. It's 0 if no measured rappel has any left for the way down from one to the other.
 pub fn Remainders.between(self, from: Cell, to: Cell) -> Int {
-  @least.get(place(from))?.get(place(to)) else 0
+  @least.get(with_ground_merged(from))?.get(with_ground_merged(to)) else 0
 }
 
 // The same for a stretch of the route. A way down goes back along it, or on if it climbs down.

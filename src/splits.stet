@@ -16,11 +16,11 @@ pub data Split {
   // In millimeters.
   heights: List<F64>,
   // Whether the row is in a measured part, of a rappel that runs along the route.
-  is_pitched: List<Bool>,
+  is_measured_on_route: List<Bool>,
 }
 
 // A measured rappel, or a measured climb that isn't level.
-data Known {
+data MeasuredDrop {
   ends: [Cell; 2],
   window: Window,
   millimeters: F64,
@@ -29,11 +29,11 @@ data Known {
   is_by_route: Bool,
 }
 
-fn Known.rows(self) -> Size { @window.high - @window.low }
+fn MeasuredDrop.rows(self) -> Size { @window.high - @window.low }
 
 // Whether a measurement is of a shorter stretch of the same way down, and not of one elsewhere on
 // the face. Climbs don't overlap, so one never takes in another.
-fn Known.takes_in(self, other: Known) -> Bool {
+fn MeasuredDrop.takes_in(self, other: MeasuredDrop) -> Bool {
   @window.low <= other.window.low
     and other.window.high <= @window.high
     and other.rows() < @rows()
@@ -42,7 +42,7 @@ fn Known.takes_in(self, other: Known) -> Bool {
 }
 
 // Whether both are rappels in one vertical line, so that their difference is exact.
-fn Known.is_plumb_with(self, other: Known) -> Bool {
+fn MeasuredDrop.is_plumb_with(self, other: MeasuredDrop) -> Bool {
   @is_rappel
     and other.is_rappel
     and other.ends.all(end => end.column == @window.left and end.column == @window.right)
@@ -52,7 +52,7 @@ pub fn split_rappels(sketch: Topo) -> List<Split> {
   if sketch.rappels.is_empty() { return [] }
 
   // Each is shared out before any that takes it in.
-  all = known_lengths(sketch).sorted_by(known => known.rows())
+  all = measured_drops(sketch).sorted_by(drop => drop.rows())
   var shares = List<List<F64>>(), splits = List<Split>()
   for whole in all {
     parts = parts_of(whole, all[..shares.size])
@@ -64,7 +64,8 @@ pub fn split_rappels(sketch: Topo) -> List<Split> {
         from,
         to,
         heights: shared.map(share => share * steepness),
-        is_pitched: whole.rows_in(parts.chosen, all).map(is_part => is_part and whole.is_by_route),
+        is_measured_on_route: whole.rows_in(parts.chosen, all)
+          .map(is_part => is_part and whole.is_by_route),
       })
     }
 
@@ -74,7 +75,7 @@ pub fn split_rappels(sketch: Topo) -> List<Split> {
   splits
 }
 
-fn known_lengths(sketch: Topo) -> List<Known> {
+fn measured_drops(sketch: Topo) -> List<MeasuredDrop> {
   positions = sketch.positions()
   waypoints = sketch.route + sketch.stances.filter(stance => positions.has(stance)).keys()
   rappels = sketch.rappels.map(rappel => {
@@ -82,15 +83,15 @@ fn known_lengths(sketch: Topo) -> List<Known> {
     is_by_route = positions.has(rappel.from)
       or positions.has(rappel.to)
       or waypoints.any(cell => window.has(cell))
-    Known(rappel, is_rappel: true, is_by_route: is_by_route)
+    MeasuredDrop(rappel, is_rappel: true, is_by_route: is_by_route)
   })
 
   climbs = sketch.unrappelled_climbs().filter(climb => climb.from.row != climb.to.row)
-  rappels + climbs.map(climb => Known(climb, is_rappel: false, is_by_route: true))
+  rappels + climbs.map(climb => MeasuredDrop(climb, is_rappel: false, is_by_route: true))
 }
 
-fn Known.new(measured: Measurement, is_rappel: Bool, is_by_route: Bool) -> Known {
-  Known {
+fn MeasuredDrop.new(measured: Measurement, is_rappel: Bool, is_by_route: Bool) -> MeasuredDrop {
+  MeasuredDrop {
     ends: [measured.from, measured.to],
     window: Window(measured.from, measured.to),
     millimeters: F64(to_millimeters(measured.meters)),
@@ -103,10 +104,10 @@ fn Known.new(measured: Measurement, is_rappel: Bool, is_by_route: Bool) -> Known
 // they're all rappels in its own vertical line, and that none was left out for a partial overlap.
 data Parts { chosen: List<Size>, is_exact: Bool }
 
-fn parts_of(whole: Known, shorter: [Known]) -> Parts {
+fn parts_of(whole: MeasuredDrop, shorter: [MeasuredDrop]) -> Parts {
   var inside = List<Size>()
-  for i, known in shorter {
-    if whole.takes_in(known) { inside.push(i) }
+  for i, drop in shorter {
+    if whole.takes_in(drop) { inside.push(i) }
   }
 
   best = best_cover(whole, inside, shorter)
@@ -125,16 +126,16 @@ fn parts_of(whole: Known, shorter: [Known]) -> Parts {
 }
 
 // For each of its rows, whether one of these parts has it.
-fn Known.rows_in(self, parts: [Size], all: [Known]) -> List<Bool> {
+fn MeasuredDrop.rows_in(self, parts: [Size], all: [MeasuredDrop]) -> List<Bool> {
   var rows = List.filled(@rows(), false)
   for i in parts { rows[@first_row(all[i])..@end_row(all[i])].fill(true) }
   rows
 }
 
 // Where a part starts and ends among these rows.
-fn Known.first_row(self, part: Known) -> Size { part.window.low - @window.low }
+fn MeasuredDrop.first_row(self, part: MeasuredDrop) -> Size { part.window.low - @window.low }
 
-fn Known.end_row(self, part: Known) -> Size { part.window.high - @window.low }
+fn MeasuredDrop.end_row(self, part: MeasuredDrop) -> Size { part.window.high - @window.low }
 
 // Measurements that don't overlap, by the highest of them.
 data Cover { rows: Int, plumb_rows: Int, millimeters: F64, last: Size? }
@@ -142,7 +143,7 @@ data Cover { rows: Int, plumb_rows: Int, millimeters: F64, last: Size? }
 fn Cover.rank(self) -> (Int, Int, F64) { (@rows, @plumb_rows, -@millimeters) }
 
 // The choice that has the most rows, then the most by rappels in the same line, then is shortest.
-fn best_cover(whole: Known, inside: [Size], all: [Known]) -> List<Size> {
+fn best_cover(whole: MeasuredDrop, inside: [Size], all: [MeasuredDrop]) -> List<Size> {
   var ending_at = List.filled(whole.rows() + 1, List<Size>())
   for i in inside { ending_at[whole.end_row(all[i])].push(i) }
 
@@ -175,7 +176,12 @@ fn best_cover(whole: Known, inside: [Size], all: [Known]) -> List<Size> {
 }
 
 // The millimeters for each row. `shares` has the same for each of the parts.
-fn share_out(whole: Known, parts: Parts, all: [Known], shares: [List<F64>]) -> List<F64> {
+fn share_out(
+  whole: MeasuredDrop,
+  parts: Parts,
+  all: [MeasuredDrop],
+  shares: [List<F64>],
+) -> List<F64> {
   measured = parts.chosen.sum(i => all[i].millimeters)
   var rows_left = parts.chosen.sum(i => all[i].rows())
   open_rows = F64(whole.rows() - rows_left)

@@ -10,10 +10,10 @@ part proofs/survey
 import ./disputes { Disputes }
 import ./extent { Extent, Trace }
 import ./grid { Cell, Coordinate, cells_between, max_coordinate, rows_between }
-import ./lengths { Length, Meters, from_micrometers, nearest, to_millimeters, whole_millimeters }
+import ./lengths { Length, Meters, from_micrometers, rounded, to_millimeters, whole_millimeters }
 import ./remainders { Remainders }
 import ./splits { Split, split_rappels }
-import ./topo { Measurement, Topo, are_apart, place }
+import ./topo { Measurement, Topo, are_apart, position_of }
 import ./totals { running_totals, total_at }
 
 // The heights and distances here are in millimeters. A row's share of a length isn't rounded, since
@@ -37,9 +37,8 @@ pub type Survey {
 // so the way between two cells of a run is all measured. `distance` is in micrometers.
 data Waypoint { distance: Int, run: Size? }
 
-// From one cell of the route to the next. `span` is its length in rows, and `row` is the lower
-// cell's.
-data Step { span: F64, row: Coordinate, is_level: Bool }
+// From one cell of the route to the next. `row` is the lower cell's.
+data Step { drawn_rows: F64, row: Coordinate, is_level: Bool }
 
 // A measured climb, by the steps that it covers.
 data Stretch { first: Size, end: Size, micrometers: Int }
@@ -52,8 +51,8 @@ pub spec fn was_climbed(
   climbs: [Measurement],
   positions: Map<Cell, Size>,
 ) -> Bool {
-  low = min(place(from, positions), place(to, positions))
-  high = max(place(from, positions), place(to, positions))
+  low = min(position_of(from, positions), position_of(to, positions))
+  high = max(position_of(from, positions), position_of(to, positions))
   positions.has(from)
     and positions.has(to)
     and is_all_measured(low, high, climbs, positions)
@@ -68,7 +67,7 @@ pub spec fn is_all_measured(
 ) -> Bool {
   every step in low..high {
     any climb in climbs {
-      low <= place(climb.from, positions) <= step < place(climb.to, positions) <= high
+      low <= position_of(climb.from, positions) <= step < position_of(climb.to, positions) <= high
     }
   }
 }
@@ -79,7 +78,7 @@ pub spec fn was_rappelled(from: Cell, to: Cell, meters: Meters, rappels: [Measur
   }
 }
 
-// The total of the measured climbs between two places in the route's path, in tenths of a meter.
+// The total of the measured climbs between two positions in the route's path, in tenths of a meter.
 pub spec fn climbed_between(
   low: Int,
   high: Int,
@@ -87,7 +86,8 @@ pub spec fn climbed_between(
   positions: Map<Cell, Size>,
 ) -> Int {
   climbs.sum(
-    climb => if low <= place(climb.from, positions) and place(climb.to, positions) <= high {
+    climb => if low <= position_of(climb.from, positions)
+        and position_of(climb.to, positions) <= high {
       climb.meters.units
     } else {
       0
@@ -211,10 +211,10 @@ fn steps_along(route: [Cell]) -> List<Step> {
   var steps = List<Step>()
   for bend in 1..route.size {
     cells = cells_between(route[bend - 1], route[bend])
-    step_span = rows_between(route[bend - 1], route[bend]) / F64(cells.size - 1)
+    drawn_rows = rows_between(route[bend - 1], route[bend]) / F64(cells.size - 1)
     for i in 1..cells.size {
       (from, to) = (cells[i - 1].row, cells[i].row)
-      steps.push(Step { span: step_span, row: min(from, to), is_level: from == to })
+      steps.push(Step { drawn_rows, row: min(from, to), is_level: from == to })
     }
   }
 
@@ -237,7 +237,7 @@ fn rows_by_climbs(steps: [Step], stretches: [Stretch]) -> List<F64> {
   var rows = List.filled(max_coordinate + 1, 0.0)
   for stretch in stretches {
     covered = steps[stretch.first..stretch.end]
-    height = F64(stretch.micrometers / 1000) / covered.sum(step => step.span)
+    height = F64(stretch.micrometers / 1000) / covered.sum(step => step.drawn_rows)
     for step in covered {
       if not step.is_level { rows[step.row] = max(rows[step.row], height) }
     }
@@ -261,7 +261,7 @@ fn waypoints_along(steps: [Step], stretches: [Stretch], rows: [F64]) -> List<Way
     }
   }
 
-  var step_lengths = rounded_steps(steps.map(step => 1000 * step.span * rows[step.row]))
+  var step_lengths = rounded_steps(steps.map(step => 1000 * step.drawn_rows * rows[step.row]))
   var runs = List<Size?>.filled(steps.size + 1, none)
   in_order = stretches.sorted_by(other => other.first)
   for done, stretch in in_order {
@@ -307,8 +307,8 @@ fn waypoints_along(steps: [Step], stretches: [Stretch], rows: [F64]) -> List<Way
 fn share_among(steps: [Step], total: Int) -> List<Size> {
   claim result.size == steps.size and result.sum() == total
 
-  per_row = F64(total) / steps.sum(step => step.span)
-  var shares = rounded_steps(steps[1..].map(step => step.span * per_row))
+  per_row = F64(total) / steps.sum(step => step.drawn_rows)
+  var shares = rounded_steps(steps[1..].map(step => step.drawn_rows * per_row))
   shares.insert(0, total - shares.sum())
   shares
 }
@@ -317,7 +317,7 @@ fn share_among(steps: [Step], total: Int) -> List<Size> {
 fn rounded_steps(lengths: [F64]) -> List<Size> {
   claim result.size == lengths.size
 
-  totals = running_totals(lengths).map(nearest)
+  totals = running_totals(lengths).map(rounded)
   List.filled_by(lengths.size, i => Size(totals[i + 1] - totals[i]))
 }
 
@@ -365,7 +365,7 @@ pub fn Survey.rappel(self, from: Cell, to: Cell) -> Length? {
   if is_disputed and sketched > millimeters { return Length.estimated(sketched) }
 
   // A measured rappel that takes it in adds only what the measured lengths fall short by.
-  least = max(left, nearest(@rappelled.height_between(from, to)))
+  least = max(left, rounded(@rappelled.height_between(from, to)))
   if least > millimeters { return Length.estimated(least) }
 
   // Beside the route's start, only the sketch says that the ground is no lower.
@@ -409,5 +409,5 @@ pub fn Survey.steps_on_foot(self, cells: [Cell]) -> List<F64> {
 pub fn Survey.walk(self, from: Cell, to: Cell, steps: F64) -> Length {
   claim result.is_estimate
 
-  Length.estimated(max(nearest(steps), @extent.between(from, to)))
+  Length.estimated(max(rounded(steps), @extent.between(from, to)))
 }

@@ -190,7 +190,7 @@ fn measured_climb(from: Cell, to: Cell, sketch: Topo, survey: Survey) -> Meters?
 // Whether a rappel down a measured climb has just what a measured rappel around it leaves for it.
 // Where the measured lengths don't join, that's the share of its rows.
 fn has_shortfall(length: Length, from: Cell, to: Cell, sketch: Topo, survey: Survey) -> Bool {
-  share = nearest(Extent(0, [], split_rappels(sketch)).height_between(from, to))
+  share = rounded(Extent(0, [], split_rappels(sketch)).height_between(from, to))
   left = max(to_millimeters(remainder(from, to, sketch.rappels, ways_down(sketch))), share)
   measured_climb(from, to, sketch, survey) is some(climbed)
     and left > to_millimeters(climbed)

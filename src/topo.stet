@@ -1,6 +1,7 @@
 // What the user has drawn and entered, and the ways to change it.
+import arrays
 import json { Json }
-import ./grid { Cell, cells_between, span }
+import ./grid { Cell, cells_between, rows_between }
 import ./lengths { Distance }
 import ./ropes { Gear }
 
@@ -118,17 +119,20 @@ pub spec fn are_apart(climbs: [Measurement], positions: Map<Cell, Size>) -> Bool
   (every climb in climbs {
     positions.has(climb.from)
       and positions.has(climb.to)
-      and place(climb.from, positions) < place(climb.to, positions)
+      and position_of(climb.from, positions) < position_of(climb.to, positions)
   })
     and every j in 0..climbs.size {
       every i in 0..j {
-        place(climbs[i].to, positions) <= place(climbs[j].from, positions)
-          or place(climbs[j].to, positions) <= place(climbs[i].from, positions)
+        position_of(climbs[i].to, positions) <= position_of(climbs[j].from, positions)
+          or position_of(climbs[j].to, positions) <= position_of(climbs[i].from, positions)
       }
     }
 }
 
-pub spec fn place(cell: Cell, positions: Map<Cell, Size>) -> Int { positions.get(cell) else 0 }
+// Where a cell of the route is in its path.
+pub spec fn position_of(cell: Cell, positions: Map<Cell, Size>) -> Int {
+  positions.get(cell) else 0
+}
 
 pub spec fn has_no_repeats(cells: [Cell]) -> Bool {
   every j in 0..cells.size {
@@ -176,14 +180,21 @@ pub fn Topo.extend_route(edit self, cell: Cell) {
 
 // Adds a bend at this cell, to the leg that it makes the smallest detour from.
 pub fn Topo.bend_route(edit self, cell: Cell) {
-  var detours = List<Int>()
-  for i in 1..@route.size {
-    (from, to) = (@route[i - 1], @route[i])
-    detours.push(span(from, cell) + span(cell, to) - span(from, to))
-  }
+  var detours = List<F64>()
+  for i in 1..@route.size { detours.push(detour(@route[i - 1], cell, @route[i])) }
 
-  leg = detours.find_min_by(detour => detour) else fail Problem.no_route
+  leg = detours.find_min_by(extra => extra) else fail Problem.no_route
   @route.insert(leg + 1, cell)
+}
+
+// How much longer a leg is drawn if it passes through this bend. Each line is rounded up to whole
+// thousandths of a row, so that a float's last digit doesn't settle a tie.
+fn detour(from: Cell, bend: Cell, to: Cell) -> F64 {
+  [first, second, direct] = arrays.map(
+    [(from, bend), (bend, to), (from, to)],
+    ((start, end)) => (1000 * rows_between(start, end)).ceil(),
+  )
+  first + second - direct
 }
 
 // Removes the uppermost thing at this cell: its marks, a bend, or a line of rock.
@@ -266,7 +277,7 @@ fn Topo.fitting_climbs(self) -> List<Measurement> {
     invariant are_apart(fitting, positions)
     invariant fitting.size < done or fitting == @climbs[..done]
     invariant every kept in fitting {
-      every step in place(kept.from, positions)..place(kept.to, positions) {
+      every step in position_of(kept.from, positions)..position_of(kept.to, positions) {
         is_covered.get(step) == true
       }
     }

@@ -127,8 +127,8 @@ spec fn are_made_from(
   positions: Map<Cell, Size>,
 ) -> Bool {
   stretches.size == climbs.size and every i in 0..climbs.size {
-    stretches[i].first == place(climbs[i].from, positions)
-      and stretches[i].end == place(climbs[i].to, positions)
+    stretches[i].first == position_of(climbs[i].from, positions)
+      and stretches[i].end == position_of(climbs[i].to, positions)
       and stretches[i].micrometers == 100_000 * climbs[i].meters.units
   }
 }
