@@ -228,19 +228,9 @@ pub spec fn keeps_to_ledges(way: Way, ledges: Ledges) -> Bool {
 
 pub fn descent(sketch: Topo, survey: Survey, ledges: Ledges, ropes: Ropes) -> Way {
   // Nobody is left hanging.
-  claim if result is :found(legs) {
-    is_unbroken(legs)
-      and legs[0].from == sketch.route[sketch.route.size - 1]
-      and legs[legs.size - 1].to.row == 0
-  }
+  claim if result is :found(legs) { is_descent(legs, sketch, survey, ledges, ropes) }
 
-  claim every leg in result.rappels() {
-    sketch.anchors.has(leg.from)
-      and leg.to.row < leg.from.row
-      and survey.rappel(leg.from, leg.to) == leg.length
-      and ropes.can_rappel(leg.length.meters)
-  }
-
+  // Nobody is sent on foot off the ledges, or across a gap.
   claim keeps_to_ledges(result, ledges)
 
   // Nobody slides off the end of a single rope.
@@ -251,7 +241,6 @@ pub fn descent(sketch: Topo, survey: Survey, ledges: Ledges, ropes: Ropes) -> Wa
   }
 
   // If there's a way down, by any of the anchors and ledges, one is found.
-  claim if result is :found(legs) { is_descent(legs, sketch, survey, ledges, ropes) }
   claim if ledges.may_end_at(sketch.anchors) and result is not :found(_) {
     every legs: List<Leg> { not is_descent(legs, sketch, survey, ledges, ropes) }
   }
