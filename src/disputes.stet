@@ -2,8 +2,10 @@
 //
 // A measured rappel casts none on a shorter measured stretch that it takes in. What it adds to that
 // is in src/remainders.stet.
-import ./grid { Cell, max_coordinate }
+import ./grid { Cell, Coordinate, max_coordinate }
+import ./heights { Heights }
 import ./lengths { whole_millimeters }
+import ./route { Climb }
 import ./splits { Split }
 
 // Each list has, for a landing's row, the highest row that a rappel to it can start from without
@@ -15,18 +17,18 @@ pub type Disputes {
   below_passed: List<Int>,
 }
 
-// `by_climbs` has the height of each row by the measured climbs.
-pub fn Disputes.new(splits: [Split], by_climbs: [F64]) -> Disputes {
+pub fn Disputes.new(splits: [Split], climbs: [Climb]) -> Disputes {
+  by_climbs = Heights(0, climbs, [], :along_route)
   Disputes {
     below_taller: highest_starts(
       splits,
-      (row, height) => whole_millimeters(height) > whole_millimeters(by_climbs[row]),
+      (row, height) => whole_millimeters(height) > whole_millimeters(by_climbs.of_row(row)),
     ),
     below_passed: highest_starts(splits, (_, _) => true),
   }
 }
 
-fn highest_starts(splits: [Split], counts: fn(Int, F64) -> Bool) -> List<Int> {
+fn highest_starts(splits: [Split], counts: fn(Coordinate, F64) -> Bool) -> List<Int> {
   var starts = List<Int>.filled(max_coordinate + 1, max_coordinate)
   for split in splits {
     (low, high) = (split.to.row, split.from.row)

@@ -2,46 +2,40 @@
 //
 // Taller rows aren't enough for that. A traverse crosses no row, and only a part of a slanting
 // length is height, so this also keeps the width that the sketch leaves out.
-import ./grid { Cell, max_coordinate, rows_between }
+import ./grid { Cell }
+import ./heights { Heights, Ruler }
 import ./lengths { rounded }
+import ./route { Climb }
 import ./splits { Split }
-import ./totals { running_totals }
 import ./widths { NarrowLine, Widths }
 
-// A length that was measured along straight lines, from each of these cells to the next.
-pub data Trace { corners: List<Cell>, millimeters: Int }
-
-// Everything is in millimeters, and `heights` is a running total.
+// Everything is in millimeters.
 pub type Extent {
   column_width: F64,
-  heights: List<F64>,
+  heights: Heights,
   missing: Widths,
   missing_from_traverses: Widths,
 }
 
 // `scale` is how tall a row is where nothing shows it to be taller.
-pub fn Extent.new(scale: Int, traces: [Trace], rappels: [Split] = []) -> Extent {
+pub fn Extent.new(scale: Int, climbs: [Climb], rappels: [Split] = []) -> Extent {
   column_width = F64(scale) / 2
-  var rows = List.filled(max_coordinate, F64(scale))
   var narrow = List<NarrowLine>()
-  for trace in traces {
-    legs = List.filled_by(trace.corners.size - 1, i => (trace.corners[i], trace.corners[i + 1]))
-    height = F64(trace.millimeters) / legs.sum(((from, to)) => rows_between(from, to))
-    for (from, to) in legs {
-      for row in min(from.row, to.row)..max(from.row, to.row) { rows[row] = max(rows[row], height) }
-      widths = List.filled((to.column - from.column).abs(), height / 2)
+  for climb in climbs {
+    width = Ruler.cell_to_cell.row_height(climb) / 2
+    for (from, to) in climb.legs() {
+      widths = List.filled((to.column - from.column).abs(), width)
       narrow.push(narrow_line(from, to, widths, column_width))
     }
   }
 
   for rappel in rappels {
-    rappel.raise(edit rows)
     narrow.push(narrow_line(rappel.from, rappel.to, rappel.column_widths(), column_width))
   }
 
   Extent {
     column_width,
-    heights: running_totals(rows),
+    heights: Heights(scale, climbs, rappels, :cell_to_cell),
     missing: Widths(narrow),
     missing_from_traverses: Widths(narrow.filter(line => line.is_level())),
   }
@@ -66,9 +60,7 @@ pub fn Extent.steep_between(self, from: Cell, to: Cell) -> Int? {
 
 fn diagonal(up: F64, across: F64) -> Int { rounded((up * up + across * across).sqrt()) }
 
-pub fn Extent.height_between(self, from: Cell, to: Cell) -> F64 {
-  (@heights[to.row] - @heights[from.row]).abs()
-}
+pub fn Extent.height_between(self, from: Cell, to: Cell) -> F64 { @heights.between(from, to) }
 
 fn Extent.width_between(self, from: Cell, to: Cell) -> F64 {
   @drawn_width(from, to) + @missing.between(from, to)

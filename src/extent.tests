@@ -1,5 +1,10 @@
 import ./samples { at }
 
+// An extent goes by a climb's corners, and not by its steps.
+fn climbed(take corners: List<Cell>, millimeters: Int) -> Climb {
+  Climb { first: 0, end: 0, drawn_rows: 0.0, corners, millimeters }
+}
+
 test "with nothing measured, it's the distance that's drawn" {
   expect Extent(2000, []).between(at(0, 0), at(6, 4)) == 10_000
 }
@@ -12,19 +17,19 @@ test "a straight measurement is kept exactly, anywhere on the grid" (
   millimeters: Millimeters,
 ) {
   if from == to { return }
-  expect Extent(0, [Trace { corners: [from, to], millimeters }]).between(from, to) == millimeters
+  expect Extent(0, [climbed([from, to], millimeters)]).between(from, to) == millimeters
 }
 
 test "a bent measurement is shared between height and width" {
   // It's drawn as 8 m up and 6 m across, and is five times that.
-  extent = Extent(2000, [Trace { corners: [at(0, 0), at(0, 4), at(6, 4)], millimeters: 70_000 }])
+  extent = Extent(2000, [climbed([at(0, 0), at(0, 4), at(6, 4)], 70_000)])
   expect extent.between(at(6, 4), at(0, 0)) == 50_000
 }
 
 test "two traverses add up if one carries on from the other, and not if it comes back" {
-  there = Trace { corners: [at(0, 1), at(2, 1)], millimeters: 30_000 }
-  onward = Trace { corners: [at(2, 2), at(4, 2)], millimeters: 10_000 }
-  back = Trace { corners: [at(2, 2), at(0, 2)], millimeters: 10_000 }
+  there = climbed([at(0, 1), at(2, 1)], 30_000)
+  onward = climbed([at(2, 2), at(4, 2)], 10_000)
+  back = climbed([at(2, 2), at(0, 2)], 10_000)
   expect Extent(0, [there, onward]).between(at(0, 1), at(4, 2)) == 40_000
   expect Extent(0, [there, back]).between(at(0, 1), at(4, 2)) == 30_000
 }
@@ -35,8 +40,8 @@ data Stroke { from: (Near, Near), to: (Near, Near), millimeters: Millimeters }
 
 // Whether more than a point of a line is in the rows and the columns between two cells. This tries
 // a point between each two places where the line meets a row or a column.
-fn passes_between(trace: Trace, a: Cell, b: Cell) -> Bool {
-  (from, to) = (trace.corners[0], trace.corners[1])
+fn passes_between(climb: Climb, a: Cell, b: Cell) -> Bool {
+  (from, to) = (climb.corners[0], climb.corners[1])
   (across, up) = (to.column - from.column, to.row - from.row)
   parts = 2 * max(across.abs(), 1) * max(up.abs(), 1)
   for part in 1..parts by 2 {
@@ -53,14 +58,18 @@ fn passes_between(trace: Trace, a: Cell, b: Cell) -> Bool {
 test "the width between two cells comes from the lines that pass between them, and no others" (
   strokes: [Stroke; 6],
 ) {
-  traces = strokes.filter(stroke => stroke.from != stroke.to).map(stroke => Trace {
-    corners: [at(stroke.from.0, stroke.from.1), at(stroke.to.0, stroke.to.1)],
-    millimeters: stroke.millimeters,
-  })
+  climbs = strokes
+    .filter(stroke => stroke.from != stroke.to)
+    .map(
+      stroke => climbed(
+        [at(stroke.from.0, stroke.from.1), at(stroke.to.0, stroke.to.1)],
+        stroke.millimeters,
+      )
+    )
 
-  extent = Extent(2000, traces)
+  extent = Extent(2000, climbs)
   for (from, to) in [(at(2, 6), at(5, 2)), (at(4, 8), at(3, 5)), (at(0, 4), at(7, 3))] {
-    crossed = Extent(2000, traces.filter(trace => passes_between(trace, from, to)))
+    crossed = Extent(2000, climbs.filter(climb => passes_between(climb, from, to)))
     expect (extent.width_between(from, to) - crossed.width_between(from, to)).abs() < 0.001
   }
 }

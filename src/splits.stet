@@ -19,7 +19,8 @@ pub data Split {
   is_measured_on_route: List<Bool>,
 }
 
-// A measured rappel, or a measured climb that isn't level.
+// A measured rappel, or a measured climb that isn't level, by its two ends alone. Either can be a
+// part of the other here, and a rappel has none of the steps and corners of a `route.Climb`.
 data MeasuredDrop {
   ends: [Cell; 2],
   window: Window,
@@ -211,11 +212,6 @@ fn share_out(
   }
 
   shared
-}
-
-// Makes each row of the grid at least as tall as this rappel shows it to be.
-pub fn Split.raise(self, edit rows: [F64]) {
-  for i, height in @heights { rows[@to.row + i] = max(rows[@to.row + i], height) }
 }
 
 // How wide each of its columns is, from the left. That's half the height of the rows beside it.

@@ -1,28 +1,23 @@
 // Works out how long each climb and each rappel is, from the measurements and the sketch.
-//
-// Topos are seldom to scale. Where a measurement shows that some rows are drawn too short, they're
-// taken to be taller in every estimate that crosses them. Otherwise, the sketch could offer one
-// short rappel past two long pitches that were measured. Rows are never taken to be shorter.
-// A measurement that goes sideways adds its width too, to the estimates that take it in. Where it's
-// level, that's all that it adds.
 part proofs/survey
 
 import ./disputes { Disputes }
-import ./extent { Extent, Trace }
-import ./grid { Cell, Coordinate, cells_between, max_coordinate, rows_between }
+import ./extent { Extent }
+import ./grid { Cell, rows_between }
+import ./heights { Heights }
 import ./lengths { Length, Meters, from_micrometers, rounded, to_millimeters, whole_millimeters }
 import ./remainders { Remainders }
-import ./splits { Split, split_rappels }
+import ./route { Climb, Route, Step }
+import ./splits { split_rappels }
 import ./topo { Measurement, Topo, are_apart, position_of }
-import ./totals { running_totals, total_at }
+import ./totals { running_totals }
 
-// The heights and distances here are in millimeters. A row's share of a length isn't rounded, since
-// that would add up from row to row.
+// The heights and distances here are in millimeters.
 pub type Survey {
   // How tall a row is drawn, which is the width of two columns.
   scale: Int,
-  // For each row, how far it is above the ground.
-  heights: List<F64>,
+  // The rows by the route's ruler. `extent` has them by the other.
+  heights: Heights,
   disputes: Disputes,
   // The straight distances: by the sketch and every measurement, and by the measured rappels alone.
   extent: Extent,
@@ -36,12 +31,6 @@ pub type Survey {
 // A cell of the route. The ends of measurements that follow each other with no gap share a `run`,
 // so the way between two cells of a run is all measured. `distance` is in micrometers.
 data Waypoint { distance: Int, run: Size? }
-
-// From one cell of the route to the next. `row` is the lower cell's.
-data Step { drawn_rows: F64, row: Coordinate, is_level: Bool }
-
-// A measured climb, by the steps that it covers.
-data Stretch { first: Size, end: Size, micrometers: Int }
 
 // Whether the route between these cells was all measured, in climbs that add up to this length.
 pub spec fn was_climbed(
@@ -153,23 +142,10 @@ pub fn Survey.new(sketch: Topo) -> Survey {
     }
   }
 
-  steps = steps_along(sketch.route)
-  positions = sketch.positions()
-  stretches = sketch.climbs.map(climb => Stretch {
-    first: positions[climb.from],
-    end: positions[climb.to],
-    micrometers: 1000 * to_millimeters(climb.meters),
-  })
-
-  by_climbs = rows_by_climbs(steps, stretches)
-  splits = split_rappels(sketch)
-  by_rappels = rows_by_rappels(splits)
-  rows = List.filled_by(
-    by_climbs.size,
-    row => max(F64(to_millimeters(sketch.scale)), max(by_climbs[row], by_rappels[row])),
-  )
-
-  along = waypoints_along(steps, stretches, rows)
+  (scale, route, splits) = (to_millimeters(sketch.scale), Route(sketch), split_rappels(sketch))
+  (positions, stretches) = (route.positions, route.climbs)
+  heights = Heights(scale, route.climbs, splits, :along_route)
+  along = waypoints_along(route.steps, stretches, heights)
   prove if are_apart(sketch.climbs, positions) { are_disjoint(stretches) }
   prove every j in 0..along.size {
     every i in 0..=j {
@@ -182,10 +158,10 @@ pub fn Survey.new(sketch: Topo) -> Survey {
   }
 
   Survey {
-    scale: to_millimeters(sketch.scale),
-    heights: running_totals(rows),
-    disputes: Disputes(splits, by_climbs),
-    extent: Extent(to_millimeters(sketch.scale), climb_traces(sketch, stretches), splits),
+    scale,
+    heights,
+    disputes: Disputes(splits, route.climbs),
+    extent: Extent(scale, route.climbs, splits),
     rappelled: Extent(0, [], splits),
     remainders: Remainders(sketch),
     start: sketch.route.first(),
@@ -207,53 +183,7 @@ fn by_cell(along: [Waypoint], positions: Map<Cell, Size>) -> Map<Cell, Waypoint>
   waypoints
 }
 
-fn steps_along(route: [Cell]) -> List<Step> {
-  var steps = List<Step>()
-  for bend in 1..route.size {
-    cells = cells_between(route[bend - 1], route[bend])
-    drawn_rows = rows_between(route[bend - 1], route[bend]) / F64(cells.size - 1)
-    for i in 1..cells.size {
-      (from, to) = (cells[i - 1].row, cells[i].row)
-      steps.push(Step { drawn_rows, row: min(from, to), is_level: from == to })
-    }
-  }
-
-  steps
-}
-
-fn climb_traces(sketch: Topo, stretches: [Stretch]) -> List<Trace> {
-  (path, bends) = (sketch.path(), Set.of(sketch.route))
-  stretches.map(stretch => {
-    passed = path[stretch.first + 1..stretch.end].filter(cell => bends.has(cell))
-    Trace {
-      corners: [path[stretch.first]] + passed + [path[stretch.end]],
-      millimeters: stretch.micrometers / 1000,
-    }
-  })
-}
-
-// How tall each row has to be for the measured climbs to fit. It's 0 where none passes through.
-fn rows_by_climbs(steps: [Step], stretches: [Stretch]) -> List<F64> {
-  var rows = List.filled(max_coordinate + 1, 0.0)
-  for stretch in stretches {
-    covered = steps[stretch.first..stretch.end]
-    height = F64(stretch.micrometers / 1000) / covered.sum(step => step.drawn_rows)
-    for step in covered {
-      if not step.is_level { rows[step.row] = max(rows[step.row], height) }
-    }
-  }
-
-  rows
-}
-
-// The same for the measured rappels.
-fn rows_by_rappels(splits: [Split]) -> List<F64> {
-  var rows = List.filled(max_coordinate + 1, 0.0)
-  for split in splits { split.raise(edit rows) }
-  rows
-}
-
-fn waypoints_along(steps: [Step], stretches: [Stretch], rows: [F64]) -> List<Waypoint> {
+fn waypoints_along(steps: [Step], stretches: [Climb], heights: Heights) -> List<Waypoint> {
   claim result.size == steps.size + 1
   claim if are_disjoint(stretches) {
     every j in 0..result.size {
@@ -261,7 +191,8 @@ fn waypoints_along(steps: [Step], stretches: [Stretch], rows: [F64]) -> List<Way
     }
   }
 
-  var step_lengths = rounded_steps(steps.map(step => 1000 * step.drawn_rows * rows[step.row]))
+  var step_lengths =
+    rounded_steps(steps.map(step => 1000 * step.drawn_rows * heights.of_row(step.row)))
   var runs = List<Size?>.filled(steps.size + 1, none)
   in_order = stretches.sorted_by(other => other.first)
   for done, stretch in in_order {
@@ -272,7 +203,7 @@ fn waypoints_along(steps: [Step], stretches: [Stretch], rows: [F64]) -> List<Way
     invariant if are_disjoint(stretches) {
       every earlier in in_order[..done] {
         earlier.end <= steps.size
-          and step_lengths[earlier.first..earlier.end].sum() == earlier.micrometers
+          and step_lengths[earlier.first..earlier.end].sum() == 1000 * earlier.millimeters
       }
     }
 
@@ -280,7 +211,7 @@ fn waypoints_along(steps: [Step], stretches: [Stretch], rows: [F64]) -> List<Way
     (runs[stretch.first], runs[stretch.end]) = (run, run)
 
     // The measured length is shared among its steps, as the sketch suggests.
-    shares = share_among(steps[stretch.first..stretch.end], stretch.micrometers)
+    shares = share_among(steps[stretch.first..stretch.end], 1000 * stretch.millimeters)
     step_lengths[stretch.first..stretch.end].copy_from(shares)
   }
 
@@ -322,7 +253,7 @@ fn rounded_steps(lengths: [F64]) -> List<Size> {
 }
 
 pub fn Survey.height_of(self, cell: Cell) -> Length {
-  Length.estimated(whole_millimeters(@heights[cell.row]))
+  Length.estimated(whole_millimeters(@heights.between(cell.ground_below(), cell)))
 }
 
 // The length of the route between two cells, if they're both on it.
@@ -350,8 +281,7 @@ pub fn Survey.rappel(self, from: Cell, to: Cell) -> Length? {
   if (from.column - to.column).abs() > drop { return none }
 
   straight = try @extent.steep_between(from, to)
-  by_rows =
-    whole_millimeters(rows_between(from, to) * (@heights[from.row] - @heights[to.row]) / F64(drop))
+  by_rows = whole_millimeters(rows_between(from, to) * @heights.between(from, to) / F64(drop))
   left = @remainders.between(from, to)
   sketched = max(by_rows, max(straight, left))
   climbed = @measured_climb_to(from, to) else return Length.estimated(sketched)
@@ -382,9 +312,11 @@ fn Survey.measured_climb_to(self, anchor: Cell, landing: Cell) -> Length? {
 
 // Whether a ledge between these cells rises by no more than its width as it's drawn.
 pub fn Survey.can_walk(self, from: Cell, to: Cell) -> Bool {
-  (low, high) = (min(from.row, to.row), max(from.row, to.row))
   width = (to.column - from.column).abs() * @scale / 2
-  max(@heights[high] - @heights[low], @extent.height_between(from, to)).round() <= F64(width)
+
+  // The two rulers can differ a little, and a ledge that's too steep by either isn't walked.
+  rise = max(@heights.between(from, to), @extent.height_between(from, to))
+  rise.round() <= F64(width)
 }
 
 // The length of each step along a ledge's line, from one of its cells to the next. They aren't
@@ -395,8 +327,7 @@ pub fn Survey.steps_on_foot(self, cells: [Cell]) -> List<F64> {
 
   // As on a slanting rappel, a row that's stretched stretches the whole of the line across it.
   slant = if up == 0 { 0.0 } else { F64(up).hypot(F64(count) / 2) / F64(up.abs()) }
-  levels =
-    List.filled_by(cells.size, i => total_at(@heights, first * count + up * i, max(count, 1)))
+  levels = List.filled_by(cells.size, i => @heights.level_at(first * count + up * i, max(count, 1)))
   List.filled_by(count, i => {
     rise = (levels[i + 1] - levels[i]).abs()
     width = @extent.level_width_between(cells[i], cells[i + 1])

@@ -1,3 +1,4 @@
+import ./grid { Coordinate, cells_between, max_coordinate }
 import ./lengths { Distance }
 import ./models { leads_down, remainder, straight_climbs, takes_in, ways_down }
 import ./samples { at, ladder, random_face, random_ladder }
@@ -273,9 +274,7 @@ test "measured traverses give the lengths of a true sketch, however narrow they'
   }
 }
 
-fn Survey.row_height(self, row: Coordinate) -> Int {
-  whole_millimeters(@heights[row + 1] - @heights[row])
-}
+fn Survey.row_height(self, row: Coordinate) -> Int { whole_millimeters(@heights.of_row(row)) }
 
 // The exception is the rest of a measured rappel that takes it in.
 test "on any face, a measured climb stretches only the rows that it rises or falls through" (

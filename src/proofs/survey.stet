@@ -1,7 +1,7 @@
 // What the waypoints say about the measured climbs.
 part of survey
 
-spec fn are_disjoint(stretches: [Stretch]) -> Bool {
+spec fn are_disjoint(stretches: [Climb]) -> Bool {
   (every stretch in stretches { stretch.first < stretch.end }) and every j in 0..stretches.size {
     every i in 0..j {
       stretches[i].end <= stretches[j].first or stretches[j].end <= stretches[i].first
@@ -10,7 +10,7 @@ spec fn are_disjoint(stretches: [Stretch]) -> Bool {
 }
 
 // Whether a stretch starts or ends at this position, and they cover every step since `run`.
-spec fn is_run(run: Int, position: Int, stretches: [Stretch]) -> Bool {
+spec fn is_run(run: Int, position: Int, stretches: [Climb]) -> Bool {
   run <= position
     and (any stretch in stretches { stretch.first == position or stretch.end == position })
     and every step in run..position {
@@ -18,23 +18,23 @@ spec fn is_run(run: Int, position: Int, stretches: [Stretch]) -> Bool {
     }
 }
 
-spec fn total_between(low: Int, high: Int, stretches: [Stretch]) -> Int {
+spec fn total_between(low: Int, high: Int, stretches: [Climb]) -> Int {
   stretches.sum(stretch => if low <= stretch.first and stretch.end <= high {
-    stretch.micrometers
+    1000 * stretch.millimeters
   } else {
     0
   })
 }
 
 // Whether every step between two positions is in a stretch that lies between them.
-spec fn is_covered(low: Int, high: Int, stretches: [Stretch]) -> Bool {
+spec fn is_covered(low: Int, high: Int, stretches: [Climb]) -> Bool {
   every step in low..high {
     any stretch in stretches { low <= stretch.first <= step < stretch.end <= high }
   }
 }
 
 // Two waypoints are at least as far apart as the stretches between them, and exactly that in a run.
-spec fn agree(low: Int, high: Int, along: [Waypoint], stretches: [Stretch]) -> Bool {
+spec fn agree(low: Int, high: Int, along: [Waypoint], stretches: [Climb]) -> Bool {
   if not (0 <= low <= high < along.size) { return false }
   distance = along[high].distance - along[low].distance
   distance >= max(total_between(low, high, stretches), 0)
@@ -46,7 +46,7 @@ spec fn agree(low: Int, high: Int, along: [Waypoint], stretches: [Stretch]) -> B
 }
 
 // Each call passes the stretch that starts at `low`, or one step if there is none.
-proof fn steps_add_up(low: Int, high: Int, lengths: [Size], stretches: [Stretch]) {
+proof fn steps_add_up(low: Int, high: Int, lengths: [Size], stretches: [Climb]) {
   require 0 <= low <= high <= lengths.size,
     are_disjoint(stretches),
     have_their_lengths(stretches, lengths)
@@ -66,10 +66,10 @@ proof fn steps_add_up(low: Int, high: Int, lengths: [Size], stretches: [Stretch]
   }
 }
 
-spec fn have_their_lengths(stretches: [Stretch], lengths: [Size]) -> Bool {
+spec fn have_their_lengths(stretches: [Climb], lengths: [Size]) -> Bool {
   every stretch in stretches {
     stretch.first <= stretch.end <= lengths.size
-      and lengths[stretch.first..stretch.end].sum() == stretch.micrometers
+      and lengths[stretch.first..stretch.end].sum() == 1000 * stretch.millimeters
   }
 }
 
@@ -78,7 +78,7 @@ proof fn waypoints_agree(
   high: Int,
   along: [Waypoint],
   lengths: [Size],
-  stretches: [Stretch],
+  stretches: [Climb],
 ) {
   require 0 <= low <= high <= lengths.size, along.size == lengths.size + 1
   require are_disjoint(stretches), have_their_lengths(stretches, lengths)
@@ -113,7 +113,7 @@ proof fn stretches_are_climbs(
   low: Int,
   high: Int,
   along: [Waypoint],
-  stretches: [Stretch],
+  stretches: [Climb],
   climbs: [Measurement],
   positions: Map<Cell, Size>,
 ) {
@@ -122,13 +122,13 @@ proof fn stretches_are_climbs(
 }
 
 spec fn are_made_from(
-  stretches: [Stretch],
+  stretches: [Climb],
   climbs: [Measurement],
   positions: Map<Cell, Size>,
 ) -> Bool {
   stretches.size == climbs.size and every i in 0..climbs.size {
     stretches[i].first == position_of(climbs[i].from, positions)
       and stretches[i].end == position_of(climbs[i].to, positions)
-      and stretches[i].micrometers == 100_000 * climbs[i].meters.units
+      and stretches[i].millimeters == 100 * climbs[i].meters.units
   }
 }
