@@ -2,6 +2,11 @@
 
 pub type Meters = Decimal(1)
 
+// `Meters` counts in tenths of a meter, and estimates are worked out in millimeters.
+const millimeters_per_tenth = 100
+pub const micrometers_per_millimeter = 1000
+pub const micrometers_per_tenth = millimeters_per_tenth * micrometers_per_millimeter
+
 // This catches a slip of the finger, and is longer than any rope or wall.
 pub const max_entered: Meters = 10_000
 
@@ -46,14 +51,18 @@ pub fn Length.label(self) -> Text {
   if @is_estimate { "~" + with_unit(@meters) } else { with_unit(@meters) }
 }
 
-pub fn to_millimeters(meters: Meters) -> Int { meters.units * 100 }
+pub fn to_millimeters(meters: Meters) -> Int { meters.units * millimeters_per_tenth }
 
 // Adding up the shares of a length leaves a few micrometers of noise. This rounds up to a
 // millimeter without them, since they could make an estimate a whole meter longer.
-pub fn from_micrometers(micrometers: Int) -> Int { (micrometers - 10).ceil_div(1000) }
+pub fn from_micrometers(micrometers: Int) -> Int {
+  (micrometers - 10).ceil_div(micrometers_per_millimeter)
+}
 
 // The same for a length in millimeters.
-pub fn whole_millimeters(exact: F64) -> Int { from_micrometers(rounded(1000 * exact)) }
+pub fn whole_millimeters(exact: F64) -> Int {
+  from_micrometers(rounded(F64(micrometers_per_millimeter) * exact))
+}
 
 pub fn rounded(length: F64) -> Int {
   length.round().to_int() else panic("the grid and its lengths are bounded")

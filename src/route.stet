@@ -1,7 +1,7 @@
 // The route as steps from cell to cell, and the measured climbs that cover some of them.
 import ./grid { Cell, Coordinate, cells_between, rows_between }
 import ./lengths { to_millimeters }
-import ./topo { Topo }
+import ./topo { Measurement, Topo, position_of }
 
 // From one cell of the route to the next. `drawn_rows` is an equal share of its leg's length, and
 // `row` is the lower cell's.
@@ -26,8 +26,27 @@ pub fn Climb.legs(self) -> List<(Cell, Cell)> {
 // `positions` has where each of the route's cells is in its path.
 pub data Route { positions: Map<Cell, Size>, steps: List<Step>, climbs: List<Climb> }
 
+// Whether it's this topo's, with each of its measured climbs in order.
+pub spec fn Route.is_of(self, sketch: Topo) -> Bool {
+  identical(@positions, sketch.positions()) and are_made_from(@climbs, sketch.climbs, @positions)
+}
+
+pub spec fn are_made_from(
+  climbs: [Climb],
+  measured: [Measurement],
+  positions: Map<Cell, Size>,
+) -> Bool {
+  climbs.size == measured.size and every i in 0..measured.size {
+    climbs[i].first == position_of(measured[i].from, positions)
+      and climbs[i].end == position_of(measured[i].to, positions)
+      and climbs[i].millimeters == 100 * measured[i].meters.units
+  }
+}
+
 // The topo has to have passed its check.
 pub fn Route.new(sketch: Topo) -> Route {
+  claim result.is_of(sketch)
+
   (positions, steps) = (sketch.positions(), steps_along(sketch.route))
   (path, bends) = (sketch.path(), Set.of(sketch.route))
   climbs = sketch.climbs.map(climb => {

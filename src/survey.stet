@@ -1,16 +1,14 @@
 // Works out how long each climb and each rappel is, from the measurements and the sketch.
-part proofs/survey
-
 import ./disputes { Disputes }
 import ./extent { Extent }
 import ./grid { Cell, rows_between }
 import ./heights { Heights }
-import ./lengths { Length, Meters, from_micrometers, rounded, to_millimeters, whole_millimeters }
+import ./lengths { Length, Meters, rounded, to_millimeters, whole_millimeters }
 import ./remainders { Remainders }
-import ./route { Climb, Route, Step }
+import ./route { Route }
 import ./splits { split_rappels }
-import ./topo { Measurement, Topo, are_apart, position_of }
-import ./totals { running_totals }
+import ./topo { Measurement, Topo, are_apart }
+import ./waypoints { Section, Waypoints, climbed_between, was_climbed }
 
 // The heights and distances here are in millimeters.
 pub type Survey {
@@ -24,64 +22,14 @@ pub type Survey {
   rappelled: Extent,
   remainders: Remainders,
   start: Cell?,
-  waypoints: Map<Cell, Waypoint>,
+  waypoints: Waypoints,
   rappels: Map<(Cell, Cell), Meters>,
-}
-
-// A cell of the route. The ends of measurements that follow each other with no gap share a `run`,
-// so the way between two cells of a run is all measured. `distance` is in micrometers.
-data Waypoint { distance: Int, run: Size? }
-
-// Whether the route between these cells was all measured, in climbs that add up to this length.
-pub spec fn was_climbed(
-  from: Cell,
-  to: Cell,
-  meters: Meters,
-  climbs: [Measurement],
-  positions: Map<Cell, Size>,
-) -> Bool {
-  low = min(position_of(from, positions), position_of(to, positions))
-  high = max(position_of(from, positions), position_of(to, positions))
-  positions.has(from)
-    and positions.has(to)
-    and is_all_measured(low, high, climbs, positions)
-    and meters.units == climbed_between(low, high, climbs, positions)
-}
-
-pub spec fn is_all_measured(
-  low: Int,
-  high: Int,
-  climbs: [Measurement],
-  positions: Map<Cell, Size>,
-) -> Bool {
-  every step in low..high {
-    any climb in climbs {
-      low <= position_of(climb.from, positions) <= step < position_of(climb.to, positions) <= high
-    }
-  }
 }
 
 pub spec fn was_rappelled(from: Cell, to: Cell, meters: Meters, rappels: [Measurement]) -> Bool {
   any known in rappels {
     known.from == from and known.to == to and known.meters == meters
   }
-}
-
-// The total of the measured climbs between two positions in the route's path, in tenths of a meter.
-pub spec fn climbed_between(
-  low: Int,
-  high: Int,
-  climbs: [Measurement],
-  positions: Map<Cell, Size>,
-) -> Int {
-  climbs.sum(
-    climb => if low <= position_of(climb.from, positions)
-        and position_of(climb.to, positions) <= high {
-      climb.meters.units
-    } else {
-      0
-    }
-  )
 }
 
 // The topo has to have passed its check.
@@ -143,20 +91,7 @@ pub fn Survey.new(sketch: Topo) -> Survey {
   }
 
   (scale, route, splits) = (to_millimeters(sketch.scale), Route(sketch), split_rappels(sketch))
-  (positions, stretches) = (route.positions, route.climbs)
   heights = Heights(scale, route.climbs, splits, :along_route)
-  along = waypoints_along(route.steps, stretches, heights)
-  prove if are_apart(sketch.climbs, positions) { are_disjoint(stretches) }
-  prove every j in 0..along.size {
-    every i in 0..=j {
-      if are_apart(sketch.climbs, positions) {
-        agree_with_climbs(i, j, along, sketch.climbs, positions)
-      }
-    }
-  } by {
-    stretches_are_climbs(i, j, along, stretches, sketch.climbs, positions)
-  }
-
   Survey {
     scale,
     heights,
@@ -165,91 +100,9 @@ pub fn Survey.new(sketch: Topo) -> Survey {
     rappelled: Extent(0, [], splits),
     remainders: Remainders(sketch),
     start: sketch.route.first(),
-    waypoints: by_cell(along, positions),
+    waypoints: Waypoints(sketch, route, heights),
     rappels: Map.of(sketch.rappels, rappel => ((rappel.from, rappel.to), rappel.meters)),
   }
-}
-
-fn by_cell(along: [Waypoint], positions: Map<Cell, Size>) -> Map<Cell, Waypoint> {
-  claim every cell: Cell {
-    result.get(cell)
-      == if positions.get(cell) is some(position) { along.get(position) } else { none }
-  }
-
-  claim every cell, _ in positions { result.has(cell) }
-
-  var waypoints = Map<Cell, Waypoint>()
-  for cell, position in positions { waypoints[cell] = along[position] }
-  waypoints
-}
-
-fn waypoints_along(steps: [Step], stretches: [Climb], heights: Heights) -> List<Waypoint> {
-  claim result.size == steps.size + 1
-  claim if are_disjoint(stretches) {
-    every j in 0..result.size {
-      every i in 0..=j { agree(i, j, result, stretches) }
-    }
-  }
-
-  var step_lengths =
-    rounded_steps(steps.map(step => 1000 * step.drawn_rows * heights.of_row(step.row)))
-  var runs = List<Size?>.filled(steps.size + 1, none)
-  in_order = stretches.sorted_by(other => other.first)
-  for done, stretch in in_order {
-    invariant every i, known in runs {
-      if known is some(run) { is_run(run, i, stretches) }
-    }
-
-    invariant if are_disjoint(stretches) {
-      every earlier in in_order[..done] {
-        earlier.end <= steps.size
-          and step_lengths[earlier.first..earlier.end].sum() == 1000 * earlier.millimeters
-      }
-    }
-
-    run = runs[stretch.first] else stretch.first
-    (runs[stretch.first], runs[stretch.end]) = (run, run)
-
-    // The measured length is shared among its steps, as the sketch suggests.
-    shares = share_among(steps[stretch.first..stretch.end], 1000 * stretch.millimeters)
-    step_lengths[stretch.first..stretch.end].copy_from(shares)
-  }
-
-  var along: List<Waypoint> = [Waypoint { distance: 0, run: runs[0] }]
-  for i, length in step_lengths {
-    invariant every j, waypoint in along {
-      waypoint.run == runs[j] and waypoint.distance == step_lengths[..j].sum()
-    }
-
-    along.push(Waypoint { distance: along[i].distance + length, run: runs[i + 1] })
-  }
-
-  prove every j in 0..along.size {
-    every i in 0..=j {
-      if are_disjoint(stretches) { agree(i, j, along, stretches) }
-    }
-  } by {
-    waypoints_agree(i, j, along, step_lengths, stretches)
-  }
-
-  along
-}
-
-fn share_among(steps: [Step], total: Int) -> List<Size> {
-  claim result.size == steps.size and result.sum() == total
-
-  per_row = F64(total) / steps.sum(step => step.drawn_rows)
-  var shares = rounded_steps(steps[1..].map(step => step.drawn_rows * per_row))
-  shares.insert(0, total - shares.sum())
-  shares
-}
-
-// Rounds the running total, since rounding each length by itself would add up along the route.
-fn rounded_steps(lengths: [F64]) -> List<Size> {
-  claim result.size == lengths.size
-
-  totals = running_totals(lengths).map(rounded)
-  List.filled_by(lengths.size, i => Size(totals[i + 1] - totals[i]))
 }
 
 pub fn Survey.height_of(self, cell: Cell) -> Length {
@@ -258,18 +111,12 @@ pub fn Survey.height_of(self, cell: Cell) -> Length {
 
 // The length of the route between two cells, if they're both on it.
 pub fn Survey.climb(self, from: Cell, to: Cell) -> Length? {
-  (first, second) = (try @waypoints.get(from), try @waypoints.get(to))
-  distance = (second.distance - first.distance).abs()
-  is_measured = first.run is not none and first.run == second.run
-  if is_measured { return Length.measured(Meters.units(distance / 100_000)) }
+  Section { earlier, later, length } = try @waypoints.section(from, to)
+  if not length.is_estimate { return length }
 
-  left = if first.distance < second.distance {
-    @remainders.for_pitch(from, to)
-  } else {
-    @remainders.for_pitch(to, from)
-  }
-
-  Length.estimated(max(from_micrometers(distance), max(left, @rappelled.between(from, to))))
+  // A measured rappel may show it to be longer than the sketch does.
+  by_rappels = max(@remainders.for_pitch(earlier, later), @rappelled.between(from, to))
+  Length.estimated(max(to_millimeters(length.meters), by_rappels))
 }
 
 // The length of a rappel, or none if it doesn't go down, or swings too far to the side, whether as

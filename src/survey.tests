@@ -97,11 +97,11 @@ test "ground that falls away counts for the rappels from higher up too" {
 }
 
 type Rise = Int where 1 <= it <= 20
-data Section { rise: Rise, climbed: Distance?, rappelled: Distance? }
+data Tier { rise: Rise, climbed: Distance?, rappelled: Distance? }
 
 // The sections stand one above another. A rappel that passes several is at least as long as those
 // that were measured, however they're drawn.
-test "the sketch never hides a measurement" (drawn: List<Section>, scale: Distance) {
+test "the sketch never hides a measurement" (drawn: List<Tier>, scale: Distance) {
   sections = drawn.first_items(8)
   var rows: List<Coordinate> = [0]
   for i, section in sections { rows.push(rows[i] + section.rise) }
