@@ -1,4 +1,6 @@
-// Works out how long each climb and each rappel is, from the measurements and the sketch.
+// Works out how long each climb, rappel and walk is, from the measurements and the sketch.
+part rappels, walking
+
 import ./disputes { Disputes }
 import ./extent { Extent }
 import ./grid { Cell, rows_between }
@@ -117,75 +119,4 @@ pub fn Survey.climb(self, from: Cell, to: Cell) -> Length? {
   // A measured rappel may show it to be longer than the sketch does.
   by_rappels = max(@remainders.for_pitch(earlier, later), @rappelled.between(from, to))
   Length.estimated(max(to_millimeters(length.meters), by_rappels))
-}
-
-// The length of a rappel, or none if it doesn't go down, or swings too far to the side, whether as
-// it's drawn or as the measurements show it.
-pub fn Survey.rappel(self, from: Cell, to: Cell) -> Length? {
-  drop = from.row - to.row
-  if drop <= 0 { return none }
-  if @rappels.get((from, to)) is some(meters) { return Length.measured(meters) }
-  if (from.column - to.column).abs() > drop { return none }
-
-  straight = try @extent.steep_between(from, to)
-  by_rows = whole_millimeters(rows_between(from, to) * @heights.between(from, to) / F64(drop))
-  left = @remainders.between(from, to)
-  sketched = max(by_rows, max(straight, left))
-  climbed = @measured_climb_to(from, to) else return Length.estimated(sketched)
-
-  // The way down is no longer than the way up, unless a rappel that was measured says otherwise, as
-  // where the ground falls away from the route's start.
-  millimeters = to_millimeters(climbed.meters)
-  is_disputed = @disputes.has_taller_row(from, to)
-    or (@disputes.has_shared_row(from, to)
-      and @rappelled.between(from, to) > max(millimeters, left))
-  if is_disputed and sketched > millimeters { return Length.estimated(sketched) }
-
-  // A measured rappel that takes it in adds only what the measured lengths fall short by.
-  least = max(left, rounded(@rappelled.height_between(from, to)))
-  if least > millimeters { return Length.estimated(least) }
-
-  // Beside the route's start, only the sketch says that the ground is no lower.
-  is_beside_start = to.is_ground() and @start != to
-  length = if is_disputed or is_beside_start { Length.estimated(millimeters) } else { climbed }
-  length.borrowed()
-}
-
-// The climb from a rappel's landing to its anchor, if all of it was measured.
-fn Survey.measured_climb_to(self, anchor: Cell, landing: Cell) -> Length? {
-  climbed = try @climb(if landing.is_ground() { try @start } else { landing }, anchor)
-  if climbed.is_estimate { none } else { climbed }
-}
-
-// Whether a ledge between these cells rises by no more than its width as it's drawn.
-pub fn Survey.can_walk(self, from: Cell, to: Cell) -> Bool {
-  width = (to.column - from.column).abs() * @scale / 2
-
-  // The two rulers can differ a little, and a ledge that's too steep by either isn't walked.
-  rise = max(@heights.between(from, to), @extent.height_between(from, to))
-  rise.round() <= F64(width)
-}
-
-// The length of each step along a ledge's line, from one of its cells to the next. They aren't
-// rounded, and they follow the line, which is shorter than the stairs that it's drawn as.
-pub fn Survey.steps_on_foot(self, cells: [Cell]) -> List<F64> {
-  (count, first) = (cells.size - 1, cells[0].row)
-  up = cells[count].row - first
-
-  // As on a slanting rappel, a row that's stretched stretches the whole of the line across it.
-  slant = if up == 0 { 0.0 } else { F64(up).hypot(F64(count) / 2) / F64(up.abs()) }
-  levels = List.filled_by(cells.size, i => @heights.level_at(first * count + up * i, max(count, 1)))
-  List.filled_by(count, i => {
-    rise = (levels[i + 1] - levels[i]).abs()
-    width = @extent.level_width_between(cells[i], cells[i + 1])
-    max(rise * slant, (rise * rise + width * width).sqrt())
-  })
-}
-
-// The length of a walk whose steps add up to this much. However it winds, it takes in whatever was
-// measured between its ends.
-pub fn Survey.walk(self, from: Cell, to: Cell, steps: F64) -> Length {
-  claim result.is_estimate
-
-  Length.estimated(max(rounded(steps), @extent.between(from, to)))
 }
