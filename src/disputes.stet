@@ -6,10 +6,11 @@ import ./grid { Cell, Coordinate, max_coordinate }
 import ./heights { Heights }
 import ./lengths { whole_millimeters }
 import ./route { Climb }
-import ./splits { Split }
+import ./splits { Split, highest_taken_in }
+import ./windows { Window }
 
 // Each list has, for a landing's row, the highest row that a rappel to it can start from without
-// passing a row of that kind.
+// passing a row of that kind. A plan asks about every two anchors, so this is worked out once.
 pub type Disputes {
   // Rows that a measured rappel makes taller than the measured climbs do.
   below_taller: List<Int>,
@@ -28,26 +29,31 @@ pub fn Disputes.new(splits: [Split], climbs: [Climb]) -> Disputes {
   }
 }
 
+// `counts` says which rows are of the kind, from a row and the height that a rappel gives it.
 fn highest_starts(splits: [Split], counts: fn(Coordinate, F64) -> Bool) -> List<Int> {
   var starts = List<Int>.filled(max_coordinate + 1, max_coordinate)
-  for split in splits {
-    (low, high) = (split.to.row, split.from.row)
-
-    // The nearest row above the landing that counts, and the nearest that's outside the parts too.
-    var nearest: Int = max_coordinate, nearest_open: Int = max_coordinate
-    for landing in reverse 0..high {
-      if landing >= low and counts(landing, split.heights[landing - low]) {
-        nearest = landing
-        if not split.is_measured_on_route[landing - low] { nearest_open = landing }
-      }
-
-      // Up to this row, a rappel to the landing is inside this one, and has fewer rows.
-      taken_in = if landing < low { 0 } else if landing == low { high - 1 } else { high }
-      starts[landing] = min(starts[landing], max(nearest, min(taken_in, nearest_open)))
-    }
-  }
-
+  for split in splits { keep_clear_of(split, edit starts, counts) }
   starts
+}
+
+// A rappel is clear of a measured one if it passes none of its rows that count, or if it's taken
+// in. The measured parts were chosen by the whole of that rule, so it's taken in if it fits among
+// the rows, and each that counts is in one of those parts.
+fn keep_clear_of(split: Split, edit starts: [Int], counts: fn(Coordinate, F64) -> Bool) {
+  whole = Window(split.from, split.to)
+
+  // From the landing up: the first row that counts, and the first of those that's in no part.
+  var first_counted: Int = max_coordinate, first_unmeasured: Int = max_coordinate
+  for landing in reverse 0..whole.high {
+    row = landing - whole.low
+    if row >= 0 and counts(landing, split.heights[row]) {
+      first_counted = landing
+      if not split.is_measured_on_route[row] { first_unmeasured = landing }
+    }
+
+    taken_in = min(highest_taken_in(whole, landing), first_unmeasured)
+    starts[landing] = min(starts[landing], max(first_counted, taken_in))
+  }
 }
 
 // Whether a measured rappel that doesn't take this one in makes some of its rows taller.

@@ -3,7 +3,7 @@
 // A shorter stretch that was measured inside it takes no more than its own length, and the other
 // rows share the difference as they're drawn. The shares always add up to the whole, so an estimate
 // across all of its rows can't hide it.
-import ./grid { Cell, rows_between }
+import ./grid { Cell, Coordinate, rows_between }
 import ./lengths { to_millimeters }
 import ./topo { Measurement, Topo }
 import ./totals { running_totals, total_at }
@@ -15,7 +15,7 @@ pub data Split {
   to: Cell,
   // In millimeters.
   heights: List<F64>,
-  // Whether the row is in a measured part, of a rappel that runs along the route.
+  // Whether the rappel is by the route, and the row is in a measurement that it takes in.
   is_measured_on_route: List<Bool>,
 }
 
@@ -32,12 +32,17 @@ data MeasuredDrop {
 
 fn MeasuredDrop.rows(self) -> Size { @window.high - @window.low }
 
+// A measurement takes in only a stretch of fewer rows, all among its own. This is the highest row
+// that such a stretch can reach from `foot`, which is `foot` itself if that's below them.
+pub fn highest_taken_in(whole: Window, foot: Coordinate) -> Int {
+  if foot < whole.low { return foot }
+  if foot == whole.low { whole.high - 1 } else { whole.high }
+}
+
 // Whether a measurement is of a shorter stretch of the same way down, and not of one elsewhere on
 // the face. Climbs don't overlap, so one never takes in another.
 fn MeasuredDrop.takes_in(self, other: MeasuredDrop) -> Bool {
-  @window.low <= other.window.low
-    and other.window.high <= @window.high
-    and other.rows() < @rows()
+  other.window.high <= highest_taken_in(@window, other.window.low)
     and (@is_rappel or other.is_rappel)
     and ((@is_by_route and other.is_by_route) or other.ends.any(end => @window.has(end)))
 }
