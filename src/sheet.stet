@@ -117,20 +117,6 @@ fn wrap(pieces: [Text], separator: Str, width: Int) -> List<Text> {
   filled
 }
 
-// What's left of a line from this column on. A number that the edge cuts is blanked, since the rest
-// of it would read as a shorter length, or as one that was measured.
-pub fn from_column(line: Str, first: Size) -> Text {
-  var shown = "", is_cut = false
-  for column, symbol in line.char_list() {
-    is_cut = symbol is ('~' | '.' | '0'..='9') and (column < first or is_cut)
-    if column >= first {
-      shown.push_char(if is_cut { ' ' } else { symbol })
-    }
-  }
-
-  shown
-}
-
 // Every character on the sheet is one column wide.
 fn side_by_side(columns: [List<Text>]) -> List<Text> {
   var joined = List<Text>(), indent = 0

@@ -2,13 +2,12 @@
 import extra/term_ui as ui
 import extra/tui { Key, Style }
 import ./app { App, Subject, Tool }
-import ./clipping { without_cut_numbers, wrapped }
+import ./clipping { from_column, without_cut_numbers, wrapped }
 import ./face
 import ./grid { Cell }
 import ./help
 import ./lengths { with_unit }
 import ./report { Remark, Tone }
-import ./sheet
 import ./topo { Rock }
 
 // How many cells Shift and an arrow move the cursor.
@@ -303,7 +302,7 @@ fn preview(edit app: App, lines: [Text]) {
   ui.with_size((width, height) => {
     list = Area { column: 0, row: 0, width, height }.beside_scroll_bar()
     ui.scroll_list("sheet", lines.size, i => {
-      whole_label(sheet.from_column(lines[i], app.preview_column), Style {}, list, none)
+      whole_label(from_column(lines[i], app.preview_column), Style {}, list, none)
     })
   })
 

@@ -7,6 +7,7 @@ import ./screens {
   ledge_keys, left, listed_plan, no_anchor, no_way_down, no_way_down_climb, page_down, press,
   render, right, shift_up, takes, up, walk_note,
 }
+import ./sheet
 import ./storage
 import ./topo { Line, Topo }
 
