@@ -1,5 +1,6 @@
 import extra/tui { Frame }
 import ./lengths { Distance, number }
+import ./report
 import ./ropes { Gear }
 import ./samples { at, ladder, random_face, random_ledges }
 import ./screens {
