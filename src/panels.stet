@@ -5,7 +5,7 @@ import ./app { App }
 import ./clipping { from_column, wrapped }
 import ./face
 import ./help
-import ./layout { Area, whole_label }
+import ./layout { Area, Stack, whole_label }
 import ./report { Remark, Tone }
 
 const plans_width = 37
@@ -22,8 +22,7 @@ pub fn editor(app: App, screen: Area, covered: Area?) {
       "Plans (Tab to switch)",
       width: :fixed(plans_width),
       () => ui.with_size((width, height) => {
-        inside = Area { column: screen.width - 1 - width, row: screen.row + 1, width, height }
-        plans(app, inside, covered)
+        plans(app, screen.inside_right_panel(width, height), covered)
       }),
     )
   }))
@@ -46,21 +45,21 @@ fn plans(app: App, inside: Area, covered: Area?) {
   study = app.study
   if study.sketch.top() is none { return ui.text(first_steps) }
 
-  var area = inside
+  var rows = Stack(inside)
   for (plan, is_chosen) in [
     (study.full, not app.shows_shortened),
     (study.shortened, app.shows_shortened),
   ] {
-    for line in wrapped(report.summary(plan), area.width) {
-      whole_label(line, Style { reverse: is_chosen }, area, covered)
-      area = area.below(1)
+    for line in wrapped(report.summary(plan), inside.width) {
+      area = rows.rest()
+      rows.add(() => whole_label(line, Style { reverse: is_chosen }, area, covered))
     }
   }
 
-  ui.label(report.estimate_note, style: tone_style(:estimate))
-  ui.separator()
+  rows.add(() => ui.label(report.estimate_note, style: tone_style(:estimate)))
+  rows.add(() => ui.separator())
   plan = if app.shows_shortened { study.shortened } else { study.full }
-  legs(report.describe(plan, study.drawing), area.below(2), covered)
+  legs(report.describe(plan, study.drawing), rows.rest(), covered)
 }
 
 // The remarks are wrapped here, so that it's known which row of the screen each length is in.
@@ -70,8 +69,8 @@ fn legs(remarks: [Remark], area: Area, covered: Area?) {
     .map(text => Remark { ..remark, text }))
   (first, _) = ui.visible_items("legs")
   ui.scroll_list("legs", rows.size, takes_focus: false, i => {
-    place = Area { ..list, row: list.row + i - first }
-    whole_label(rows[i].text, tone_style(rows[i].tone), place, covered)
+    row = Area { ..list, row: list.row + i - first }
+    whole_label(rows[i].text, tone_style(rows[i].tone), row, covered)
   })
 }
 

@@ -5,7 +5,7 @@ import ./app { App }
 import ./clipping { wrapped }
 import ./dialogs
 import ./keys
-import ./layout { Area }
+import ./layout { Area, Stack }
 import ./panels
 
 // This runs again after every key or timer, so change the state only inside a handler, such as
@@ -17,15 +17,19 @@ pub fn show(edit app: App) {
   })
 
   ui.with_size((columns, rows) => {
-    var screen = Area { column: 0, row: 0, width: columns, height: rows }
+    screen = Area { column: 0, row: 0, width: columns, height: rows }
     covered = dialogs.dialog(edit app, screen)
+    var stack = Stack(screen)
     if app.save_failure is some(reason) {
-      lines = wrapped("Not saved: {reason}", columns)
-      for line in lines { ui.label(line, style: Style { color: :red, reverse: true }) }
-      screen = screen.below(lines.size)
+      for line in wrapped("Not saved: {reason}", columns) {
+        stack.add(() => ui.label(line, style: Style { color: :red, reverse: true }))
+      }
     }
 
-    if app.mode is not (:previewing(_) | :reading_help) { panels.editor(app, screen, covered) }
+    if app.mode is not (:previewing(_) | :reading_help) {
+      panels.editor(app, stack.rest(), covered)
+    }
+
     mode = copy app.mode
     match mode {
       :roaming => keys.roaming_keys(edit app)
