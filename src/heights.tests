@@ -1,6 +1,48 @@
+import ./labels { climb, rappel }
 import ./route { Route }
-import ./samples { at, random_face }
+import ./samples { at, ladder, random_face }
 import ./topo { Topo }
+
+test "a pitch that's drawn too short stretches the rappels beside it, and a long one doesn't" {
+  var sketch = ladder([5, 15])
+  sketch.measure_climb(at(10, 5), 40)
+  sketch.measure_climb(at(10, 15), 8)
+  expect rappel(sketch, at(30, 5), at(30, 0)) == "~40 m"
+  expect rappel(sketch, at(30, 15), at(30, 5)) == "~20 m"
+}
+
+test "a measurement stretches the climbs across its rows, going up or down" {
+  var sketch = ladder([5, 10])
+  for stop in [at(12, 10), at(12, 5)] {
+    sketch.extend_route(stop)
+    sketch.toggle_stance(stop)
+  }
+
+  sketch.measure_climb(at(10, 10), 40)
+  expect climb(sketch, at(12, 10), at(12, 5)) == "~40 m"
+
+  sketch.toggle_anchor(at(30, 5))
+  sketch.measure_rappel(at(30, 5), at(30, 0), 25)
+  expect climb(sketch, at(10, 0), at(10, 10)) == "~65 m"
+}
+
+test "a rappel that slants across stretched rows is stretched sideways too" {
+  var sketch = ladder([4])
+  sketch.measure_climb(at(10, 4), 40)
+  expect rappel(sketch, at(30, 4), at(34, 0)) == "~45 m"
+}
+
+// Its last few cells are all on its top row.
+test "a shallow slant doesn't stretch the row above it" {
+  var sketch = ladder([10])
+  for stop in [at(22, 11), at(22, 21)] {
+    sketch.extend_route(stop)
+    sketch.toggle_stance(stop)
+  }
+
+  sketch.measure_climb(at(22, 11), 40)
+  expect climb(sketch, at(22, 11), at(22, 21)) == "~20 m"
+}
 
 test "on any face, the two rulers agree on a climb that ends at bends" (seed: Int) {
   sketch = random_face(seed)

@@ -21,6 +21,25 @@ pub fn ladder(rows: [Coordinate]) -> Topo {
   sketch
 }
 
+pub type Rise = Int where 1 <= it <= 20
+pub type PitchLength = Distance where it <= 60
+pub data Pitch { rise: Rise, meters: PitchLength }
+
+// A straight line of measured pitches that starts a row above the ground. With a lean of 1 or 2,
+// it goes a column sideways for each two rows, or for each row.
+pub fn measured_line(pitches: [Pitch], lean: Int) -> Topo {
+  var sketch = ladder([1]), top = at(10, 1)
+  for pitch in pitches {
+    top = top.moved(lean * pitch.rise, 2 * pitch.rise)
+    sketch.extend_route(top)
+    sketch.stances.add(top)
+    sketch.anchors.add(top)
+    sketch.measure_climb(top, pitch.meters)
+  }
+
+  sketch
+}
+
 // A route of some 80 m with a bit of everything, and an anchor off to its side.
 pub fn buttress() -> Topo {
   var sketch = Topo { ..Topo.blank(), scale: 4 }
