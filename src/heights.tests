@@ -1,6 +1,8 @@
+import ./app { App }
 import ./labels { climb, rappel }
 import ./route { Route }
 import ./samples { at, ladder, random_face }
+import ./screens { both_ascents, both_descents, escape, no_way_down, press, up, walk_note }
 import ./topo { Topo }
 
 test "a pitch that's drawn too short stretches the rappels beside it, and a long one doesn't" {
@@ -61,4 +63,24 @@ test "either ruler may give the taller rows, where a climb ends off the line of 
   [lower, upper] = Route(sketch).climbs else panic("two were measured")
   expect Ruler.along_route.row_height(lower) < Ruler.cell_to_cell.row_height(lower)
   expect Ruler.along_route.row_height(upper) > Ruler.cell_to_cell.row_height(upper)
+}
+
+// The tests from here on type into the editor, and read its screen.
+
+test "rows that are drawn too long aren't shrunk, so a height may exceed a measured rappel" {
+  var app = App(Topo.blank())
+  screen = press(edit app, "KKrsam8\rKKrsadJJJJ\r58\r]]")
+  expect screen.contains("~70 m up. The climb from A1 to A2 is ~50 m.")
+  expect both_ascents(edit app)[0] == "P1 ground to A2 ~58 m"
+}
+
+test "a rappel beside a pitch of nine rows isn't a meter longer than the pitch" {
+  for (pitch, descent) in [
+    ("28", Text("W1 S1 to A2 ~10 m\nR1 A2 to ground ~28 m\n{walk_note}")),
+    ("28.1", no_way_down("A2 to ground, ~29 m", "~62", "~31")),
+  ] {
+    var app = App(Topo.blank())
+    _ = press(edit app, "K{up.repeat(4)}rsm{pitch}\rlLL\r{escape}a")
+    expect both_descents(edit app)[0] == descent
+  }
 }

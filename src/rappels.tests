@@ -1,9 +1,14 @@
+import ./app { App }
 import ./extent { Extent }
 import ./grid { Cell }
 import ./labels { borrows, climb, measured_climb, rappel }
 import ./lengths { Length, rounded, to_millimeters }
 import ./models { remainder, straight_climbs, takes_in, ways_down }
 import ./samples { at, ladder, random_face }
+import ./screens {
+  borrowed_note, both_plans, left, no_way_down, no_way_down_climb, press, right, up,
+}
+import ./sheet
 import ./splits { split_rappels }
 import ./survey { Survey }
 import ./topo { Topo }
@@ -20,10 +25,10 @@ fn is_borrowed(length: Length, from: Cell, to: Cell, sketch: Topo, survey: Surve
 // Where the measured lengths don't join, that's the share of its rows.
 fn has_shortfall(length: Length, from: Cell, to: Cell, sketch: Topo, survey: Survey) -> Bool {
   share = rounded(Extent(0, [], split_rappels(sketch)).height_between(from, to))
-  left = max(to_millimeters(remainder(from, to, sketch.rappels, ways_down(sketch))), share)
+  least = max(to_millimeters(remainder(from, to, sketch.rappels, ways_down(sketch))), share)
   measured_climb(from, to, sketch, survey) is some(climbed)
-    and left > to_millimeters(climbed)
-    and length == Length.estimated(left)
+    and least > to_millimeters(climbed)
+    and length == Length.estimated(least)
 }
 
 test "a rappel goes down, and no more than a column sideways for each row, unless it's measured" {
@@ -102,4 +107,34 @@ test "on any face, measurements that the sketch has room for stretch no rappel" 
       }
     }
   }
+}
+
+// The tests from here on type into the editor, and read its screen.
+
+test "a rappel that's too long says that its length is the climb's, until it's measured" {
+  var app = App(Topo.blank())
+  (out, back) = (right.repeat(12) + up.repeat(6), left.repeat(12) + up.repeat(6))
+  _ = press(edit app, "KKrsa{out}r{back}rsam34\r")
+  (full, shortened) = both_plans(edit app)
+  for plan in [full, shortened] {
+    expect plan.ends_with(no_way_down_climb("A2 to A1, 34 m", "72", "36"))
+  }
+
+  page = sheet.lines(app.study).join("\n")
+  for line in borrowed_note.lines() { expect page.count(line) == 2 }
+
+  _ = press(edit app, "d[\r25\r")
+  (full_now, shortened_now) = both_plans(edit app)
+  expect full_now.ends_with("R1 A2 to A1 25 m\nR2 A1 to ground ~20 m\nin all ~45 m")
+  expect shortened_now.ends_with(no_way_down("A2 to A1, 25 m", "54", "27"))
+}
+
+test "a descent that's found doesn't say where a length was borrowed from" {
+  var app = App(Topo.blank())
+  _ = press(edit app, "KKrsa".repeat(3) + "m27.5\r")
+  (full, shortened) = both_plans(edit app)
+  expect full.ends_with(
+    "R1 A3 to A2 27.5 m\nR2 A2 to A1 ~20 m\nR3 A1 to ground ~20 m\nin all ~67.5 m"
+  )
+  expect shortened.ends_with(no_way_down_climb("A3 to A2, 27.5 m", "59", "30"))
 }

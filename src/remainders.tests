@@ -1,7 +1,9 @@
+import ./app { App }
 import ./labels { climb, rappel }
 import ./lengths { Distance, Length, Meters }
 import ./models { leads_down, remainder, ways_down }
 import ./samples { Pitch, at, ladder, measured_line, random_face, random_ladder }
+import ./screens { both, both_ascents, both_descents, no_way_down, press, takes }
 import ./survey { Survey }
 
 test "where the ground falls away, the rest is the rappel that was measured, and not the climb" {
@@ -69,4 +71,49 @@ test "no rappel or pitch is shorter than a measured rappel, less the measured re
       if survey.rappel(from, landing) is some(length) { expect length.meters >= least }
     }
   }
+}
+
+// The tests from here on type into the editor, and read its screen.
+
+test "the rest of a measured rappel is as long as the difference" {
+  var app = App(Topo.blank())
+  _ = press(edit app, "KKrsaKKrsadJJJJ\r55\rKKKKd[\r20\r")
+  expect both_ascents(edit app)[0] == "P1 ground to A2 ~55 m"
+  expect both_descents(edit app) == both(no_way_down("A1 to ground, ~35 m", "~74", "~37"))
+  _ = press(edit app, "]dJJJJ\r48\r")
+  expect both_descents(edit app)[0] == "R1 A2 to A1 20 m\nR2 A1 to ground ~28 m\nin all ~48 m"
+}
+
+test "a pitch is as long as a measured rappel, less the pitch below it" {
+  var app = App(Topo.blank())
+  _ = press(edit app, "KKrsam8\rKKrsadJJJJ\r58\r")
+  expect both_ascents(edit app) == [
+    "P1 ground to A2 ~58 m",
+    "None. This pitch is too long:\nA1 to A2, ~50 m\nIt takes a lead rope of ~52 m.",
+  ]
+  expect both_descents(edit app) == both(no_way_down("A2 to A1, ~50 m", "~104", "~52"))
+}
+
+test "a borrowed length is as long as a measured rappel, less the other pitch" {
+  var app = App(Topo.blank())
+  _ = press(edit app, "KKrsam20\rKKrsam20\rdJJJJ\r55\r")
+  expect both_ascents(edit app)[0] == "P1 ground to A2 40 m"
+  for row in [10, 20] {
+    expect app.study.survey.rappel(at(20, row), at(20, row - 10))?.label() == "~35 m"
+  }
+
+  expect both_descents(edit app)[0].ends_with(", ~35 m\n{takes("~74", "~37")}")
+}
+
+test "pitches that fall a meter short of a measured rappel each gain that meter" {
+  var app = App(Topo.blank())
+  _ = press(edit app, "KKKrsam20\rKKKrsam20\rdJJJJJJ\r41\r")
+  expect both_descents(edit app) == both("R1 A2 to A1 ~21 m\nR2 A1 to ground ~21 m\nin all ~42 m")
+}
+
+test "a measured rappel keeps its length where a part of it was measured as longer" {
+  var app = App(Topo.blank())
+  _ = press(edit app, "KKrsaKKrsadJJJJ\r25\rKKKKd[\r27\r")
+  expect both_descents(edit app)
+    == ["R1 A2 to ground 25 m", no_way_down("A2 to ground, 25 m", "54", "27")]
 }

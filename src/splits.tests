@@ -1,7 +1,9 @@
+import ./app { App }
 import ./extent { Extent }
 import ./labels { rappel }
 import ./lengths { Length, Meters }
 import ./samples { Pitch, PitchLength, at, ladder, measured_line, random_face, random_ladder }
+import ./screens { both_ascents, both_descents, no_way_down, press, takes, up }
 import ./survey { Survey }
 
 test "rappels that only partly overlap are each shared as they're drawn" {
@@ -91,16 +93,16 @@ test "the rappels or pitches along a measured rappel add up to all of it" (seed:
   sketch = random_ladder(seed)
   survey = Survey(sketch)
   for whole in sketch.rappels {
-    var from = whole.from, down = Meters(0), up = Meters(0)
+    var from = whole.from, rappelled = Meters(0), climbed = Meters(0)
     for i, to in reverse sketch.route {
       is_passed = (stops >> i) % 2 == 0 and to != whole.to
       if is_passed or not (whole.to.row <= to.row < from.row) { continue }
-      down += survey.rappel(from, to)?.meters else panic("it's straight down")
-      up += survey.climb(to, from)?.meters else panic("it's on the route")
+      rappelled += survey.rappel(from, to)?.meters else panic("it's straight down")
+      climbed += survey.climb(to, from)?.meters else panic("it's on the route")
       from = to
     }
 
-    expect down >= whole.meters and up >= whole.meters
+    expect rappelled >= whole.meters and climbed >= whole.meters
   }
 }
 
@@ -112,4 +114,47 @@ test "on any face, the rows and the columns of a measured rappel add up to its l
     own = splits.filter(split => (split.from, split.to) == (known.from, known.to))
     expect Extent(0, [], own).between(known.from, known.to) == to_millimeters(known.meters)
   }
+}
+
+// The tests from here on type into the editor, and read its screen.
+
+test "two stretches share what's left of a measured rappel" {
+  var app = App(Topo.blank())
+  _ = press(edit app, "KKrsaKKrsaKKrsadJJJJJJ\r80\rKKKKKKd[\r20\r")
+  for row in [10, 20] {
+    expect app.study.survey.rappel(at(20, row), at(20, row - 10))?.label() == "~30 m"
+  }
+
+  expect both_descents(edit app)[0].ends_with(", ~30 m\n{takes("~64", "~32")}")
+}
+
+test "what's left of a measured rappel is shared as its rows are drawn" {
+  var app = App(Topo.blank())
+  _ = press(edit app, "KrsaKKKrsaKKrsadJJJJJJ\r80\rKKKKKKd[\r20\r")
+  expect both_ascents(edit app)[0]
+    == "P1 ground to A1 ~15 m\nP2 A1 to A2 ~45 m\nP3 A2 to A3 ~20 m\nin all ~80 m"
+  expect both_descents(edit app)[0] == no_way_down("A2 to A1, ~45 m", "~94", "~47")
+}
+
+test "forgetting a part of a measured rappel shares the whole evenly again, until that's undone" {
+  var app = App(Topo.blank())
+  screen = press(edit app, "KKrsaKKrsadJJJJ\r55\rKKKKd[\r20\r]d[\r")
+  expect screen.contains("This replaces 20 m, from A2 to A1.")
+  _ = press(edit app, "d[\r\x04")
+  expect both_descents(edit app)[0] == "R1 A2 to A1 ~28 m\nR2 A1 to ground ~28 m\nin all ~56 m"
+  _ = press(edit app, "u")
+  expect both_descents(edit app)[0] == no_way_down("A1 to ground, ~35 m", "~74", "~37")
+}
+
+test "the difference of two rappels in one line is the estimate, however unevenly it's drawn" {
+  var app = App(Topo.blank())
+  _ = press(edit app, "KrsadJ\r27\rKKK{up.repeat(3)}rsadJJJJ\r54\r")
+  expect both_ascents(edit app)[0] == "P1 ground to A2 ~54 m"
+  expect both_descents(edit app)[0] == "R1 A2 to A1 ~27 m\nR2 A1 to ground 27 m\nin all ~54 m"
+}
+
+test "measuring a rappel as the sum of its pitches leaves the descent as it was" {
+  var app = App(Topo.blank())
+  _ = press(edit app, "Krsam27\rKKKrsam27\r" + each("", "dJJJJ\r54\r"))
+  expect both_descents(edit app)[0] == "R1 A2 to A1 27 m\nR2 A1 to ground 27 m\nin all 54 m"
 }

@@ -1,7 +1,11 @@
+import ./app { App }
 import ./labels { climb, measured_climb, rappel }
 import ./lengths { Distance, Length, Meters, to_millimeters }
 import ./models { leads_down, remainder, straight_climbs, takes_in, ways_down }
 import ./samples { Rise, at, ladder, random_face }
+import ./screens {
+  both_ascents, both_descents, both_plans, no_way_down, no_way_down_climb, press, right, up,
+}
 import ./survey { Survey }
 import ./topo { Topo }
 
@@ -15,8 +19,8 @@ fn staircase(stairs: [Stair], is_drawn_true: Bool) -> Topo {
   var sketch = Topo { ..Topo.blank(), route: [at(10, 0)] }, top = at(10, 0)
   for stair in stairs {
     columns = if is_drawn_true { stair.width } else { min(stair.drawn, stair.width) }
-    for (right, up) in [(0, Int(stair.rise)), (Int(columns), 0)] {
-      top = top.moved(right, up)
+    for (across, rise) in [(0, Int(stair.rise)), (Int(columns), 0)] {
+      top = top.moved(across, rise)
       sketch.extend_route(top)
       sketch.toggle_stance(top)
     }
@@ -166,11 +170,11 @@ test "on any face, measuring a level traverse changes nothing that doesn't cross
     }
   }
 
-  (left, right) = (min(start.column, end.column), max(start.column, end.column))
+  (first, last) = (min(start.column, end.column), max(start.column, end.column))
   spots = sketch.anchors.keys() + path
   for from in spots {
     for to in spots + [from.ground_below()] {
-      is_aside = max(from.column, to.column) <= left or min(from.column, to.column) >= right
+      is_aside = max(from.column, to.column) <= first or min(from.column, to.column) >= last
       is_missed = is_aside or not (to.row <= end.row <= from.row)
 
       // A rappel may take the length of a climb that the traverse is part of.
@@ -200,4 +204,45 @@ test "on any face, no estimated rappel is too short for the swing that was measu
       }
     }
   }
+}
+
+// The tests from here on type into the editor, and read its screen.
+
+test "measuring a level traverse doesn't lengthen the pitch above it" {
+  var app = App(Topo.blank())
+  screen = press(edit app, "KKrsa{right.repeat(4)}rsaKK{up.repeat(3)}rsa[m12\r]")
+  expect screen.contains("~46 m up. The climb from A2 to A3 is ~26 m.")
+  (full, shortened) = both_plans(edit app)
+  expect full.ends_with("R1 A3 to A2 ~26 m\nR2 A2 to ground ~20 m\nin all ~46 m")
+  expect shortened.ends_with(no_way_down("A3 to A2, ~26 m", "~56", "~28"))
+}
+
+test "the level part of a measured climb doesn't lengthen the pitch above it" {
+  var app = App(Topo.blank())
+  screen = press(edit app, "KKrLLrsaKK{up.repeat(3)}rsa[m45\r]")
+  expect screen.contains("~56 m up. The climb from A1 to A2 is ~26 m.")
+  (full, shortened) = both_plans(edit app)
+  for plan in [full, shortened] {
+    expect plan.ends_with(no_way_down_climb("A1 to ground, ~45 m", "~94", "~47"))
+  }
+}
+
+test "a level traverse still limits the swing back across it" {
+  var app = App(Topo.blank())
+  _ = press(edit app, "KKrsaKrs{right.repeat(4)}rsam20\r")
+  expect app.study.survey.rappel(at(24, 15), at(20, 10)) is none
+  (full, shortened) = both_plans(edit app)
+  for plan in [full, shortened] {
+    expect plan.ends_with(no_way_down("A3 to ground, ~30 m", "~64", "~32"))
+  }
+}
+
+test "measuring a traverse five rows below a rappel leaves the descent as it was" {
+  var app = App(Topo.blank())
+  _ = press(edit app, "KrsaKaJ{right.repeat(4)}rsK{up}{up}rsLL{up}{up}rsm20\rHHK{up}rsa")
+  descent = "R1 A6 to A3 ~24 m\nR2 A3 to ground ~20 m\nin all ~44 m"
+  expect both_descents(edit app)[0] == descent
+  _ = press(edit app, "JJJm15\r")
+  expect both_descents(edit app)[0] == descent
+  expect both_ascents(edit app)[0] == "P1 ground to S4 ~39 m\nP2 S4 to A6 ~36 m\nin all ~75 m"
 }
