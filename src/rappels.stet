@@ -4,7 +4,11 @@ part of survey
 // It's none if the rappel doesn't go down, or wasn't measured and swings too far to the side.
 pub fn Survey.rappel(self, from: Cell, to: Cell) -> Length? {
   if to.row >= from.row { return none }
-  if @rappels.get((from, to)) is some(meters) { return Length.measured(meters) }
+
+  // A plan asks about every two anchors, so it's worth skipping a lookup that can't find anything.
+  if not @rappels.is_empty() and @rappels.get((from, to)) is some(meters) {
+    return Length.measured(meters)
+  }
 
   straight = try @straight_line(from, to)
 
@@ -36,7 +40,7 @@ fn Survey.measured_climb_to(self, anchor: Cell, landing: Cell) -> Length? {
 
 // The way down is no longer than the way up, so a rappel borrows the climb's length, unless the
 // measured rappels show it to be longer, as where the ground falls away.
-fn Survey.down_measured_climb(
+inline fn Survey.down_measured_climb(
   self,
   from: Cell,
   to: Cell,

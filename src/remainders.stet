@@ -73,6 +73,7 @@ fn has_more(first: (Int, Cell), second: (Int, Cell)) -> Bool { first.0 > second.
 
 // In millimeters. It's 0 if no measured rappel has any left for the way down from one to the other.
 pub fn Remainders.between(self, from: Cell, to: Cell) -> Int {
+  if @least.is_empty() { return 0 }
   @least.get(with_ground_merged(from))?.get(with_ground_merged(to)) else 0
 }
 

@@ -113,10 +113,11 @@ pub fn Survey.height_of(self, cell: Cell) -> Length {
 
 // The length of the route between two cells, if they're both on it.
 pub fn Survey.climb(self, from: Cell, to: Cell) -> Length? {
-  Section { earlier, later, length } = try @waypoints.section(from, to)
+  Section { length, is_forward } = try @waypoints.section(from, to)
   if not length.is_estimate { return length }
 
   // A measured rappel may show it to be longer than the sketch does.
+  (earlier, later) = if is_forward { (from, to) } else { (to, from) }
   by_rappels = max(@remainders.for_pitch(earlier, later), @rappelled.between(from, to))
   Length.estimated(max(to_millimeters(length.meters), by_rappels))
 }

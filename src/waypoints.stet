@@ -19,8 +19,8 @@ pub type Waypoints { by_cell: Map<Cell, Waypoint> }
 // cells of a run is all measured.
 data Waypoint { micrometers: Int, run: Size? }
 
-// A part of the route, with its ends in the order that they're climbed.
-pub data Section { earlier: Cell, later: Cell, length: Length }
+// The route from one of its cells to another. `is_forward` says that it's climbed that way.
+pub data Section { length: Length, is_forward: Bool }
 
 // Whether the route between these cells was all measured, in climbs that add up to this length.
 pub spec fn was_climbed(
@@ -118,8 +118,7 @@ pub fn Waypoints.section(self, from: Cell, to: Cell) -> Section? {
     Length.estimated(from_micrometers(micrometers))
   }
 
-  (earlier, later) = if first.micrometers < second.micrometers { (from, to) } else { (to, from) }
-  Section { earlier, later, length }
+  Section { length, is_forward: first.micrometers < second.micrometers }
 }
 
 fn by_cell(along: [Waypoint], positions: Map<Cell, Size>) -> Map<Cell, Waypoint> {
