@@ -17,8 +17,7 @@
 
 ## Other rules
 **Ropes**
-- A new topo has one 60 m rope, 2 m of reserve, 10 m lost from a shortened rope, and 2 m to a row. A column is half a row.
-- The reserve comes off each strand, so that rope reaches 28 m.
+- A new topo has 2 m of reserve, and 10 m lost from a shortened rope. The reserve comes off each strand, so a 60 m rope reaches 28 m.
 - With two ropes, a descent that has a rappel ends "Double the longer rope.", or "Double either rope." if they're the same length. Where doubling wouldn't reach for one of its rappels, it ends "Tie both ropes together."
 
 **Measurements**
@@ -27,8 +26,9 @@
 - A measurement is removed, with a notice, when it loses an end. A rappel's ends are its anchors, or its anchor and the ground. A climb's are two cells of the route, so it outlasts its stances, and is then listed with an "unmarked spot".
 
 **Estimates**
+- A column is half as wide as a row is tall.
 - An estimate is rounded up to a whole meter, once, so one that comes to exactly a whole meter stays as it is.
-- Where a measurement shows that the rows it rises or falls through are drawn too short, every estimate across those rows is stretched to match. One that slants across them is stretched sideways too, so a ramp of 30 columns, across 10 rows that were measured as 30 m, is ~55 m.
+- Where a measurement shows that the rows it rises or falls through are drawn too short, it stretches those rows and no others, in every estimate across them. An estimate that slants across them is stretched sideways too, so a ramp of 30 columns, across 10 rows that were measured as 30 m, is ~55 m.
 - A level part of the route that wasn't measured is estimated at the scale of the row above it.
 - A measured traverse or slant that's drawn too narrow widens the estimated rappels that cross it, and limits their swing. A rappel crosses it only if more than a point of it lies within both the rappel's rows and its columns. A level traverse, or the level part of a climb, adds width alone, between its own columns, and lengthens the route beyond its ends only by rule 12.
 - A walk, or a rappel that's estimated along a straight line, is never shorter than a measured rappel or straight climb whose rows and columns all lie between its ends. An estimated climb is never shorter than such a rappel.
@@ -50,7 +50,7 @@
 **Ledges and walks**
 - A ledge line, from one pin to the next, can be walked either way if its rise in meters is no more than its width as drawn. That's two columns for each row, or more where measurements stretch its rows.
 - On any cell of a steeper one, even where it meets one that can be walked, the status line adds "This ledge is too steep to walk." if it would give just the height, or "On the ground."
-- Nothing drawn over a ledge breaks it. The top or an anchor is on a ledge only if it's in one of its cells.
+- Walkable lines join wherever they share a cell, or have cells side by side in one row, and nothing drawn over a ledge breaks it. The top or an anchor is on a ledge only if it's in one of its cells.
 - A walk starts at the route's top or where a rappel landed, and ends at an anchor or at the first cell of the ground that it reaches. It may go uphill, even above the top, and needs no rope.
 - A walk takes the shortest way along the ledges' lines, and a part of a line counts as its share of that line. It's widened by as much of a measured traverse as it takes in, and is never shorter than the straight distance between its ends, as the measurements show that.
 - Walks are listed in order among the rappels, and numbered by themselves. "rappels in all" needs two or more rappels, and "W is a walk along a ledge." follows. The summary counts only rappels. With none, it ends "walk off", and the heading is "Down: on foot".

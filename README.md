@@ -1,41 +1,68 @@
 # Climbing route topo
-Sketch a rock face in the terminal, enter the lengths you measured, and mark the stances and anchors. As you draw, it divides the climb into pitches and looks for a way down by rappels and walks along ledges, once for your ropes and once for ropes that have been shortened. It prints the drawing with both plans:
+This is a terminal program for climbers who want to record a route and know what rope it takes. You sketch the rock face, mark its stances and anchors, and enter the lengths that you measured. As you draw, it divides the climb into pitches and looks for a way down by rappels and walks along ledges. It makes one plan for your ropes and another for ropes that have been shortened, and prints the drawing with both.
+
+## Running it
+Build the program, and give it the name of a file. It creates the file if it's missing, and saves as you go.
+
+    stet build
+    tmp/main wall.topo
+
+A new topo has one 60 m rope, and each row of the sketch is 2 m. For a first route, type these keys in order, without the spaces:
+
+| Type | What it does |
+|-|-|
+| `Krsa` | It goes up five rows, extends the route to there, and marks a stance and an anchor. |
+| `m22` Enter | It records that pitch as 22 m. |
+| `KLrsa` | It adds a pitch that slants to the right, which you didn't measure. |
+| `Krsa m15.5` Enter | It adds a last pitch of 15.5 m. |
+| `p` Enter | It previews the sheet, and then prints it and quits. |
+
+You get this sheet, and `tmp/main wall.topo --print` prints it again:
 
 ```
-                         60 m rope              50 m rope
-       ░    A6
-       ░═══×══════════   ┌P2 ~38 m  ┌R1 26 m    ┌P2 ~38 m  ┌R1 ~21 m
-      ░   ¦ •  │         │          │           │          │
-      ░   ¦ •  \         │          │           │          │
-      ░  ¦   •  │        │          │           │          │
-     ░   ¦   •  \        │          │           │          │
-     ░  ×A5   •  \       │          │           │          ├R2 ~14 m
-     ░ ¦      •          │          │           │          │
-    ░ ¦        ◉A4       │          ├R2 ~27 m   │          │
-    ░×A3      :•         │          │           │          ├R3 ~22 m
-    ░ ▀▀▀▀▀  : ○S2       ├P1 ~43 m  │           ├P1 ~43 m  │
-    ░  ¦    :••          │          │           │          │
-   ░   ¦   :•            │          │           │          │
-   ░   A1 ••             │          │           │          │
-   ░  ═══◉═════          │          ├R3 22.5 m  │          ├R4 22.5 m
-  ░      │               │          │           │          │
-  ░      •               │          │           │          │
-  ░      │               │          │           │          │
- ░       •               │          │           │          │
- ░       │               │          │           │          │
-▒▒▒▒▒▒▒▒▒•▒▒▒▒▒▒▒▒▒▒▒▒▒  └          └           └          └
+            60 m rope             50 m rope
+      ◉A3   ┌P1 ~49 m  ┌R1 ~27 m  ┌P2 ~27 m  ┌R1 15.5 m
+      •     │          │          │          │
+     :•     │          │          │          │
+     :•     │          │          │          │
+    : •     │          │          │          │
+    : ◉A2   │          │          │          ├R2 ~12 m
+   : •      │          │          │          │
+   :•       │          │          │          │
+  :•        │          │          │          │
+  •         │          │          │          │
+ ◉A1        │          ├R2 22 m   ├P1 22 m   ├R3 22 m
+ •          │          │          │          │
+ •          │          │          │          │
+ •          │          │          │          │
+ •          │          │          │          │
+▒•▒▒▒▒▒▒▒▒  └          └          └          └
+
+• route   ◉ stance with an anchor   : rappel
+
+60 m rope                               50 m rope
+──────────────────────────────────────  ──────────────────────────────────────
+Up: pitches, at most 58 m               Up: pitches, at most 48 m
+P1  ground to A3      ~49 m             P1  ground to A1       22 m
+                                        P2  A1 to A3          ~27 m
+Down: rappels, at most 28 m                 in all            ~49 m
+R1  A3 to A1          ~27 m
+R2  A1 to ground       22 m             Down: rappels, at most 23 m
+    in all            ~49 m             R1  A3 to A2         15.5 m
+                                        R2  A2 to A1          ~12 m
+                                        R3  A1 to ground       22 m
+                                            in all          ~49.5 m
+
+Measured
+  climb from ground to A1: 22 m
+  climb from A2 to A3: 15.5 m
+
+~ marks an estimate from the sketch, with a row as 2 m or more.
+Each pitch, and each strand of a rappel, keeps 2 m of rope in reserve.
+Check it against the rock. It knows only what was drawn and measured.
 ```
 
-`~` marks an estimate from the sketch. P is a pitch, R a rappel, W a walk, S a stance and A an anchor. The cells of a walk are drawn as ↔. The program knows only what was drawn and measured, so check its plans against the rock. These limits matter most:
-- **A borrowed length may be too long.** A rappel that wasn't measured takes the length of the measured climb between its ends, however much that wanders. Where a plan names such a rappel as too long, it says where the length came from, and asks you to measure the rappel.
-- **Measurements that only partly overlap can't settle how a length is split.** If you measure from A3 to A1, and from A2 to the ground, each is shared out as it's drawn. So any of the three stretches may be longer than its estimate. Measure one of them to settle it.
-- **An anchor under a roof may be out of reach.** A roof doesn't block a rappel, since the sketch can't show how far it juts out.
-- **A sketch can't show whether a ledge is safe without a rope.** A plan may walk any ledge that rises by no more than its width, however narrow, loose or exposed it is. That includes the ledges in older topos.
-- **A measurement can be lost.** Measuring part of a measured pitch replaces the whole, and removing an anchor removes its measured rappels.
-- **A measured climb keeps its length after a new bend,** so measure it again.
-- **Rows that are drawn too long aren't shrunk,** so a height may exceed a measured rappel.
-
-A measured rappel also sets the least that its parts can be. If the top is 55 m above the ground and 20 m above the next anchor, the rappel from there is ~35 m, however short it's drawn.
+P is a pitch, R is a rappel and A is an anchor. On other faces, S is a stance with no anchor, and W is a walk, whose cells are drawn as ↔.
 
 Where a plan has no way, it names the pitch or rappel that's too long, and says how much rope it takes, with your reserve. For a pitch of 61 m and a rappel of 31 m, it says:
 
@@ -46,12 +73,7 @@ Where a plan has no way, it names the pitch or rappel that's too long, and says 
 
 The figures are rounded up to a whole meter, and have a `~` if the length is an estimate. In the shortened plan, they say how much rope has to be left. Each is for its own way alone, so the ropes for the way down may be too short to lead the way up.
 
-## Running it
-    stet build
-    tmp/main wall.topo            # opens the editor, and saves as you go
-    tmp/main wall.topo --print    # prints the sheet
-
-For a first route, type `KKrsa` three times. Each goes up 20 m, extends the route, and marks a stance and an anchor. Type `m`, `27.5` and Enter to measure the last pitch, which turns out too long to rappel on the shortened rope. Then `p` and Enter print the sheet.
+These are the main keys, and `?` explains them all in the editor:
 
 | Keys | What they do |
 |-|-|
@@ -63,6 +85,16 @@ For a first route, type `KKrsa` three times. Each goes up 20 m, extends the rout
 | `g` | Set the ropes, the reserve, what a shortened rope loses, and the scale |
 | `x` `u` `U` | Erase, undo, redo |
 | Tab, `p`, `?`, `q` | The other plan, print, help, quit |
+
+## Limits
+The program knows only what was drawn and measured, so check its plans against the rock.
+- **A borrowed length may be too long.** A rappel that wasn't measured takes the length of the measured climb between its ends, however much that wanders. Where a plan names such a rappel as too long, it says where the length came from, and asks you to measure the rappel.
+- **Measurements that only partly overlap can't settle how a length is split.** If you measure from A3 to A1, and from A2 to the ground, each is shared out as it's drawn. So any of the three stretches may be longer than its estimate. Measure one of them to settle it.
+- **An anchor under a roof may be out of reach.** A roof doesn't block a rappel, since the sketch can't show how far it juts out.
+- **A sketch can't show whether a ledge is safe without a rope.** A plan may walk any ledge that rises by no more than its width, however narrow, loose or exposed it is. That includes the ledges in older topos.
+- **A measurement can be lost.** Measuring part of a measured pitch replaces the whole, and removing an anchor removes its measured rappels.
+- **A measured climb keeps its length after a new bend,** so measure it again.
+- **Rows that are drawn too long aren't shrunk,** so a height may exceed a measured rappel.
 
 NOTES.md says which ledges can be walked, how lengths are estimated and how a plan is chosen.
 
@@ -98,13 +130,11 @@ The proofs are about the plans and lengths that the program works out. These lim
 - However you leave the editor, a last save is tried, unless the program is killed or crashes first.
 
 ## What's only tested
-- The size of an estimate, how far a rappel may swing, and which cells a leg of the route passes through. That includes that no rappel which is estimated from the drawing is shorter than a straight measurement that it takes in, or swings back across one that's too wide, and that no estimated climb is shorter than a measured rappel that it takes in. It also includes that a measured climb stretches only the rows that it rises or falls through, or the rest of a measured rappel around it, that a traverse or a slant widens only the rappels that cross it, and that a whole meter isn't rounded up to the next. It's tried on random faces with bends, traverses and anchors off the route.
-- That no unmeasured rappel or pitch is shorter than a measured rappel less the measured rest, which is compared with trying every chain of measurements. On random straight routes with no partial overlaps, the parts of a measured rappel add up to all of it, and one that agrees with its pitches lengthens no rappel down them.
-- Which ledges are too steep, that a walk takes the shortest way and stops on reaching the ground, and that it hides no straight measurement between its ends. Walks are compared with trying every step, on random faces with ledges.
-- That the best way is picked, that the right leg is named where there's none, and when the top is said to have no anchor. Both plans are compared with trying every way on those faces.
-- That the rope which a plan says it takes gives the full plan that way up or down, and that a meter less doesn't. On those faces, the figures are read from the plan's words, and the plan is made again with them.
-- That the screen and the sheet show the right plans in the right words, with every estimate labeled. That includes the cells that are drawn as ↔, the two lines below a borrowed length, the lines about the rope that it takes, and that an estimate which keeps a climb's length counts as borrowed.
-- That no dialog or edge of the screen cuts a length or takes its ~, on screens of up to 130 columns.
-- That a name on the drawing is whole, and nearest to its own mark.
-- Editing and undo, that the ropes and the reserve are stored as they're typed, and which measurements a change keeps.
-- That a saved topo reads back, that the record of the file's contents is right, that the last save notices if the file was written over, and that a topo which can't be saved is printed. The tests have a full disk, crashes, power cuts, two editors on one file, and others who write over it or remove it.
+- **The size of each estimate is tested** on examples and on random faces. The tests check that no estimate hides a measurement, and that a measurement stretches only what it should. What's left of a measured rappel is compared with trying every chain of measurements.
+- **Where you can go is tested** in the same way. That covers which cells the route passes through, how far a rappel may swing, which ledges are too steep, and that a walk takes the shortest way.
+- **The choice of a plan is tested** against trying every way up and down. Where there's no way, the tests check what's named as the cause, and that the rope which it takes gives a way while a meter less doesn't.
+- **The screen and the sheet are tested** for the right plans, words and names, with every estimate labeled. No dialog or edge cuts a length on screens of up to 130 columns.
+- **Editing is tested** by typing keys. That covers undo, the ropes that you enter, and which measurements a change keeps.
+- **Saving is tested** with a full disk, crashes, power cuts, two editors on one file, and others who write over it or remove it. A saved topo reads back, and one that can't be saved is printed.
+
+`stet prove` checks the proofs, and `stet test --scripts` runs the tests.

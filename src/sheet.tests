@@ -1,6 +1,8 @@
+import ./app { App }
 import ./grid
 import ./lengths { Meters }
 import ./samples { at, buttress, ladder, random_face, random_ledges }
+import ./screens { press }
 import ./topo { Topo }
 
 test "the whole sheet" {
@@ -54,6 +56,18 @@ test "the whole sheet" {
     "Each pitch, and each strand of a rappel, keeps 2 m of rope in reserve.",
     "Check it against the rock. It knows only what was drawn and measured.",
   ]
+}
+
+const readme: Str = embed "../README.md"
+
+test "the README's keys give the README's sheet" {
+  var app = App(Topo.blank())
+  for keys in ["`Krsa`", "`m22` Enter", "`KLrsa`", "`Krsa m15.5` Enter", "`p` Enter"] {
+    expect readme.contains("| {keys} |")
+    _ = press(edit app, keys.replace("Enter", "\r").replace("`", "").replace(" ", ""))
+  }
+
+  expect app.prints_on_exit and readme.contains("```\n{lines(app.study).join("\n")}\n```")
 }
 
 test "a plan with no way down says so, and has no rappels" {
