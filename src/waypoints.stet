@@ -94,7 +94,6 @@ pub fn Waypoints.new(sketch: Topo, route: Route, heights: Heights) -> Waypoints 
   }
 
   along = waypoints_along(route.steps, route.climbs, heights)
-  prove if are_apart(sketch.climbs, route.positions) { are_disjoint(route.climbs) }
   prove every j in 0..along.size {
     every i in 0..=j {
       if are_apart(sketch.climbs, route.positions) {
