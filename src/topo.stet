@@ -1,5 +1,4 @@
 // What the user has drawn and entered, and the ways to change it.
-import arrays
 import json { Json }
 import ./grid { Cell, cells_between, rows_between }
 import ./lengths { Distance }
@@ -187,15 +186,15 @@ pub fn Topo.bend_route(edit self, cell: Cell) {
   @route.insert(leg + 1, cell)
 }
 
-// How much longer a leg is drawn if it passes through this bend. Each line is rounded up to whole
-// thousandths of a row, so that a float's last digit doesn't settle a tie.
+// How much longer a leg is drawn if it passes through this bend, in thousandths of a row.
 fn detour(from: Cell, bend: Cell, to: Cell) -> F64 {
-  [first, second, direct] = arrays.map(
-    [(from, bend), (bend, to), (from, to)],
-    ((start, end)) => (1000 * rows_between(start, end)).ceil(),
-  )
-  first + second - direct
+  thousandths(rows_between(from, bend))
+    + thousandths(rows_between(bend, to))
+    - thousandths(rows_between(from, to))
 }
+
+// They're whole, so that a float's last digit doesn't settle a tie.
+fn thousandths(rows: F64) -> F64 { (1000 * rows).ceil() }
 
 // Removes the uppermost thing at this cell: its marks, a bend, or a line of rock.
 pub fn Topo.erase(edit self, cell: Cell) {
